@@ -1,0 +1,75 @@
+// Cuts the long bit planes into slices, and decides the order of a frame's flashes.
+//
+// Plane p is worth 2^p units of light. A sweep shows one plane, or one slice of it, on every row
+// group in turn, and a frame is a series of sweeps.
+
+pub const max_depth = 16
+pub const max_groups = 32  // The panels have five address lines.
+
+pub type Depth = Int where 1 <= it <= max_depth
+pub type Plane = Int where 0 <= it < max_depth
+pub type Group = Int where 0 <= it < max_groups
+pub type GroupCount = Int where 1 <= it <= max_groups
+pub type Ticks = Int where 0 <= it < 1 << 48
+
+// One row group, lit by the bits of one plane.
+pub data Flash { plane: Plane, group: Group, ticks: Ticks }
+
+// `due` is how far through the frame the sweep would ideally come, from 0 to `frame_end`.
+data Sweep { plane: Plane, units: u16, due: Int }
+
+const frame_end = 1 << max_depth
+
+// Returns a frame's flashes in order. No flash is longer than that of the plane `longest`, and the
+// planes above it are cut into slices of that length. A flash of plane 0 lasts `unit` ticks.
+pub fn flashes(depth: Depth, longest: Plane, groups: GroupCount, unit: u32) -> List<Flash> {
+  require longest < depth
+
+  order = interleaved(groups)
+  var frame = List<Flash>()
+  for sweep in sweeps(depth, longest) {
+    for group in order {
+      frame.push(Flash { plane: sweep.plane, group, ticks: Int(sweep.units) * unit })
+    }
+  }
+
+  frame
+}
+
+fn sweeps(depth: Depth, longest: Plane) -> List<Sweep> {
+  require longest < depth
+
+  var frame = List<Sweep>()
+
+  // A short plane leaves the banner nearly dark, so these are kept apart. Plane 0 comes last, since
+  // no load overlaps a frame's last flash.
+  for plane in 0..longest {
+    frame.push(Sweep {
+      plane,
+      units: u16(1 << plane),
+      due: frame_end * (longest - plane) / longest,
+    })
+  }
+
+  // Each slice is due in the middle of its share of the frame. So the top plane takes every second
+  // turn, the one below it every fourth, and so on, like the marks on a ruler.
+  for plane in longest..depth {
+    count = 1 << (plane - longest)
+    for slice in 0..count {
+      due = frame_end * (2 * slice + 1) / (2 * count)
+      frame.push(Sweep { plane, units: u16(1 << longest), due })
+    }
+  }
+
+  frame.sort_by(sweep => sweep.due)
+  frame
+}
+
+// Returns the groups in an order such as 0, 4, 2, 6, 1, 5, 3, 7. A shutter that catches part of a
+// sweep then misses scattered lines, and not a band of neighbors.
+fn interleaved(groups: GroupCount) -> List<Group> {
+  var order = List<Group>()
+  for group in 0..groups { order.push(group) }
+  order.sort_by(group => u8(group).reverse_bits())
+  order
+}
