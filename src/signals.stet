@@ -1,0 +1,56 @@
+// Turns a frame's flashes into the signals that go down the cable.
+//
+// A tick is one pulse of the shift clock. For each flash, the driver does this:
+//
+//   shift clock   | load this flash's bits .................. |       |
+//   output        | the flash before shines | blanked .................| this flash shines
+//   address       | the group before ...... | select | settle |       |
+//   latch         |                                           | latch |
+//
+// A frame begins and ends blanked, with no load under way, so each frame can have its own picture.
+import ./slicing { Flash, Group, Plane, Ticks }
+
+pub data Timing {
+  load: u32,    // the ticks that it takes to fill the chain's shift registers
+  settle: u16,  // how many ticks a group stays powered after another is selected
+}
+
+pub type Signal =
+  | load(Plane, Group)  // starts shifting these bits in, which goes on during later signals
+  | latch               // copies the shift registers to the outputs
+  | select(Group)       // changes the address lines, at the end of its tick
+  | unblank
+  | blank
+  | wait(Ticks)
+
+pub fn Signal.ticks(self) -> Ticks {
+  match self {
+    :load(_, _) | :unblank | :blank => 0
+    :latch | :select(_) => 1
+    :wait(ticks) => ticks
+  }
+}
+
+// Returns the signals that show these flashes in order.
+pub fn drive(flashes: [Flash], timing: Timing) -> List<Signal> {
+  var signals = List<Signal>()
+  var owed: Ticks = 0  // how long the bits that are latched have to shine
+  for flash in flashes {
+    signals.push(:load(flash.plane, flash.group))
+    shine(edit signals, owed)
+    signals.push(:select(flash.group))
+    signals.push(:wait(max(timing.settle, timing.load - owed - 1)))
+    signals.push(:latch)
+    owed = flash.ticks
+  }
+
+  shine(edit signals, owed)
+  signals
+}
+
+fn shine(edit signals: List<Signal>, ticks: Ticks) {
+  if ticks == 0 { return }
+  signals.push(:unblank)
+  signals.push(:wait(ticks))
+  signals.push(:blank)
+}

@@ -1,0 +1,27 @@
+test "a frame of two flashes, worked by hand" {
+  flashes = [Flash { plane: 3, group: 0, ticks: 8 }, Flash { plane: 0, group: 1, ticks: 1 }]
+  expect drive(flashes, Timing { load: 16, settle: 2 }) == [
+    :load(3, 0),
+    :select(0),
+    :wait(15),
+    :latch,
+    :load(0, 1),
+    :unblank,
+    :wait(8),
+    :blank,
+    :select(1),
+    :wait(7),
+    :latch,
+    :unblank,
+    :wait(1),
+    :blank,
+  ]
+}
+
+test "a load takes no time of its own while a flash shines" (load: u8, settle: u8, ticks: u8) {
+  timing = Timing { load, settle }
+  flash = Flash { plane: 0, group: 0, ticks }
+  one = drive([flash], timing).sum(signal => signal.ticks())
+  two = drive([flash, flash], timing).sum(signal => signal.ticks())
+  expect two - one == max(Int(load), Int(ticks) + 1 + settle) + 1
+}
