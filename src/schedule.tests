@@ -1,0 +1,33 @@
+const club = Hardware { groups: 8, clock: 20_000_000, timing: Timing { load: 256, settle: 8 } }
+
+test "a schedule's length, worked by hand" {
+  // Thirteen bits make 31 sweeps of 256 ticks, which then select, settle and latch, and 8 shorter
+  // ones that wait for a load and latch. The first load and the last flash overlap nothing.
+  schedule = Schedule.new(club, 13, none)
+  expect (schedule.slices, schedule.unit) == (16, 1)
+  expect schedule.frame_ticks == 8 * (31 * (256 + 1 + 8 + 1) + 8 * (256 + 1)) + 1
+}
+
+test "a depth is kept down to the last tick" {
+  ticks = Schedule.new(club, 13, none).frame_ticks
+  expect deepest(Hardware { ..club, clock: 200 * ticks }, 200, none)?.depth == 13
+  expect deepest(Hardware { ..club, clock: 200 * ticks - 1 }, 200, none)?.depth == 12
+}
+
+test "the slowest and the fastest rates" {
+  expect deepest(club, 1, none)?.depth == 16
+  expect deepest(club, 8_600, none)?.depth == 1
+  expect deepest(club, 9_000, none) is none
+  expect deepest(club, 4_000_000_000, none) is none
+}
+
+test "short flashes are stretched to fill a load" {
+  schedule = Schedule.new(club, 6, none)
+  expect (schedule.slices, schedule.unit) == (4, 247 / 8)
+}
+
+test "the user's number of slices is kept, as far as the top plane can be cut" {
+  expect Schedule.new(club, 13, 1).slices == 1
+  expect Schedule.new(club, 13, 64).slices == 64
+  expect Schedule.new(club, 3, 1 << 62).slices == 4
+}
