@@ -20,15 +20,54 @@ data Sweep { plane: Plane, units: u16, due: Int }
 
 const frame_end = 1 << max_depth
 
+pub spec fn has_bit(value: Int, plane: Plane) -> Bool { (value / (1 << plane)) % 2 == 1 }
+
+// How long these flashes light a light that's in this group and has this value.
+pub spec fn flash_ticks(frame: [Flash], group: Int, value: Int) -> Int {
+  frame.sum(flash => if flash.group == group and has_bit(value, flash.plane) {
+    flash.ticks
+  } else {
+    0
+  })
+}
+
+spec fn sweep_units(frame: [Sweep], value: Int) -> Int {
+  frame.sum(sweep => if has_bit(value, sweep.plane) { Int(sweep.units) } else { 0 })
+}
+
 // Returns a frame's flashes in order. No flash is longer than that of the plane `longest`, and the
 // planes above it are cut into slices of that length. A flash of plane 0 lasts `unit` ticks.
 pub fn flashes(depth: Depth, longest: Plane, groups: GroupCount, unit: u32) -> List<Flash> {
   require longest < depth
+  claim every flash in result { flash.plane < depth and flash.group < groups }
+  claim every lit in 0..groups {
+    every value in 0..1 << depth { flash_ticks(result, lit, value) == value * unit }
+  }
 
   order = interleaved(groups)
+  series = sweeps(depth, longest)
   var frame = List<Flash>()
-  for sweep in sweeps(depth, longest) {
-    for group in order {
+  for done, sweep in series {
+    invariant every lit in 0..groups {
+      every value in 0..1 << depth {
+        flash_ticks(frame, lit, value) == sweep_units(series[..done], value) * unit
+      }
+    }
+
+    spec earlier = frame
+    for visited, group in order {
+      invariant every lit in 0..groups {
+        every value in 0..1 << depth {
+          flash_ticks(frame, lit, value)
+            == flash_ticks(earlier, lit, value)
+              + if has_bit(value, sweep.plane) and order[..visited].has(lit) {
+                Int(sweep.units) * unit
+              } else {
+                0
+              }
+        }
+      }
+
       frame.push(Flash { plane: sweep.plane, group, ticks: Int(sweep.units) * unit })
     }
   }
@@ -38,12 +77,16 @@ pub fn flashes(depth: Depth, longest: Plane, groups: GroupCount, unit: u32) -> L
 
 fn sweeps(depth: Depth, longest: Plane) -> List<Sweep> {
   require longest < depth
+  claim every sweep in result { sweep.plane < depth }
+  claim every value in 0..1 << depth { sweep_units(result, value) == value }
 
   var frame = List<Sweep>()
 
   // A short plane leaves the banner nearly dark, so these are kept apart. Plane 0 comes last, since
   // no load overlaps a frame's last flash.
   for plane in 0..longest {
+    invariant every value in 0..1 << depth { sweep_units(frame, value) == value % (1 << plane) }
+
     frame.push(Sweep {
       plane,
       units: u16(1 << plane),
@@ -54,8 +97,15 @@ fn sweeps(depth: Depth, longest: Plane) -> List<Sweep> {
   // Each slice is due in the middle of its share of the frame. So the top plane takes every second
   // turn, the one below it every fourth, and so on, like the marks on a ruler.
   for plane in longest..depth {
+    invariant every value in 0..1 << depth { sweep_units(frame, value) == value % (1 << plane) }
+
     count = 1 << (plane - longest)
     for slice in 0..count {
+      invariant every value in 0..1 << depth {
+        sweep_units(frame, value)
+          == value % (1 << plane) + if has_bit(value, plane) { slice * (1 << longest) } else { 0 }
+      }
+
       due = frame_end * (2 * slice + 1) / (2 * count)
       frame.push(Sweep { plane, units: u16(1 << longest), due })
     }
@@ -68,6 +118,8 @@ fn sweeps(depth: Depth, longest: Plane) -> List<Sweep> {
 // Returns the groups in an order such as 0, 4, 2, 6, 1, 5, 3, 7. A shutter that catches part of a
 // sweep then misses scattered lines, and not a band of neighbors.
 fn interleaved(groups: GroupCount) -> List<Group> {
+  claim is_permutation(result, range_list(0, groups))
+
   var order = List<Group>()
   for group in 0..groups { order.push(group) }
   order.sort_by(group => u8(group).reverse_bits())
