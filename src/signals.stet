@@ -8,7 +8,8 @@
 //   latch         |                                           | latch |
 //
 // A frame begins and ends blanked, with no load under way, so each frame can have its own picture.
-import ./slicing { Flash, Group, Plane, Ticks }
+import ./pins { ends_at_rest, has_no_ghosts, is_ready, lit_ticks, pins_after, would_light }
+import ./slicing { Flash, Group, Plane, Ticks, flash_ticks }
 
 pub data Timing {
   load: u32,    // the ticks that it takes to fill the chain's shift registers
@@ -33,9 +34,26 @@ pub fn Signal.ticks(self) -> Ticks {
 
 // Returns the signals that show these flashes in order.
 pub fn drive(flashes: [Flash], timing: Timing) -> List<Signal> {
+  claim has_no_ghosts(result, timing) and ends_at_rest(result, timing)
+  claim every group: Int {
+    every value: Int {
+      lit_ticks(result, timing, group, value) == flash_ticks(flashes, group, value)
+    }
+  }
+
   var signals = List<Signal>()
   var owed: Ticks = 0  // how long the bits that are latched have to shine
-  for flash in flashes {
+  for done, flash in flashes {
+    invariant has_no_ghosts(signals, timing) and ends_at_rest(signals, timing)
+    invariant if owed > 0 { is_ready(pins_after(signals, timing)) }
+    invariant every group: Int {
+      every value: Int {
+        flash_ticks(flashes[..done], group, value)
+          == lit_ticks(signals, timing, group, value)
+            + if would_light(pins_after(signals, timing), group, value) { owed } else { 0 }
+      }
+    }
+
     signals.push(:load(flash.plane, flash.group))
     shine(edit signals, owed)
     signals.push(:select(flash.group))

@@ -20,7 +20,9 @@ data Sweep { plane: Plane, units: u16, due: Int }
 
 const frame_end = 1 << max_depth
 
-pub spec fn has_bit(value: Int, plane: Plane) -> Bool { (value / (1 << plane)) % 2 == 1 }
+pub spec fn has_bit(value: Int, plane: Int) -> Bool {
+  plane >= 0 and (value / (1 << plane)) % 2 == 1
+}
 
 // How long these flashes light a light that's in this group and has this value.
 pub spec fn flash_ticks(frame: [Flash], group: Int, value: Int) -> Int {
