@@ -3,7 +3,9 @@ import ./pins { duration, ends_at_rest, has_no_ghosts, lit_ticks }
 import ./signals { Signal, Timing }
 import ./slicing { Depth, GroupCount, Plane, max_depth }
 
-pub type Hertz = Int where 1 <= it <= 4_000_000_000, "has to be from 1 to 4000000000"
+pub const max_hertz = 4_000_000_000  // A second's ticks can be counted in 32 bits.
+
+pub type Hertz = Int where 1 <= it <= max_hertz, "has to be from 1 to 4000000000"
 
 // How many slices the top plane is cut into.
 pub type Slices = Int where it.is_power_of_two(), "has to be a power of two"
