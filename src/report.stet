@@ -1,0 +1,24 @@
+// Words what the command prints.
+import ./schedule { Schedule }
+import ./wiring { Wiring }
+
+pub fn describe(wiring: Wiring, plan: Schedule) -> Text {
+  hardware = wiring.hardware
+  panels = wiring.chain.size.with_noun("panel")
+  groups = hardware.groups.with_noun("row group")
+  """
+    banner    {wiring.width}x{wiring.height}, {panels}, {groups}, {ticks(hardware.timing.load)} a load
+    depth     {plan.depth.with_noun("bit")}, with the top plane in {plan.slices.with_noun("slice")}
+    refresh   {refresh_rate(plan)}, {ticks(plan.frame_ticks)} a frame
+    light     {ticks(plan.unit)} a step, and {ticks(plan.full_ticks())} a frame at full value
+
+    """
+}
+
+// This rounds down, so it never shows a rate that the banner doesn't reach.
+pub fn refresh_rate(plan: Schedule) -> Text {
+  hundredths = 100 * plan.hardware.clock / plan.frame_ticks
+  "{hundredths / 100}.{(hundredths % 100).zero_pad(2)} Hz"
+}
+
+fn ticks(count: Int) -> Text { count.with_noun("tick") }
