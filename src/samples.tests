@@ -1,0 +1,39 @@
+// Small banners of every kind, for the other modules' tests.
+import random
+import ./wiring { Wiring }
+
+type Few = Int where 1 <= it <= 3
+
+pub data Shape {
+  zigzag: Few,
+  zigzags_across: Few,
+  groups: Few,
+  rows_in_a_group: Few,
+  columns: Few,
+  rows: Few,
+  settle: u8,
+  seed: u8,  // decides the order of the panels and the colors, and which panels are upside down
+}
+
+pub fn wire(shape: Shape) -> Wiring {
+  var rng = random.new(shape.seed)
+  var numbers = List.filled_by(shape.columns * shape.rows, at => at + 1)
+  var colors: List<Str> = ["r", "g", "b"]
+  rng.shuffle(edit numbers)
+  rng.shuffle(edit colors)
+
+  var text = """
+    panel {shape.zigzag * shape.zigzags_across}x{2 * shape.groups * shape.rows_in_a_group}
+    groups {shape.groups}
+    zigzag {shape.zigzag}
+    colors {colors.join("")}
+    settle {shape.settle}
+    clock 1000000
+    """
+  for at, number in numbers {
+    if at % shape.columns == 0 { text.add("\nchain") }
+    text.add(if rng.below(2) == 0 { " {number}" } else { " {number}u" })
+  }
+
+  wiring.parse(text)
+}
