@@ -7,15 +7,18 @@
 // The word that's shifted first travels farthest, to the last panel's left edge. If a group has
 // several rows in each half, the words go `zigzag` along the highest, then as far along the next,
 // and so on, before they move right.
+import ./schedule { Hardware }
 import ./wiring { Wiring }
 
 pub const lines = 6
+
+pub fn count(hardware: Hardware) -> Size { hardware.groups * lines * hardware.timing.load }
 
 // Returns each light's position among a picture's samples, which is `3 * (y * width + x) + color`.
 pub fn sample_positions(wiring: Wiring) -> List<u32> {
   groups = wiring.hardware.groups
   var positions = List<u32>()
-  positions.reserve(3 * wiring.width * wiring.height)
+  positions.reserve(count(wiring.hardware))
   for group in 0..groups {
     for line in 0..lines {
       color = wiring.colors[line % 3]

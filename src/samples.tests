@@ -37,3 +37,11 @@ pub fn wire(shape: Shape) -> Wiring {
 
   wiring.parse(text)
 }
+
+// A PPM file of one picture, with random samples that include the darkest and the brightest.
+pub fn noise(banner: Wiring, seed: u8) -> List<u8> {
+  var rng = random.new(seed)
+  raster =
+    List.filled_by(3 * banner.width * banner.height, _ => u8((rng.below(320) - 32).clamp(0, 255)))
+  concat(["P6 {banner.width} {banner.height} 255\n", raster])
+}
