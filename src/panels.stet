@@ -1,0 +1,82 @@
+// Simulates the chain of panels. It does whatever the signals say, as hardware would, so a driver's
+// mistake shows up as light in the wrong place.
+import ./planes { Planes }
+import ./signals { Signal, Timing }
+import ./slicing { Group, max_groups }
+
+// A stretch of ticks in which a group's lights are on, wherever the latched words have a 1.
+pub data Glow { group: Group, start: Int, end: Int }
+
+pub type Panels {
+  pub readonly now: Int,  // in ticks
+  timing: Timing,
+  shifted: List<u8>,  // the shift registers, beginning with the farthest from the controller
+  latched: List<u8>,
+  is_blanked: Bool,
+  selected: Group,
+  powered_until: [Int; max_groups],  // when each group that isn't selected loses its power
+  all_settled_at: Int,
+}
+
+pub fn Panels.new(timing: Timing) -> Panels {
+  Panels {
+    now: 0,
+    timing,
+    shifted: List.filled(timing.load, u8(0)),
+    latched: List.filled(timing.load, u8(0)),
+    is_blanked: true,
+    selected: 0,
+    powered_until: [0; max_groups],
+    all_settled_at: 0,
+  }
+}
+
+// Plays one frame of a picture, and passes each glow to `see`, along with the latched words.
+pub fn Panels.play(edit self, frame: [Signal], picture: Planes, see: fn(Glow, [u8])) {
+  var unsent: [u8] = []  // the rest of the load that's under way
+  for signal in frame {
+    ticks = signal.ticks()
+    if not @is_blanked and ticks > 0 { @shine(ticks, see) }
+
+    // A latch takes the words that were in when its tick began.
+    if signal is :latch { @latched.copy_from(@shifted) }
+    sent = min(ticks, unsent.size)
+    @shift_in(unsent[..sent])
+    unsent = unsent[sent..]
+    @now += ticks
+
+    match signal {
+      :load(plane, group) => unsent = picture.load(plane, group)
+      :select(group) => @select(group)
+      :unblank => @is_blanked = false
+      :blank => @is_blanked = true
+      :latch | :wait(_) => {}
+    }
+  }
+}
+
+fn Panels.shine(self, ticks: Int, see: fn(Glow, [u8])) {
+  end = @now + ticks
+  see(Glow { group: @selected, start: @now, end }, @latched)
+  if @now >= @all_settled_at { return }
+
+  // These are ghost rows.
+  for group, until in @powered_until {
+    if group != @selected and until > @now {
+      see(Glow { group, start: @now, end: min(until, end) }, @latched)
+    }
+  }
+}
+
+fn Panels.shift_in(edit self, words: [u8]) {
+  if words.is_empty() { return }
+  kept = @shifted.size - words.size
+  @shifted.copy_items(words.size, 0, kept)
+  @shifted[kept..].copy_from(words)
+}
+
+fn Panels.select(edit self, group: Group) {
+  @all_settled_at = @now + @timing.settle
+  @powered_until[@selected] = @all_settled_at
+  @selected = group
+}

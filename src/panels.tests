@@ -1,0 +1,41 @@
+import ./wiring
+import ./ppm
+import ./lights
+
+// Plays the signals on a panel that's three pixels wide, with two groups and a settling time of 4.
+// Group 0's load is [1, 2, 4], and group 1's is [8, 16, 32].
+fn glows(frame: [Signal]) -> List<(Int, Int, Int, List<u8>)> {
+  banner = wiring.parse("panel 3x4\ngroups 2\nclock 1\nsettle 4\nchain 1")
+  diagonal: List<u8> = [1, 0, 0, 0, 1, 0, 0, 0, 1]
+  file = concat(["P6 3 4 1\n", diagonal, List.filled(18, u8(0)), diagonal])
+  picture = planes.split(ppm.parse(file)[0], lights.sample_positions(banner), banner.hardware, 1)
+
+  var chain = Panels.new(banner.hardware.timing), seen = List<(Int, Int, Int, List<u8>)>()
+  chain.play(
+    frame,
+    picture,
+    (glow, words) => seen.push((glow.group, glow.start, glow.end, copy words)),
+  )
+  seen
+}
+
+test "the latched words shine while the next are shifted in" {
+  first: List<Signal> = [:load(0, 0), :wait(3), :latch, :load(0, 1), :unblank, :wait(5), :blank]
+  second: List<Signal> = [:select(1), :wait(3), :latch, :unblank, :wait(2), :blank]
+  expect glows(first + second) == [(0, 4, 9, [1, 2, 4]), (1, 14, 16, [8, 16, 32])]
+}
+
+test "a latch that comes too soon shows the picture out of place" {
+  expect glows([:load(0, 0), :wait(3), :load(0, 1), :wait(2), :latch, :unblank, :wait(1)])
+    == [(0, 6, 7, [4, 8, 16])]
+}
+
+test "unblanking before the last group has lost power shows a ghost row" {
+  expect glows([:load(0, 1), :wait(3), :latch, :select(1), :wait(1), :unblank, :wait(9)])
+    == [(1, 6, 15, [8, 16, 32]), (0, 6, 9, [8, 16, 32])]
+}
+
+test "changing rows without blanking shows one row's bits on another" {
+  expect glows([:load(0, 0), :wait(3), :latch, :unblank, :select(1), :wait(2)])
+    == [(0, 4, 5, [1, 2, 4]), (1, 5, 7, [1, 2, 4]), (0, 5, 7, [1, 2, 4])]
+}
