@@ -1,0 +1,35 @@
+import ./lights
+import ./ppm
+import ./samples { Shape }
+import ./show
+import ./slicing { Depth }
+import ./wiring { Wiring }
+
+fn seen_by_eye(banner: Wiring, file: [u8], depth: Depth) -> List<u8> {
+  plan = Schedule.new(banner.hardware, depth, 4)
+  positions = lights.sample_positions(banner)
+  var seen = List<u8>()
+  show.play(ppm.parse(file), positions, plan, 1000, [show.eye(plan)], shot => {
+    seen = develop(shot.exposure, positions, plan)
+  })
+
+  seen
+}
+
+test "an eye sees the picture itself, however the banner is wired" (shape: Shape) {
+  banner = samples.wire(shape)
+  file = samples.noise(banner, shape.seed)
+  expect seen_by_eye(banner, file, 12) == ppm.parse(file)[0].raster
+}
+
+test "from 12 bits on, every sample survives" {
+  banner = wiring.parse("panel 43x2\ngroups 1\nclock 1000\nsettle 2\nchain 1")
+  raster = List.filled_by(258, at => u8(at % 256))
+  expect seen_by_eye(banner, concat(["P6 43 2 255\n", raster]), each(12..=16)) == raster
+}
+
+test "with two bits, an eye sees thirds of the light" {
+  banner = wiring.parse("panel 1x2\ngroups 1\nclock 1000\nsettle 2\nchain 1")
+  file = concat(["P6 1 2 255\n", [0, 113, 114, 187, 188, 255]])
+  expect seen_by_eye(banner, file, 2) == [0, 0, 156, 156, 213, 255]
+}
