@@ -2,18 +2,31 @@
 import cli
 import io
 import system
+import ./dots { Dot, Zoom }
+import ./lights
+import ./photo
+import ./png
+import ./ppm { Picture }
 import ./report
 import ./schedule { Hertz, Schedule, Slices }
+import ./show { View }
 import ./wiring { Wiring }
 
-// Drives a simulated banner of light panels, and reports its color depth and refresh rate.
+// Drives a simulated banner of light panels, reports its color depth and refresh rate, and writes
+// what an eye would see of each picture.
 data Options {
   wiring: cli.File,
-  refresh: Hertz = 200,  // the fewest frames a second that will do
-  slices: Slices?,       // cut the longest flash into this many, where 1 leaves it whole
-}
+  pictures: List<cli.File>,  // binary PPM files of the banner's size
+  out: cli.File?,            // the folder for the views, which pictures need
+  refresh: Hertz = 200,      // the fewest frames a second that will do
+  slices: Slices?,           // cut the longest flash into this many, where 1 leaves it whole
+  fps: Hertz = 25,           // how many pictures to show in a second
+  zoom: Zoom = 1,            // draw each pixel as a lamp of this width
+} where pictures.is_empty() or out is not none, "pictures need --out"
 
-Options is cli.Cli { wiring as "WIRING", refresh as "-r --refresh HZ" }
+Options is cli.Cli {
+  wiring as "WIRING", pictures as "PICTURE", out as "-o --out FOLDER", refresh as "-r --refresh HZ"
+}
 
 // Each case holds the message for the user.
 type Failure = too_slow(Text) | bad_input(Text) | write_failed(Text)
@@ -40,7 +53,66 @@ fn run(options: Options) {
     fail Failure.too_slow("can't refresh at {options.refresh} Hz: even 1 bit only reaches {best}")
   }
 
+  // All the input is checked before anything is written.
+  files = options.pictures.map(file => io.read(file.path()) catch e {
+    fail Failure.bad_input(e.unquoted())
+  })
+
+  var pictures = List<Picture>()
+  for at, bytes in files {
+    pictures.append(parse_pictures(options.pictures[at].text(), bytes, banner))
+  }
+
   print(report.describe(banner, plan))
+  if options.out is some(folder) and not pictures.is_empty() {
+    views = [show.eye(plan)]
+    write_views(folder.path(), pictures, banner, plan, views, options) catch io.Error(e) {
+      fail Failure.write_failed(e.unquoted())
+    }
+  }
+}
+
+fn write_views(
+  folder: Path,
+  pictures: [Picture],
+  banner: Wiring,
+  plan: Schedule,
+  views: [View],
+  options: Options,
+) {
+  width = png.Side.of(banner.width * options.zoom) else fail too_large_for_png()
+  height = png.Side.of(banner.height * options.zoom) else fail too_large_for_png()
+  positions = lights.sample_positions(banner)
+  dot = Dot.new(options.zoom)
+  io.make_folders(folder)
+  show.play(pictures, positions, plan, options.fps, views, shot => {
+    samples = photo.develop(shot.exposure, positions, plan)
+    name = "{views[shot.view].name}-{(shot.picture + 1).zero_pad(4)}.png"
+    io.save_with("{folder}/{name}", durable: false, add => {
+      png.write(
+        width,
+        height,
+        (y, edit row) => dot.draw_row(samples, banner.width, y, edit row),
+        add,
+      )
+    })
+  })
+}
+
+fn too_large_for_png() -> Failure {
+  :bad_input("at this zoom, the banner is too large for a PNG")
+}
+
+fn parse_pictures(name: Str, file: [u8], banner: Wiring) -> List<Picture> {
+  pictures = ppm.parse(file) catch e { fail Failure.bad_input("{name}: {e.message}") }
+  for picture in pictures {
+    if (picture.width, picture.height) != (banner.width, banner.height) {
+      sizes = "{picture.width}x{picture.height}, but the banner is {banner.width}x{banner.height}"
+      fail Failure.bad_input("{name}: a picture is {sizes}")
+    }
+  }
+
+  pictures
 }
 
 fn read_wiring(file: cli.File) -> Wiring {

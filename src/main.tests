@@ -1,10 +1,29 @@
 // These tests run the real main on a simulated machine.
-import server/scenarios { CommandResult, run_command, start_command, write_file }
+import server/scenarios { CommandResult, read_file_bytes, run_command, start_command, write_file }
 
 const club_wiring: [u8] = embed "../examples/club.wiring"
 
+const tiny_wiring = "panel 1x2\ngroups 1\nclock 20000000\nsettle 2\nchain 1"
+
 fn with_tool(scene: fn()) {
-  scenarios.run(main, autostart: false, files: [("club", club_wiring)], scene)
+  scenarios.run(
+    main,
+    autostart: false,
+    files: [("club", club_wiring), ("tiny", tiny_wiring)],
+    scene,
+  )
+}
+
+// The PNG file of a picture for the tiny banner.
+fn tiny_png(samples: [u8]) -> List<u8> {
+  var file = List<u8>()
+  png.write(
+    1,
+    2,
+    (y, edit row) => row.extend(samples[3 * y..3 * y + 3]),
+    bytes => file.extend(bytes),
+  )
+  file
 }
 
 fn refusal(exit_code: u8, message: Str) -> CommandResult {
@@ -43,6 +62,39 @@ test "it refuses bad wiring and bad options" with scenarios {
     for option in ["--refresh 0", "--slices 3", "--slices 0", "--slices=-9223372036854775808"] {
       expect run_command("club {option}").exit_code == 2
     }
+  })
+}
+
+test "it writes an eye's view of each picture of each file, in order" with scenarios {
+  with_tool(() => {
+    write_file("two", "P6 1 2 255\nabcdefP6 1 2 255\nghijkl")
+    write_file("one", "P6 1 2 255\nmnopqr")
+    expect run_command("tiny two one -o views/new --slices 4").exit_code == 0
+    expect read_file_bytes("views/new/eye-0001.png") == tiny_png("abcdef")
+    expect read_file_bytes("views/new/eye-0002.png") == tiny_png("ghijkl")
+    expect read_file_bytes("views/new/eye-0003.png") == tiny_png("mnopqr")
+  })
+}
+
+test "it writes nothing if any picture is bad" with scenarios {
+  with_tool(() => {
+    write_file("good", "P6 1 2 255\nabcdef")
+    write_file("wide", "P6 2 1 255\nabcdef")
+    write_file("short", "P6 1 2 255\nabc")
+    expect run_command("tiny good wide -o views")
+      == refusal(2, "wide: a picture is 2x1, but the banner is 1x2")
+    expect run_command("tiny good short -o views") == refusal(2, "short: a picture is cut short")
+    expect run_command("tiny good lost -o views") == refusal(2, "lost: no such file or folder")
+    expect run_command("tiny good").stderr.contains("pictures need --out")
+    expect read_file_bytes("views/eye-0001.png") is none
+  })
+}
+
+test "it says when it can't write a view" with scenarios {
+  with_tool(() => {
+    write_file("good", "P6 1 2 255\nabcdef")
+    result = run_command("tiny good -o club")
+    expect result.exit_code == 3 and result.stderr.starts_with("banner: club: ")
   })
 }
 
