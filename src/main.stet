@@ -2,6 +2,7 @@
 import cli
 import io
 import system
+import ./bands
 import ./dots { Dot, Zoom }
 import ./lights
 import ./photo
@@ -13,7 +14,7 @@ import ./show { View }
 import ./wiring { Wiring }
 
 // Drives a simulated banner of light panels, reports its color depth and refresh rate, and writes
-// what an eye would see of each picture.
+// what an eye and a fast shutter would see of each picture.
 data Options {
   wiring: cli.File,
   pictures: List<cli.File>,  // binary PPM files of the banner's size
@@ -21,6 +22,7 @@ data Options {
   refresh: Hertz = 200,      // the fewest frames a second that will do
   slices: Slices?,           // cut the longest flash into this many, where 1 leaves it whole
   fps: Hertz = 25,           // how many pictures to show in a second
+  shutter: Hertz = 1000,     // the camera's speed, where 1000 means 1/1000 s
   zoom: Zoom = 1,            // draw each pixel as a lamp of this width
 } where pictures.is_empty() or out is not none, "pictures need --out"
 
@@ -53,6 +55,11 @@ fn run(options: Options) {
     fail Failure.too_slow("can't refresh at {options.refresh} Hz: even 1 bit only reaches {best}")
   }
 
+  shutter_ticks = u32(banner.hardware.clock / options.shutter)
+  if shutter_ticks == 0 {
+    fail Failure.bad_input("--shutter is faster than the panels' clock")
+  }
+
   // All the input is checked before anything is written.
   files = options.pictures.map(file => io.read(file.path()) catch e {
     fail Failure.bad_input(e.unquoted())
@@ -63,9 +70,10 @@ fn run(options: Options) {
     pictures.append(parse_pictures(options.pictures[at].text(), bytes, banner))
   }
 
-  print(report.describe(banner, plan))
+  band = bands.darkest(plan, shutter_ticks)
+  print(report.describe(banner, plan, options.shutter, band))
   if options.out is some(folder) and not pictures.is_empty() {
-    views = [show.eye(plan)]
+    views = [show.eye(plan), View { name: "camera", delay: band.delay, length: shutter_ticks }]
     write_views(folder.path(), pictures, banner, plan, views, options) catch io.Error(e) {
       fail Failure.write_failed(e.unquoted())
     }

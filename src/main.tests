@@ -14,12 +14,12 @@ fn with_tool(scene: fn()) {
   )
 }
 
-// The PNG file of a picture for the tiny banner.
+// The PNG file of a picture that's one pixel wide.
 fn tiny_png(samples: [u8]) -> List<u8> {
   var file = List<u8>()
   png.write(
     1,
-    2,
+    samples.size / 3,
     (y, edit row) => row.extend(samples[3 * y..3 * y + 3]),
     bytes => file.extend(bytes),
   )
@@ -31,11 +31,13 @@ fn refusal(exit_code: u8, message: Str) -> CommandResult {
 }
 
 test "it reports the depth and the refresh rate" with scenarios {
+  // A row gets 1,988 ticks of light in 1/1000 s on average, and at worst seven slices of 256.
   stdout = """
     banner    128x32, 8 panels, 8 row groups, 256 ticks a load
     depth     13 bits, with the top plane in 16 slices
     refresh   242.66 Hz, 82,417 ticks a frame
     light     1 tick a step, and 8,191 ticks a frame at full value
+    camera    at 1/1000 s, every row of a white picture gets at least 90% of its light
 
     """
   with_tool(() => {
@@ -59,6 +61,8 @@ test "it refuses bad wiring and bad options" with scenarios {
     write_file("bad", "groups 0")
     expect run_command("bad") == refusal(2, "bad: line 1: groups needs a number from 1 to 32")
     expect run_command("lost") == refusal(2, "lost: no such file or folder")
+    expect run_command("club --shutter 20000001")
+      == refusal(2, "--shutter is faster than the panels' clock")
     for option in ["--refresh 0", "--slices 3", "--slices 0", "--slices=-9223372036854775808"] {
       expect run_command("club {option}").exit_code == 2
     }
@@ -73,6 +77,19 @@ test "it writes an eye's view of each picture of each file, in order" with scena
     expect read_file_bytes("views/new/eye-0001.png") == tiny_png("abcdef")
     expect read_file_bytes("views/new/eye-0002.png") == tiny_png("ghijkl")
     expect read_file_bytes("views/new/eye-0003.png") == tiny_png("mnopqr")
+  })
+}
+
+test "the camera's view has the darkest band that the shutter can catch" with scenarios {
+  with_tool(() => {
+    write_file("two_groups", "panel 1x4\ngroups 2\nclock 20000000\nsettle 2\nchain 1")
+    write_file("white", concat(["P6 1 4 1\n", List.filled(12, u8(1))]))
+    result = run_command("two_groups white -o views --slices 1 --shutter 100000")
+    expect result.stdout.ends_with("gets at least 0% of its light\n")
+    (black, white) = ([u8(0); 3], [u8(255); 3])
+    expect read_file_bytes("views/eye-0001.png") == tiny_png(concat([white, white, white, white]))
+    expect read_file_bytes("views/camera-0001.png")
+      == tiny_png(concat([black, white, black, white]))
   })
 }
 

@@ -1,8 +1,9 @@
 // Words what the command prints.
-import ./schedule { Schedule }
+import ./bands { Band }
+import ./schedule { Hertz, Schedule }
 import ./wiring { Wiring }
 
-pub fn describe(wiring: Wiring, plan: Schedule) -> Text {
+pub fn describe(wiring: Wiring, plan: Schedule, shutter: Hertz, band: Band) -> Text {
   hardware = wiring.hardware
   panels = wiring.chain.size.with_noun("panel")
   groups = hardware.groups.with_noun("row group")
@@ -11,6 +12,7 @@ pub fn describe(wiring: Wiring, plan: Schedule) -> Text {
     depth     {plan.depth.with_noun("bit")}, with the top plane in {plan.slices.with_noun("slice")}
     refresh   {refresh_rate(plan)}, {ticks(plan.frame_ticks)} a frame
     light     {ticks(plan.unit)} a step, and {ticks(plan.full_ticks())} a frame at full value
+    camera    at 1/{shutter} s, every row of a white picture gets at least {band.percent}% of its light
 
     """
 }

@@ -1,0 +1,47 @@
+import ./lights
+import ./ppm
+import ./schedule { Hardware }
+import ./show { View }
+import ./signals { Timing }
+import ./wiring
+
+type Small = Int where 1 <= it <= 4
+type Shutter = Int where 1 <= it <= 400
+
+test "it finds the worst of the photos taken at every tick" (
+  groups: Small,
+  depth: Small,
+  settle: Small,
+  length: Shutter,
+) {
+  banner = wiring.parse("panel 9x{2 * groups}\ngroups {groups}\nclock 1\nsettle {settle}\nchain 1")
+  white = concat(["P6 9 {2 * groups} 1\n", List.filled(54 * groups, u8(1))])
+  plan = Schedule.new(banner.hardware, depth, 2)
+  views = List.filled_by(plan.frame_ticks, delay => View { name: "", delay, length: u32(length) })
+  var darkest_at = List.filled(views.size, 0)
+  show.play(ppm.parse(white), lights.sample_positions(banner), plan, 1, views, shot => {
+    darkest_at[shot.view] = shot.exposure.lit_ticks.min() else panic("there are lights")
+  })
+
+  band = darkest(plan, u32(length))
+  expect darkest_at.min() == darkest_at[band.delay]
+  expect band.percent
+    == 100 * darkest_at[band.delay] * plan.frame_ticks / (length * plan.full_ticks())
+}
+
+const club = Hardware { groups: 8, clock: 20_000_000, timing: Timing { load: 256, settle: 8 } }
+
+test "at 1/1000 s, whole flashes leave rows black, and sliced ones don't" {
+  expect darkest(Schedule.new(club, 13, 1), 20_000).percent == 0
+  expect darkest(Schedule.new(club, 13, none), 20_000).percent >= 80
+}
+
+test "a shutter that's open for a quarter of a frame always finds every row lit" {
+  plan = Schedule.new(club, each(6..=16), none)
+  expect darkest(plan, u32(plan.frame_ticks / 4)).percent >= 40
+}
+
+test "a shutter that's open for whole frames sees no band" {
+  plan = Schedule.new(club, 11, none)
+  expect darkest(plan, u32(each(1, 3) * plan.frame_ticks)).percent == 100
+}
