@@ -1,0 +1,72 @@
+#!/usr/bin/env python3
+# Runs the built program, $PROGRAM, and reads its PNG files back with zlib.
+import os
+import random
+import struct
+import subprocess
+import zlib
+from pathlib import Path
+
+examples = Path(__file__).resolve().parent.parent / "examples"
+
+
+def banner(*arguments):
+    return subprocess.check_output([os.environ["PROGRAM"], *map(str, arguments)], text=True)
+
+
+def png_rows(path):
+    file = Path(path).read_bytes()
+    assert file[:8] == b"\x89PNG\r\n\x1a\n"
+    chunks, at = {}, 8
+    while at < len(file):
+        end = at + 8 + int.from_bytes(file[at : at + 4], "big")
+        assert zlib.crc32(file[at + 4 : end]) == int.from_bytes(file[end : end + 4], "big")
+        chunks.setdefault(file[at + 4 : at + 8], []).append(file[at + 8 : end])
+        at = end + 4
+
+    width, height = struct.unpack(">II", chunks[b"IHDR"][0][:8])
+    data, stride = zlib.decompress(b"".join(chunks[b"IDAT"])), 1 + 3 * width
+    assert len(data) == stride * height and not any(data[::stride])
+    return [data[start + 1 : start + stride] for start in range(0, len(data), stride)]
+
+
+def black_rows(path):
+    return sum(not any(row) for row in png_rows(path))
+
+
+def the_example_has_bands_only_if_it_is_not_sliced():
+    club = [examples / "club.wiring", examples / "club.ppm"]
+    assert "242.66 Hz" in banner(*club, "--out", "sliced")
+    assert b"".join(png_rows("sliced/eye-0002.png")) == club[1].read_bytes()[-128 * 32 * 3 :]
+    assert black_rows("sliced/camera-0001.png") == black_rows("sliced/camera-0002.png") == 0
+
+    banner(*club, "--out", "whole", "--slices", 1)
+    assert png_rows("whole/eye-0002.png") == png_rows("sliced/eye-0002.png")
+    assert black_rows("whole/camera-0002.png") > 0
+
+
+def a_huge_banner_shows_its_pictures_exactly():
+    # 1,024 panels make 2048 by 1024 pixels, which no real clock could refresh.
+    lines = ["panel 64x32", "groups 16", "zigzag 8", "colors gbr", "clock 4000000000", "settle 9"]
+    for row in range(32):
+        lines.append("chain " + " ".join(f"{32 * row + n + 1}{'u' * (row % 2)}" for n in range(32)))
+
+    Path("huge.wiring").write_text("\n".join(lines))
+    rasters = [random.Random(seed).randbytes(2048 * 1024 * 3) for seed in range(3)]
+    Path("huge.ppm").write_bytes(b"".join(b"P6 2048 1024 255\n" + raster for raster in rasters))
+    assert "16 bits" in banner("huge.wiring", "huge.ppm", "--out", "huge", "--refresh", 100)
+    for number, raster in enumerate(rasters, 1):
+        assert b"".join(png_rows(f"huge/eye-{number:04}.png")) == raster
+
+
+def a_row_can_span_several_deflate_blocks():
+    Path("wide.wiring").write_text("panel 30000x2\ngroups 1\nclock 200000000\nsettle 0\nchain 1")
+    raster = random.Random(0).randbytes(30000 * 2 * 3)
+    Path("wide.ppm").write_bytes(b"P6 30000 2 255\n" + raster)
+    banner("wide.wiring", "wide.ppm", "--out", "wide")
+    assert b"".join(png_rows("wide/eye-0001.png")) == raster
+
+
+the_example_has_bands_only_if_it_is_not_sliced()
+a_huge_banner_shows_its_pictures_exactly()
+a_row_can_span_several_deflate_blocks()
