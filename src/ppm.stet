@@ -1,4 +1,5 @@
 // Reads pictures in the binary PPM format (P6). A file can hold several, one after another.
+must not panic
 
 // The samples are sRGB, as red, green and blue for each pixel, across and then down.
 pub type Picture {
@@ -7,6 +8,7 @@ pub type Picture {
   pub readonly max_sample: MaxSample,
   pub readonly raster: [u8],  // a byte for each sample, or two if `max_sample` needs them
 }
+  claim @raster.size == @width * @height * if @max_sample < 256 { 3 } else { 6 }
 
 pub type MaxSample = Int where 1 <= it <= 65_535
 
@@ -22,19 +24,32 @@ const digits = ascii_set("0123456789")
 
 // Returns one picture or more.
 pub fn parse(file: [u8]) -> List<Picture> {
+  claim terminates
+
   var pictures = List<Picture>(), at: Size = 0
   loop {
+    decreases file.size - at
+
     pictures.push(read_picture(file, edit at))
     at = file.skip(at, spaces)
     if at == file.size { return pictures }
   }
 }
 
+fn Picture.sample_count(self) -> Size {
+  if @max_sample < 256 { @raster.size } else { @raster.size / 2 }
+}
+
 pub fn Picture.sample(self, position: Int) -> u16 {
+  require 0 <= position < @sample_count()
+
   if @max_sample < 256 { @raster[position] } else { @raster.load_be16(2 * position) }
 }
 
 fn read_picture(file: [u8], edit at: Size) -> Picture {
+  require at <= file.size
+  claim if succeeds { old at < at <= file.size }
+
   if not file[at..].starts_with("P6") { fail BadPicture.not_ppm }
   at += 2
   width = read_number(file, edit at)
@@ -53,7 +68,7 @@ fn read_picture(file: [u8], edit at: Size) -> Picture {
 
   picture = Picture { width, height, max_sample, raster }
   can_exceed = max_sample != 255 and max_sample != 65_535
-  if can_exceed and (3 * width * height).any_below(i => picture.sample(i) > max_sample) {
+  if can_exceed and picture.sample_count().any_below(i => picture.sample(i) > max_sample) {
     fail BadPicture.sample_too_large
   }
 
@@ -62,7 +77,12 @@ fn read_picture(file: [u8], edit at: Size) -> Picture {
 
 // Reads a number above 0, after any spaces and comments.
 fn read_number(file: [u8], edit at: Size) -> Size {
+  require at <= file.size
+  claim old at <= at <= file.size
+
   loop {
+    decreases file.size - at
+
     at = file.skip(at, spaces)
     if file.get(at) != '#' { break }
     skip_comment(file, edit at)
