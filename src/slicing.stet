@@ -42,6 +42,7 @@ spec fn sweep_units(frame: [Sweep], value: Int) -> Int {
 pub fn flashes(depth: Depth, longest: Plane, groups: GroupCount, unit: u32) -> List<Flash> {
   require longest < depth
   claim every flash in result { flash.plane < depth and flash.group < groups }
+  claim every flash in result { flash.ticks <= (1 << longest) * unit }
   claim every lit in 0..groups {
     every value in 0..1 << depth { flash_ticks(result, lit, value) == value * unit }
   }
@@ -79,7 +80,7 @@ pub fn flashes(depth: Depth, longest: Plane, groups: GroupCount, unit: u32) -> L
 
 fn sweeps(depth: Depth, longest: Plane) -> List<Sweep> {
   require longest < depth
-  claim every sweep in result { sweep.plane < depth }
+  claim every sweep in result { sweep.plane < depth and sweep.units <= 1 << longest }
   claim every value in 0..1 << depth { sweep_units(result, value) == value }
 
   var frame = List<Sweep>()
