@@ -3,6 +3,8 @@ import ./schedule { Hardware, Hertz }
 import ./signals { Timing }
 import ./slicing { GroupCount, max_groups }
 
+const byte_order_mark = "\u{feff}"  // Some editors begin a file with this.
+
 type Side = Int where 1 <= it <= 65_535
 
 // Where a panel hangs in the banner, counted in panels from the top left.
@@ -36,7 +38,7 @@ type Draft {
 
 pub fn parse(text: Str) -> Wiring {
   var draft = Draft {}, seen = Set<Text>()
-  for index, line in text.lines() {
+  for index, line in text.trim_prefix(byte_order_mark).lines() {
     words = line.cut('#').0.words().list()
     name = words.first() else continue
     if seen.has(name) and name != "chain" {

@@ -15,6 +15,8 @@ test "a chain that snakes back upside down" {
     == [(1, 0, false), (0, 0, false), (0, 1, true), (1, 1, true)]
 }
 
+test "a byte-order mark is ignored" { expect complaint("\u{feff}{panels}chain 1") == "accepted" }
+
 test "a bad line is named" {
   expect complaint("\nsize 3")
     == "line 2: expected panel, groups, clock, settle, zigzag, colors or chain"
