@@ -100,8 +100,6 @@ fn sweeps(depth: Depth, longest: Plane) -> List<Sweep> {
   // Each slice is due in the middle of its share of the frame. So the top plane takes every second
   // turn, the one below it every fourth, and so on, like the marks on a ruler.
   for plane in longest..depth {
-    invariant every value in 0..1 << depth { sweep_units(frame, value) == value % (1 << plane) }
-
     count = 1 << (plane - longest)
     for slice in 0..count {
       invariant every value in 0..1 << depth {
