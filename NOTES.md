@@ -16,5 +16,24 @@
    another row's bits.
 3. No torn pictures: a picture changes only between frames.
 4. The banner refreshes at least as fast as I asked, at the greatest color depth that can.
-5. The longest flashes are sliced and spread through the frame, so a fast shutter finds no dark band.
+5. The longest flashes are sliced and spread through the frame, to avoid dark bands on camera.
 6. Each pixel comes out on the light where it belongs, in its own color, however the panels are wired.
+
+## Other rules
+- Samples are sRGB. A light's value is the nearest to its amount of light, with no dithering.
+- Unless `--slices` is given, a slice is the shortest plane that lasts as long as a load, but the top
+  plane is cut into at least four. No plane is cut finer than plane 0, so a low depth may get fewer.
+- If every flash would be shorter than a load, all are lengthened by one whole factor to fill it.
+- Selecting a group and latching each take one blanked tick. A sweep visits the groups in
+  bit-reversed order.
+- The first word of a load ends up at the left edge of the last panel, if that's upright. A zigzag
+  begins on the group's highest row.
+- Picture n, counted from 0, is due n / fps seconds in, and appears with the first frame that begins
+  then or later. None is skipped, so if `--fps` is above the refresh rate, each gets one frame.
+- The shutter's time is rounded down to whole ticks, and refused if that leaves none. It opens in a
+  picture's first frame, and a slow one also catches the pictures that follow.
+- In both views, white is the average light of a light at full value, however dim the banner is.
+- The refresh rate and the camera's percentage are rounded down.
+- All the input is checked before any view is written. A view replaces a file of its name, and other
+  files in the folder stay, including an earlier run's views of further pictures.
+- A panel's sides and `settle` go up to 65,535, and a banner has fewer than 2^32 lights.

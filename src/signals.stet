@@ -2,9 +2,9 @@
 //
 // A tick is one pulse of the shift clock. For each flash, the driver does this:
 //
-//   shift clock   | load this flash's bits .................. |       |
-//   output        | the flash before shines | blanked .................| this flash shines
-//   address       | the group before ...... | select | settle |       |
+//   shift clock   | loads this flash's bits                   |       |
+//   output        | the flash before shines | blanked                 | this flash shines
+//   address       | the group before        | select | settle |       |
 //   latch         |                                           | latch |
 //
 // A frame begins and ends blanked, with no load under way, so each frame can have its own picture.
