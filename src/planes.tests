@@ -1,3 +1,4 @@
+import random
 import ./samples { Shape }
 
 test "values count light, so half of sRGB's range is about a fifth" {
@@ -13,14 +14,50 @@ test "black is off, white is full, and a brighter sample is never dimmer" {
   expect values.first() == 0 and values.last() == u16((1 << depth) - 1) and values.is_sorted()
 }
 
-test "each bit of each light's value is on its line of its word" (shape: Shape, depth: Depth) {
+// Whether a sample gives at least this much light, by the sRGB standard. A power of 2.4 is compared
+// as a twelfth power with a fifth, so this shares nothing with srgb.stet.
+fn gives_at_least(sample: Int, max_sample: Int, light: F64) -> Bool {
+  if 100_000 * sample <= 4045 * max_sample {
+    return F64(100 * sample) / F64(1292 * max_sample) >= light
+  }
+
+  (F64(1000 * sample + 55 * max_sample) / F64(1055 * max_sample)).powi(12) >= light.powi(5)
+}
+
+test "each sample gets the value that's nearest to its light" {
+  half = 0.500_000_001  // A tie may go either way.
+  for max_sample in List.filled_by(257, at => at + 1) + [1023, 4095, 65_535] {
+    for depth in 1..=16 {
+      full = F64((1 << depth) - 1)
+      for sample, value in quantized_values(max_sample, depth) {
+        expect gives_at_least(sample, max_sample, (F64(value) - half) / full)
+        expect not gives_at_least(sample, max_sample, (F64(value) + half) / full)
+      }
+    }
+  }
+}
+
+test "each bit of each light's value is on its line of its word" (
+  shape: Shape,
+  depth: Depth,
+  max_sample: MaxSample,
+) {
   banner = samples.wire(shape)
-  file = samples.noise(banner, shape.seed)
+  var rng = random.new(shape.seed)
+  written = List.filled_by(3 * banner.width * banner.height, _ => {
+    u16((rng.below(max_sample + 65) - 32).clamp(0, max_sample))
+  })
+
+  var file = copy "P6 {banner.width} {banner.height} {max_sample}\n".bytes
+  for sample in written {
+    if max_sample < 256 { file.push(u8(sample)) } else { file.put_be16(sample) }
+  }
+
   picture = ppm.parse(file)[0]
   positions = lights.sample_positions(banner)
   planes = split(picture, positions, banner.hardware, depth)
 
-  value_of = quantized_values(255, depth)
+  value_of = quantized_values(max_sample, depth)
   size = Int(banner.hardware.timing.load)
   for light, position in positions {
     var value = 0
@@ -29,6 +66,6 @@ test "each bit of each light's value is on its line of its word" (shape: Shape, 
       value += Int((word >> (light / size % 6)) & 1) << plane
     }
 
-    expect value == value_of[picture.raster[position]]
+    expect value == value_of[written[position]]
   }
 }

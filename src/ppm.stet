@@ -40,8 +40,15 @@ fn Picture.sample_count(self) -> Size {
   if @max_sample < 256 { @raster.size } else { @raster.size / 2 }
 }
 
+// The format's own rule. A wide sample has its high byte first.
+pub spec fn Picture.sample_at(self, position: Int) -> Int {
+  size = if @max_sample < 256 { 1 } else { 2 }
+  big_endian(@raster.slice(size * position, size * position + size) else [])
+}
+
 pub fn Picture.sample(self, position: Int) -> u16 {
   require 0 <= position < @sample_count()
+  claim result == @sample_at(position)
 
   if @max_sample < 256 { @raster[position] } else { @raster.load_be16(2 * position) }
 }
