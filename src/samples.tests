@@ -15,24 +15,32 @@ pub data Shape {
   seed: u8,  // decides the order of the panels and the colors, and which panels are upside down
 }
 
-pub fn wire(shape: Shape) -> Wiring {
+// What a shape's seed decides. The panels go across and then down, each with its number in the
+// chain and whether it's upside down.
+pub data Layout { panels: List<(Int, Bool)>, colors: Text }
+
+pub fn layout(shape: Shape) -> Layout {
   var rng = random.new(shape.seed)
   var numbers = List.filled_by(shape.columns * shape.rows, at => at + 1)
   var colors: List<Str> = ["r", "g", "b"]
   rng.shuffle(edit numbers)
   rng.shuffle(edit colors)
+  Layout { panels: numbers.map(number => (number, rng.below(2) != 0)), colors: colors.join("") }
+}
 
+pub fn wire(shape: Shape) -> Wiring {
+  drawn = layout(shape)
   var text = """
     panel {shape.zigzag * shape.zigzags_across}x{2 * shape.groups * shape.rows_in_a_group}
     groups {shape.groups}
     zigzag {shape.zigzag}
-    colors {colors.join("")}
+    colors {drawn.colors}
     settle {shape.settle}
     clock 1000000
     """
-  for at, number in numbers {
+  for at, (number, is_upside_down) in drawn.panels {
     if at % shape.columns == 0 { text.add("\nchain") }
-    text.add(if rng.below(2) == 0 { " {number}" } else { " {number}u" })
+    text.add(if is_upside_down { " {number}u" } else { " {number}" })
   }
 
   wiring.parse(text)

@@ -20,6 +20,17 @@ pub type Wiring {
   pub readonly chain: List<Place>,  // beginning at the controller
   pub readonly hardware: Hardware,
 }
+  // The panels cover the banner, with no gap and no overlap.
+  claim @width * @height == @chain.size * @panel_width * @panel_height
+  claim every place in @chain {
+    (place.column + 1) * @panel_width <= @width and (place.row + 1) * @panel_height <= @height
+  }
+  claim @chain.all_distinct(place => (place.column, place.row))
+  claim every color in 0..3 { @colors.has(u8(color)) }
+
+  // A load has a word for each pixel that a group lights in the panels' upper halves.
+  claim @panel_width % @zigzag == 0 and @panel_height % (2 * @hardware.groups) == 0
+  claim 2 * @hardware.groups * @hardware.timing.load == @width * @height
 
 pub data BadWiring { message: Text }
 
@@ -36,9 +47,29 @@ type Draft {
   places: Map<Int, Place> = Map(),  // by the panel's number
 }
 
+// Whether the panels so far fill their rows, each in a place of its own.
+spec fn Draft.is_sound(self) -> Bool {
+  fills(@places, @columns, @rows, 0) and every color in 0..3 { @colors.has(u8(color)) }
+}
+
+// Whether there's one panel at each place in these rows, and at the first few of the next.
+spec fn fills(places: Map<Int, Place>, columns: Int, rows: Int, more: Int) -> Bool {
+  places.size == rows * columns + more
+    and every _, place in places {
+      place.column < columns and (place.row < rows or (place.row == rows and place.column < more))
+    }
+    and every a, first in places {
+      every b, second in places {
+        a == b or first.column != second.column or first.row != second.row
+      }
+    }
+}
+
 pub fn parse(text: Str) -> Wiring {
   var draft = Draft {}, seen = Set<Text>()
   for index, line in text.trim_prefix(byte_order_mark).lines() {
+    invariant draft.is_sound()
+
     words = line.cut('#').0.words().list()
     name = words.first() else continue
     if seen.has(name) and name != "chain" {
@@ -55,6 +86,9 @@ pub fn parse(text: Str) -> Wiring {
 }
 
 fn Draft.read(edit self, name: Str, values: [Str]) {
+  proved require @is_sound()
+  claim if succeeds { @is_sound() }
+
   value = if values is [only] { only } else { "" }
   match name {
     "panel" => @panel = parse_size(value) else fail needs(name, "a size, such as 32x16")
@@ -71,12 +105,17 @@ fn Draft.read(edit self, name: Str, values: [Str]) {
 }
 
 fn Draft.read_chain(edit self, panels: [Str]) {
+  proved require @is_sound()
+  claim if succeeds { @is_sound() }
+
   if @rows == 0 { @columns = panels.size }
   if panels.is_empty() or panels.size != @columns {
     fail needs("chain", "one or more panels, and as many in each line")
   }
 
   for column, word in panels {
+    invariant fills(@places, @columns, @rows, column)
+
     panel = word.trim_suffix("u").parse_digits(10)
       else fail needs("chain", "panel numbers, such as 3, or 3u for one that's upside down")
     if @places.has(panel) { fail BadWiring { message: "panel {panel} is given twice" } }
@@ -87,6 +126,8 @@ fn Draft.read_chain(edit self, panels: [Str]) {
 }
 
 fn Draft.finish(self) -> Wiring {
+  proved require @is_sound()
+
   (panel_width, panel_height) = @panel else fail missing("panel")
   groups = @groups else fail missing("groups")
   clock = @clock else fail missing("clock")
@@ -99,6 +140,9 @@ fn Draft.finish(self) -> Wiring {
 
   var chain = List<Place>()
   for panel in 1..=@places.size {
+    invariant chain.size == panel - 1
+    invariant every at, place in chain { @places.get(at + 1) == place }
+
     chain.push(@places.get(panel) else fail BadWiring { message: "the chain has no panel {panel}" })
   }
 
@@ -109,6 +153,7 @@ fn Draft.finish(self) -> Wiring {
 
   width = @columns * panel_width
   height = @rows * panel_height
+  proof quotient_bound(width * height, 2 * groups, width * @rows * (panel_height / (2 * groups)))
   timing = Timing { load: u32(width * height / (2 * groups)), settle }
   hardware = Hardware { groups, clock, timing }
   Wiring { width, height, panel_width, panel_height, zigzag, colors: @colors, chain, hardware }
@@ -125,6 +170,10 @@ fn parse_size(value: Str) -> (Side, Side)? {
 }
 
 fn parse_colors(value: Str) -> [u8; 3]? {
+  claim if result is some(found) {
+    every color in 0..3 { found.has(u8(color)) }
+  }
+
   if value.bytes.sorted() != "bgr".bytes { return none }
   var colors = [u8(0); 3]
   for line, letter in value.bytes { colors[line] = u8(try "rgb".find(letter)) }

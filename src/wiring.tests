@@ -1,3 +1,5 @@
+import ./samples { Shape }
+
 const panels = "panel 32x16\ngroups 8\nclock 20000000\nsettle 8\n"
 
 fn complaint(text: Str) -> Text {
@@ -13,6 +15,32 @@ test "a chain that snakes back upside down" {
     == Hardware { groups: 8, clock: 20_000_000, timing: Timing { load: 128, settle: 8 } }
   expect wiring.chain.map(place => (place.column, place.row, place.is_upside_down))
     == [(1, 0, false), (0, 0, false), (0, 1, true), (1, 1, true)]
+}
+
+test "a banner is read as it was written" (shape: Shape) {
+  wiring = samples.wire(shape)
+  written = samples.layout(shape)
+  expect wiring.panel_width == shape.zigzag * shape.zigzags_across
+  expect wiring.panel_height == 2 * shape.groups * shape.rows_in_a_group
+  expect wiring.width == shape.columns * wiring.panel_width
+  expect (wiring.zigzag, wiring.hardware.groups) == (shape.zigzag, shape.groups)
+  expect wiring.hardware.timing.settle == shape.settle
+  expect wiring.colors.map(color => "rgb"[color]) == written.colors.bytes
+  expect wiring.chain.size == written.panels.size
+  for at, (number, is_upside_down) in written.panels {
+    expect wiring.chain[number - 1]
+      == Place { column: at % shape.columns, row: at / shape.columns, is_upside_down }
+  }
+}
+
+test "a long chain of large panels, at each setting's limit" {
+  numbers = List.filled_by(300, at => "{300 - at}u").join(" ")
+  wiring = parse("panel 65535x64\ngroups 32\nclock 4000000000\nsettle 65535\nchain {numbers}")
+  expect (wiring.width, wiring.height, wiring.zigzag) == (300 * 65_535, 64, 65_535)
+  timing = Timing { load: 300 * 65_535, settle: 65_535 }
+  expect wiring.hardware == Hardware { groups: 32, clock: 4_000_000_000, timing }
+  expect wiring.chain
+    == List.filled_by(300, at => Place { column: 299 - at, row: 0, is_upside_down: true })
 }
 
 test "a byte-order mark is ignored" { expect complaint("\u{feff}{panels}chain 1") == "accepted" }
