@@ -10,33 +10,101 @@
 import ./schedule { Hardware }
 import ./wiring { Wiring }
 
+part proofs/lights
+
 pub const lines = 6
 
 pub fn count(hardware: Hardware) -> Size { hardware.groups * lines * hardware.timing.load }
 
+// The light at a pixel of a panel, on one of its half's three data lines. The panel is counted from
+// the controller, and the pixel from the panel's top left as it hangs.
+spec fn light_at(
+  wiring: Wiring,
+  panel: Int,
+  is_upside_down: Bool,
+  x: Int,
+  y: Int,
+  line: Int,
+) -> Int {
+  (groups, zigzag) = (wiring.hardware.groups, wiring.zigzag)
+  half = wiring.panel_height / 2
+  column = if is_upside_down { wiring.panel_width - 1 - x } else { x }
+  row = if is_upside_down { wiring.panel_height - 1 - y } else { y }
+  (in_half, data_line) = if row < half { (row, line) } else { (row - half, 3 + line) }
+
+  zigzags_before = (wiring.chain.size - 1 - panel) * (wiring.panel_width / zigzag) + column / zigzag
+  word = (zigzags_before * (half / groups) + in_half / groups) * zigzag + column % zigzag
+  ((in_half % groups) * 6 + data_line) * wiring.hardware.timing.load + word
+}
+
+// Whether each color of each pixel is shown by the light that's there, and there are no others.
+pub spec fn is_map_of(positions: [u32], wiring: Wiring) -> Bool {
+  positions.size == 3 * wiring.width * wiring.height and every panel, place in wiring.chain {
+    every y in 0..wiring.panel_height {
+      every x in 0..wiring.panel_width {
+        every line in 0..3 {
+          across = place.column * wiring.panel_width + x
+          down = place.row * wiring.panel_height + y
+          positions.get(light_at(wiring, panel, place.is_upside_down, x, y, line)) is some(position)
+            and position == 3 * (down * wiring.width + across) + wiring.colors[line]
+        }
+      }
+    }
+  }
+}
+
 // Returns each light's position among a picture's samples, which is `3 * (y * width + x) + color`.
 pub fn sample_positions(wiring: Wiring) -> List<u32> {
-  groups = wiring.hardware.groups
+  claim is_map_of(result, wiring)
+
   var positions = List<u32>()
   positions.reserve(count(wiring.hardware))
-  for group in 0..groups {
+  for group in 0..wiring.hardware.groups {
+    invariant has_lines(positions, wiring, group * lines)
+
     for line in 0..lines {
+      invariant has_lines(positions, wiring, group * lines + line)
+
       color = wiring.colors[line % 3]
       first_row = (line / 3) * (wiring.panel_height / 2) + group
-      each_pixel(wiring, first_row, pixel => positions.push(u32(3 * pixel + color)))
+      spec earlier = positions
+      add_line(wiring, first_row, color, edit positions)
+      proof one_more_line(earlier, positions, wiring, group, line)
     }
   }
 
+  proof all_lines_make_the_map(positions, wiring)
   positions
 }
 
-// Visits the pixels on one data line of one group, in the order in which their bits are shifted.
-fn each_pixel(wiring: Wiring, first_row: Int, visit: fn(Int)) {
-  groups = wiring.hardware.groups
-  for place in reverse wiring.chain {
-    for left in 0..wiring.panel_width by wiring.zigzag {
-      for row in first_row..first_row + wiring.panel_height / 2 by groups {
-        for column in left..left + wiring.zigzag {
+// Adds the lights on one data line of one group, in the order in which their bits are shifted.
+fn add_line(wiring: Wiring, first_row: Int, color: u8, edit positions: List<u32>) {
+  claim positions.size == old positions.size + wiring.hardware.timing.load
+  claim has_words(old positions, positions, wiring, first_row, color)
+
+  (groups, zigzag) = (wiring.hardware.groups, wiring.zigzag)
+  runs = wiring.panel_width / zigzag        // zigzags across a panel
+  folds = wiring.panel_height / 2 / groups  // a group's rows in each half
+  for passed in 0..wiring.chain.size {
+    invariant positions.size == old positions.size + passed * runs * folds * zigzag
+    invariant has_words(old positions, positions, wiring, first_row, color)
+
+    place = wiring.chain[wiring.chain.size - 1 - passed]
+    for run in 0..runs {
+      invariant positions.size == old positions.size + (passed * runs + run) * folds * zigzag
+      invariant has_words(old positions, positions, wiring, first_row, color)
+
+      for fold in 0..folds {
+        spec strokes = (passed * runs + run) * folds + fold
+
+        invariant positions.size == old positions.size + strokes * zigzag
+        invariant has_words(old positions, positions, wiring, first_row, color)
+
+        for step in 0..zigzag {
+          invariant positions.size == old positions.size + strokes * zigzag + step
+          invariant has_words(old positions, positions, wiring, first_row, color)
+
+          (column, row) = (run * zigzag + step, first_row + fold * groups)
           (x, y) = if place.is_upside_down {
             (wiring.panel_width - 1 - column, wiring.panel_height - 1 - row)
           } else {
@@ -44,9 +112,13 @@ fn each_pixel(wiring: Wiring, first_row: Int, visit: fn(Int)) {
           }
 
           banner_row = place.row * wiring.panel_height + y
-          visit(banner_row * wiring.width + place.column * wiring.panel_width + x)
+          pixel = banner_row * wiring.width + place.column * wiring.panel_width + x
+          proof word_splits(wiring, first_row, passed, run, fold, step)
+          positions.push(u32(3 * pixel + color))
         }
       }
     }
   }
+
+  proof words_in_a_load(wiring)
 }

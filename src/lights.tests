@@ -1,3 +1,6 @@
+import ./panels { Panels }
+import ./planes
+import ./ppm
 import ./samples { Shape }
 
 fn positions_for(text: Str) -> List<u32> {
@@ -54,4 +57,50 @@ test "each color of each pixel has its own light" (shape: Shape) {
     expect positions[plain_light(banner, at / 3 % banner.width, at / 3 / banner.width, at % 3)]
       == at
   }
+}
+
+// The pixels of a group's upper half, as the cable reaches them, with the pixel that the same word
+// lights in the lower half. This is built from the shape, and doesn't use the wiring that was read.
+fn along_the_cable(shape: Shape, group: Int) -> List<[Int; 2]> {
+  (width, half) = (shape.zigzag * shape.zigzags_across, shape.groups * shape.rows_in_a_group)
+  hung = samples.layout(shape).panels
+  var cells = List<[Int; 2]>()
+  for number in 1..=hung.size {
+    at = hung.find_where(panel => panel.0 == number) else panic("each panel hangs somewhere")
+    corner = (at / shape.columns * 2 * half * shape.columns + at % shape.columns) * width
+    var pixels =
+      List.filled_by(2 * half * width, n => corner + n / width * shape.columns * width + n % width)
+    if hung[at].1 { pixels.reverse() }
+
+    // The data enters an upright panel at its bottom right.
+    upper = List.filled_by(half * width, n => n).filter(n => n / width % shape.groups == group)
+    for n in reverse upper.sorted_by(n => n % width / shape.zigzag) {
+      cells.push([pixels[n], pixels[n + half * width]])
+    }
+  }
+
+  cells
+}
+
+test "the words that are latched paint the picture on the real panels" (shape: Shape) {
+  banner = samples.wire(shape)
+  raster = samples.noise(banner, shape.seed)
+    .last_items(3 * banner.width * banner.height)
+    .map(sample => sample % 2)
+  file = concat(["P6 {banner.width} {banner.height} 1\n", raster])
+  bits = planes.split(ppm.parse(file)[0], sample_positions(banner), banner.hardware, 1)
+
+  colors =
+    samples.layout(shape).colors.bytes.map(letter => "rgb".find(letter) else panic("a color"))
+  var painted = List.filled(raster.size, u8(0)), chain = Panels.new(banner.hardware.timing)
+  chain.play(schedule.Schedule.new(banner.hardware, 1, 1).signals, bits, (glow, words) => {
+    for passed, halves in along_the_cable(shape, glow.group) {
+      word = words[words.size - 1 - passed]
+      for line in 0..6 {
+        painted[3 * halves[line / 3] + colors[line % 3]] += (word >> line) & 1
+      }
+    }
+  })
+
+  expect painted == raster
 }
