@@ -1,4 +1,5 @@
 // Chooses the color depth, and with it the schedule that every frame follows.
+import ./budget
 import ./pins { duration, ends_at_rest, has_no_ghosts, lit_ticks }
 import ./signals { Signal, Timing }
 import ./slicing { Depth, GroupCount, Plane, max_depth }
@@ -31,14 +32,36 @@ pub type Schedule {
   claim ends_at_rest(@signals, @hardware.timing)
   claim @frame_ticks == @signals.sum(signal => duration(signal))
 
+// The plane whose length a slice has. It's the shortest that makes no more slices than the user
+// asked for. Otherwise it's the shortest that lasts as long as a load, or makes only four slices.
+spec fn slice_plane(depth: Depth, slices: Slices?, timing: Timing) -> Int {
+  claim 0 <= result < depth
+
+  range_list(0, depth).find_where(plane => will_do(plane, depth, slices, timing)) else depth - 1
+}
+
+spec fn will_do(plane: Int, depth: Depth, slices: Slices?, timing: Timing) -> Bool {
+  if not (0 <= plane < depth) { return false }
+  count = 1 << (depth - 1 - plane)
+  if slices is some(asked) { count <= asked } else { 1 << plane >= timing.load or count <= 4 }
+}
+
+// The greatest unit at which a slice, the select and the settling still fit in a load, or else 1.
+spec fn filling_unit(depth: Depth, slices: Slices?, timing: Timing) -> Int {
+  max((Int(timing.load) - 1 - timing.settle) / (1 << slice_plane(depth, slices, timing)), 1)
+}
+
+// The ticks that a frame of this depth needs.
+pub spec fn needed_ticks(hardware: Hardware, depth: Depth, slices: Slices?) -> Int {
+  timing = hardware.timing
+  longest = slice_plane(depth, slices, timing)
+  budget.frame_ticks(hardware.groups, depth, longest, filling_unit(depth, slices, timing), timing)
+}
+
 // Returns the schedule of greatest depth that refreshes at least this often, if there is one.
 pub fn deepest(hardware: Hardware, refresh: Hertz, slices: Slices?) -> Schedule? {
-  claim if result is some(kept) { kept.hardware == hardware and is_fast_enough(kept, refresh) }
-  claim every deeper in 1..=max_depth {
-    if deeper > (result?.depth else 0) {
-      not is_fast_enough(Schedule.new(hardware, deeper, slices), refresh)
-    }
-  }
+  claim if result is some(kept) { is_deepest(kept, hardware, refresh, slices) }
+  claim if result is none { is_too_slow_above(0, hardware, refresh, slices) }
 
   for depth in reverse 1..=max_depth {
     schedule = Schedule.new(hardware, depth, slices)
@@ -48,13 +71,36 @@ pub fn deepest(hardware: Hardware, refresh: Hertz, slices: Slices?) -> Schedule?
   none
 }
 
-// Whether this many frames fit in a second.
-spec fn is_fast_enough(schedule: Schedule, refresh: Int) -> Bool {
-  refresh * schedule.frame_ticks <= schedule.hardware.clock
+// Whether this many of the schedule's frames fit in a second, and those of no greater depth would.
+pub spec fn is_deepest(kept: Schedule, hardware: Hardware, refresh: Int, slices: Slices?) -> Bool {
+  kept.hardware == hardware
+    and kept.is_made_to_order(slices)
+    and refresh * kept.frame_ticks <= hardware.clock
+    and is_too_slow_above(kept.depth, hardware, refresh, slices)
+}
+
+pub spec fn is_too_slow_above(
+  depth: Int,
+  hardware: Hardware,
+  refresh: Int,
+  slices: Slices?,
+) -> Bool {
+  every deeper in 1..=max_depth {
+    if deeper > depth {
+      refresh * needed_ticks(hardware, deeper, slices) > hardware.clock
+    }
+  }
+}
+
+// Whether it's sliced and stretched by the rules above, and takes just the time that it needs.
+spec fn Schedule.is_made_to_order(self, slices: Slices?) -> Bool {
+  @slices == 1 << (@depth - 1 - slice_plane(@depth, slices, @hardware.timing))
+    and @unit == filling_unit(@depth, slices, @hardware.timing)
+    and @frame_ticks == needed_ticks(@hardware, @depth, slices)
 }
 
 pub fn Schedule.new(hardware: Hardware, depth: Depth, slices: Slices?) -> Schedule {
-  claim result.hardware == hardware and result.depth == depth
+  claim result.hardware == hardware and result.depth == depth and result.is_made_to_order(slices)
 
   longest = longest_unsliced(depth, slices, hardware.timing)
   unit = stretched_unit(longest, hardware.timing)
@@ -76,6 +122,8 @@ pub fn Schedule.full_ticks(self) -> Int { ((1 << @depth) - 1) * @unit }
 // Each slice needs a load, but one that lasts as long as a load hides the next. So unless the user
 // says how many, slices are cut down to that length, and the top plane into at least four.
 fn longest_unsliced(depth: Depth, slices: Slices?, timing: Timing) -> Plane {
+  claim result == slice_plane(depth, slices, timing)
+
   top = depth - 1
   if slices is some(count) { return max(top - count.trailing_zeros(), 0) }
   as_long_as_a_load = max(Int(timing.load) - 1, 0).bit_width()
@@ -87,4 +135,25 @@ fn longest_unsliced(depth: Depth, slices: Slices?, timing: Timing) -> Plane {
 fn stretched_unit(longest: Plane, timing: Timing) -> u32 {
   room = Int(timing.load) - 1 - timing.settle
   u32(max(room / (1 << longest), 1))
+}
+
+// Filling the loads with light doesn't slow the banner, but for the last flash, which no load
+// hides.
+pub proof fn stretching_costs_only_the_last_flash(
+  hardware: Hardware,
+  depth: Depth,
+  slices: Slices?,
+) {
+  spec timing = hardware.timing
+  spec longest = slice_plane(depth, slices, timing)
+  spec unit = filling_unit(depth, slices, timing)
+  claim needed_ticks(hardware, depth, slices)
+    == budget.frame_ticks(hardware.groups, depth, longest, 1, timing) + unit - 1
+
+  if unit > 1 {
+    prove (1 << longest) * unit <= Int(timing.load) - 1 - timing.settle
+    prove every planes in 0..longest + 1 {
+      budget.whole_turns(planes, unit, timing) == budget.whole_turns(planes, 1, timing)
+    }
+  }
 }

@@ -14,6 +14,16 @@ test "a depth is kept down to the last tick" {
   expect deepest(Hardware { ..club, clock: 200 * ticks - 1 }, 200, none)?.depth == 12
 }
 
+test "a schedule's length on other hardware, worked by hand" {
+  // Every flash fits in a load. Seven sweeps of slices and two of whole planes end with 247 ticks.
+  long_chain = Hardware { groups: 3, clock: 1, timing: Timing { load: 1000, settle: 9 } }
+  expect Schedule.new(long_chain, 5, none).frame_ticks == 3 * (7 + 2) * 1001 + 247
+
+  // No load is ever waited for, since settling takes longer.
+  slow_rows = Hardware { groups: 2, clock: 1, timing: Timing { load: 4, settle: 50 } }
+  expect Schedule.new(slow_rows, 6, none).frame_ticks == 2 * (63 + (15 + 2) * (1 + 50 + 1))
+}
+
 test "the slowest and the fastest rates" {
   expect deepest(club, 1, none)?.depth == 16
   expect deepest(club, 8_600, none)?.depth == 1

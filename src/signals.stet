@@ -8,8 +8,11 @@
 //   latch         |                                           | latch |
 //
 // A frame begins and ends blanked, with no load under way, so each frame can have its own picture.
-import ./pins { ends_at_rest, has_no_ghosts, is_ready, lit_ticks, pins_after, would_light }
-import ./slicing { Flash, Group, Plane, Ticks, flash_ticks }
+import ./budget { turn }
+import ./pins {
+  duration, ends_at_rest, has_no_ghosts, is_ready, lit_ticks, pins_after, would_light,
+}
+import ./slicing { Flash, Group, Plane, Ticks, flash_ticks, turns }
 
 pub data Timing {
   load: u32,    // the ticks that it takes to fill the chain's shift registers
@@ -41,10 +44,18 @@ pub fn drive(flashes: [Flash], timing: Timing) -> List<Signal> {
     }
   }
 
+  // Each flash takes its turn and no more, and the frame ends as soon as the last has shone.
+  spec last = flashes.last()?.ticks else 0
+  claim result.sum(signal => duration(signal))
+    == turn(0, timing) + turns(flashes, timing) - turn(last, timing) + last
+
   var signals = List<Signal>()
   var owed: Ticks = 0  // how long the bits that are latched have to shine
   for done, flash in flashes {
     invariant has_no_ghosts(signals, timing) and ends_at_rest(signals, timing)
+    invariant owed == (flashes[..done].last()?.ticks else 0)
+    invariant signals.sum(signal => duration(signal)) + turn(owed, timing)
+      == turn(0, timing) + turns(flashes[..done], timing)
     invariant if owed > 0 { is_ready(pins_after(signals, timing)) }
     invariant every group: Int {
       every value: Int {

@@ -2,6 +2,8 @@
 //
 // Plane p is worth 2^p units of light. A sweep shows one plane, or one slice of it, on every row
 // group in turn, and a frame is a series of sweeps.
+import ./budget { group_turns, turn, whole_turns }
+import ./signals { Timing }
 
 pub const max_depth = 16
 pub const max_groups = 32  // The panels have five address lines.
@@ -37,6 +39,14 @@ spec fn sweep_units(frame: [Sweep], value: Int) -> Int {
   frame.sum(sweep => if has_bit(value, sweep.plane) { Int(sweep.units) } else { 0 })
 }
 
+pub spec fn turns(frame: [Flash], timing: Timing) -> Int {
+  frame.sum(flash => turn(flash.ticks, timing))
+}
+
+spec fn sweep_turns(frame: [Sweep], unit: Int, timing: Timing) -> Int {
+  frame.sum(sweep => turn(Int(sweep.units) * unit, timing))
+}
+
 // Returns a frame's flashes in order. No flash is longer than that of the plane `longest`, and the
 // planes above it are cut into slices of that length. A flash of plane 0 lasts `unit` ticks.
 pub fn flashes(depth: Depth, longest: Plane, groups: GroupCount, unit: u32) -> List<Flash> {
@@ -47,10 +57,20 @@ pub fn flashes(depth: Depth, longest: Plane, groups: GroupCount, unit: u32) -> L
     every value in 0..1 << depth { flash_ticks(result, lit, value) == value * unit }
   }
 
+  claim result.last() is some(last) and last.ticks == unit
+  claim every timing: Timing {
+    turns(result, timing) == groups * group_turns(depth, longest, unit, timing)
+  }
+
   order = interleaved(groups)
   series = sweeps(depth, longest)
   var frame = List<Flash>()
   for done, sweep in series {
+    invariant if done > 0 { frame.last()?.ticks == Int(series[done - 1].units) * unit }
+    invariant every timing: Timing {
+      turns(frame, timing) == groups * sweep_turns(series[..done], unit, timing)
+    }
+
     invariant every lit in 0..groups {
       every value in 0..1 << depth {
         flash_ticks(frame, lit, value) == sweep_units(series[..done], value) * unit
@@ -59,6 +79,12 @@ pub fn flashes(depth: Depth, longest: Plane, groups: GroupCount, unit: u32) -> L
 
     spec earlier = frame
     for visited, group in order {
+      invariant if visited > 0 { frame.last()?.ticks == Int(sweep.units) * unit }
+      invariant every timing: Timing {
+        turns(frame, timing)
+          == turns(earlier, timing) + visited * turn(Int(sweep.units) * unit, timing)
+      }
+
       invariant every lit in 0..groups {
         every value in 0..1 << depth {
           flash_ticks(frame, lit, value)
@@ -82,12 +108,26 @@ fn sweeps(depth: Depth, longest: Plane) -> List<Sweep> {
   require longest < depth
   claim every sweep in result { sweep.plane < depth and sweep.units <= 1 << longest }
   claim every value in 0..1 << depth { sweep_units(result, value) == value }
+  claim result.last() is some(last) and last.units == 1
+  claim every unit: u32 {
+    every timing: Timing {
+      sweep_turns(result, unit, timing) == group_turns(depth, longest, unit, timing)
+    }
+  }
 
   var frame = List<Sweep>()
 
   // A short plane leaves the banner nearly dark, so these are kept apart. Plane 0 comes last, since
   // no load overlaps a frame's last flash.
   for plane in 0..longest {
+    invariant if plane > 0 { frame.size > 0 and frame[0].due == frame_end }
+    invariant every sweep in frame { sweep.units == 1 or sweep.due < frame_end }
+    invariant every unit: u32 {
+      every timing: Timing {
+        sweep_turns(frame, unit, timing) == whole_turns(plane, unit, timing)
+      }
+    }
+
     invariant every value in 0..1 << depth { sweep_units(frame, value) == value % (1 << plane) }
 
     frame.push(Sweep {
@@ -102,6 +142,16 @@ fn sweeps(depth: Depth, longest: Plane) -> List<Sweep> {
   for plane in longest..depth {
     count = 1 << (plane - longest)
     for slice in 0..count {
+      invariant if longest > 0 { frame.size > 0 and frame[0].due == frame_end }
+      invariant every sweep in frame { sweep.units == 1 or sweep.due < frame_end }
+      invariant every unit: u32 {
+        every timing: Timing {
+          sweep_turns(frame, unit, timing)
+            == whole_turns(longest, unit, timing)
+              + (count - 1 + slice) * turn((1 << longest) * unit, timing)
+        }
+      }
+
       invariant every value in 0..1 << depth {
         sweep_units(frame, value)
           == value % (1 << plane) + if has_bit(value, plane) { slice * (1 << longest) } else { 0 }

@@ -1,0 +1,27 @@
+// How long a frame may take, worked out from the hardware alone. These are only for proofs, and
+// share no code with the scheduler, so a schedule that wastes a tick breaks its claim.
+import ./signals { Timing }
+
+// The ticks from a flash's latch to the next. The next load goes on while it shines, and while the
+// next group is selected and settles.
+pub spec fn turn(flash_ticks: Int, timing: Timing) -> Int {
+  max(Int(timing.load), flash_ticks + 1 + timing.settle) + 1
+}
+
+// The turns of one group's lowest planes, with one flash for each.
+pub spec fn whole_turns(planes: Int, unit: Int, timing: Timing) -> Int {
+  if planes <= 0 { return 0 }
+  whole_turns(planes - 1, unit, timing) + turn((1 << (planes - 1)) * unit, timing)
+}
+
+// All of one group's turns, if the planes from `longest` up are shown in slices of its length.
+pub spec fn group_turns(depth: Int, longest: Int, unit: Int, timing: Timing) -> Int {
+  if not (0 <= longest < depth) { return 0 }
+  slices = (1 << (depth - longest)) - 1
+  whole_turns(longest, unit, timing) + slices * turn((1 << longest) * unit, timing)
+}
+
+// A frame begins with a load in the dark. It ends with a shortest flash, which no load follows.
+pub spec fn frame_ticks(groups: Int, depth: Int, longest: Int, unit: Int, timing: Timing) -> Int {
+  turn(0, timing) + groups * group_turns(depth, longest, unit, timing) - turn(unit, timing) + unit
+}
