@@ -3,6 +3,7 @@ import ./ppm
 import ./schedule { Hardware }
 import ./show { View }
 import ./signals { Timing }
+import ./slicing { Depth, GroupCount }
 import ./wiring
 
 type Small = Int where 1 <= it <= 4
@@ -44,4 +45,41 @@ test "a shutter that's open for a quarter of a frame always finds every row lit"
 test "a shutter that's open for whole frames sees no band" {
   plan = Schedule.new(club, 11, none)
   expect darkest(plan, u32(each(1, 3) * plan.frame_ticks)).percent == 100
+}
+
+type Load = u32 where 1 <= it <= 100_000
+
+// The spec gives no figure. A shutter can miss one slice of the three that it catches on average,
+// or in a quarter of a frame, one of two. These floors are a little under that.
+test "on any hardware, the automatic slices leave no dark band" (
+  groups: GroupCount,
+  load: Load,
+  settle: u16,
+  deepest: Depth,
+) {
+  // A short load makes for many slices, so this keeps them to 64.
+  depth = min(deepest, Int(load).bit_width() + 6)
+  plan = Schedule.new(Hardware { groups, clock: 1, timing: Timing { load, settle } }, depth, none)
+
+  // Bands don't get worse with depth: eight sweeps of two loads a group are always enough.
+  expect darkest(plan, u32(8 * groups * (2 * Int(load) + settle + 2))).percent >= 60
+  if depth >= 3 {
+    expect darkest(plan, u32(plan.frame_ticks / 4)).percent >= 40
+  }
+}
+
+test "slow rows can cost a photo one slice in three" {
+  slow_rows = Hardware { groups: 2, clock: 1, timing: Timing { load: 7101, settle: 28_271 } }
+  expect darkest(Schedule.new(slow_rows, 16, none), 679_600).percent == 69
+}
+
+test "a long chain's bands, at each depth" {
+  long_chain = Hardware {
+    groups: 16,
+    clock: 1,
+    timing: Timing { load: each(u32(257), 1024), settle: 8 },
+  }
+
+  plan = Schedule.new(long_chain, each(10..=16), none)
+  expect darkest(plan, 8 * 16 * 1024).percent >= 70
 }

@@ -86,6 +86,19 @@ pub spec fn lit_ticks(frame: [Signal], timing: Timing, group: Int, value: Int) -
   lit_ticks(earlier, timing, group, value) + if is_lit { duration(signal) } else { 0 }
 }
 
+// How long the output has been on without a break, when these signals end.
+pub spec fn unbroken_ticks(frame: [Signal], timing: Timing) -> Int {
+  signal = frame.last() else return 0
+  if pins_after(frame, timing).is_blanked { return 0 }
+  unbroken_ticks(frame[..frame.size - 1], timing) + duration(signal)
+}
+
+// The longest that the output stays on, and so that one group keeps the others waiting.
+pub spec fn longest_flash(frame: [Signal], timing: Timing) -> Int {
+  if frame.is_empty() { return 0 }
+  max(longest_flash(frame[..frame.size - 1], timing), unbroken_ticks(frame, timing))
+}
+
 pub spec fn duration(signal: Signal) -> Int {
   match signal {
     :wait(ticks) => ticks

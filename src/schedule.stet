@@ -1,6 +1,6 @@
 // Chooses the color depth, and with it the schedule that every frame follows.
 import ./budget
-import ./pins { duration, ends_at_rest, has_no_ghosts, lit_ticks }
+import ./pins { duration, ends_at_rest, has_no_ghosts, lit_ticks, longest_flash }
 import ./signals { Signal, Timing }
 import ./slicing { Depth, GroupCount, Plane, max_depth }
 
@@ -31,6 +31,10 @@ pub type Schedule {
   claim has_no_ghosts(@signals, @hardware.timing)
   claim ends_at_rest(@signals, @hardware.timing)
   claim @frame_ticks == @signals.sum(signal => duration(signal))
+
+  // The top plane really is cut into this many slices, and no other flash is longer than one.
+  claim @slices > 0
+  claim longest_flash(@signals, @hardware.timing) * @slices <= (1 << (@depth - 1)) * @unit
 
 // The plane whose length a slice has. It's the shortest that makes no more slices than the user
 // asked for. Otherwise it's the shortest that lasts as long as a load, or makes only four slices.
@@ -102,10 +106,19 @@ spec fn Schedule.is_made_to_order(self, slices: Slices?) -> Bool {
 pub fn Schedule.new(hardware: Hardware, depth: Depth, slices: Slices?) -> Schedule {
   claim result.hardware == hardware and result.depth == depth and result.is_made_to_order(slices)
 
+  // Left to itself, it never lets one row keep the others dark for as long as two loads.
+  claim if slices is none and hardware.timing.load > 0 {
+    longest_flash(result.signals, hardware.timing) < 2 * hardware.timing.load
+  }
+
   longest = longest_unsliced(depth, slices, hardware.timing)
   unit = stretched_unit(longest, hardware.timing)
   frame = signals.drive(slicing.flashes(depth, longest, hardware.groups, unit), hardware.timing)
   frame_ticks = frame.sum(signal => signal.ticks())
+  spec slice = (1 << longest) * unit
+  prove longest_flash(frame, hardware.timing) <= slice
+  prove slice * (1 << (depth - 1 - longest)) == (1 << (depth - 1)) * unit
+  prove if slices is none and hardware.timing.load > 0 { slice < 2 * hardware.timing.load }
   Schedule {
     hardware,
     depth,

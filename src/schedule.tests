@@ -36,6 +36,30 @@ test "short flashes are stretched to fill a load" {
   expect (schedule.slices, schedule.unit) == (4, 247 / 8)
 }
 
+fn automatic_slices(depth: Depth, load: u32) -> Int {
+  Schedule.new(
+    Hardware { groups: 1, clock: 1, timing: Timing { load, settle: 8 } },
+    depth,
+    none,
+  ).slices
+}
+
+test automatic_slices {
+  16, 256           => 128
+  16, 257           => 64
+  16, 512           => 64
+  16, 513           => 32
+  16, 4096          => 8
+  16, 4097          => 4
+  16, 1_000_000_000 => 4
+  8, 1              => 128
+  8, 2              => 64
+  8, 3              => 32
+  3, 1000           => 4
+  2, 1000           => 2
+  1, 1000           => 1
+}
+
 test "the user's number of slices is kept, as far as the top plane can be cut" {
   expect Schedule.new(club, 13, 1).slices == 1
   expect Schedule.new(club, 13, 64).slices == 64

@@ -10,7 +10,8 @@
 // A frame begins and ends blanked, with no load under way, so each frame can have its own picture.
 import ./budget { turn }
 import ./pins {
-  duration, ends_at_rest, has_no_ghosts, is_ready, lit_ticks, pins_after, would_light,
+  duration, ends_at_rest, has_no_ghosts, is_ready, lit_ticks, longest_flash, pins_after,
+  would_light,
 }
 import ./slicing { Flash, Group, Plane, Ticks, flash_ticks, turns }
 
@@ -44,6 +45,10 @@ pub fn drive(flashes: [Flash], timing: Timing) -> List<Signal> {
     }
   }
 
+  claim every limit: Ticks {
+    if flashes.all(flash => flash.ticks <= limit) { longest_flash(result, timing) <= limit }
+  }
+
   // Each flash takes its turn and no more, and the frame ends as soon as the last has shone.
   spec last = flashes.last()?.ticks else 0
   claim result.sum(signal => duration(signal))
@@ -56,6 +61,10 @@ pub fn drive(flashes: [Flash], timing: Timing) -> List<Signal> {
     invariant owed == (flashes[..done].last()?.ticks else 0)
     invariant signals.sum(signal => duration(signal)) + turn(owed, timing)
       == turn(0, timing) + turns(flashes[..done], timing)
+    invariant every limit: Ticks {
+      if flashes.all(flash => flash.ticks <= limit) { longest_flash(signals, timing) <= limit }
+    }
+
     invariant if owed > 0 { is_ready(pins_after(signals, timing)) }
     invariant every group: Int {
       every value: Int {

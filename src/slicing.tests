@@ -28,9 +28,10 @@ test "each plane's flashes add up to its weight, and none is longer than a slice
   }
 }
 
+// This and the next try every input that `sweeps` can have.
 test "the top plane's slices are spread evenly, even from one frame to the next" {
   for depth in 2..=max_depth {
-    for longest in max(depth - 9, 0)..depth - 1 {
+    for longest in 0..depth - 1 {
       // Between two slices come one long sweep and a fair share of the short ones.
       most_between = 1 + longest.ceil_div(1 << (depth - 1 - longest))
       planes = planes_in_order(depth, longest)
@@ -40,5 +41,35 @@ test "the top plane's slices are spread evenly, even from one frame to the next"
         expect between <= most_between
       }
     }
+  }
+}
+
+test "each plane's slices come at equal steps, and the short planes are kept apart" {
+  for depth in 1..=max_depth {
+    for longest in 0..depth {
+      count = (1 << (depth - longest)) - 1
+      var slices = 0, short_planes = 0
+      for plane in planes_in_order(depth, longest) {
+        if plane >= longest {
+          slices += 1
+          expect plane == depth - 1 - slices.trailing_zeros()
+        } else {
+          short_planes += 1
+          expect plane == longest - short_planes
+          expect (slices * longest - short_planes * count).abs() <= longest
+        }
+      }
+
+      expect (slices, short_planes) == (count, longest)
+    }
+  }
+}
+
+test "every sweep visits the groups in bit-reversed order, however many there are" {
+  all_32 = List.filled_by(32, n => [0, 1, 2, 3, 4].sum(bit => ((n >> bit) & 1) << (4 - bit)))
+  for groups in 1..=max_groups {
+    order = all_32.filter(group => group < groups)
+    expect flashes(5, 2, groups, 1).map(flash => (Int(flash.plane), Int(flash.group)))
+      == planes_in_order(5, 2).flat_map(plane => order.map(group => (plane, group)))
   }
 }
