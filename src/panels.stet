@@ -1,5 +1,6 @@
 // Simulates the chain of panels. It does whatever the signals say, as hardware would, so a driver's
 // mistake shows up as light in the wrong place.
+import ./pins { duration }
 import ./planes { Planes }
 import ./signals { Signal, Timing }
 import ./slicing { Group, max_groups }
@@ -19,6 +20,8 @@ pub type Panels {
 }
 
 pub fn Panels.new(timing: Timing) -> Panels {
+  claim result.now == 0
+
   Panels {
     now: 0,
     timing,
@@ -33,8 +36,12 @@ pub fn Panels.new(timing: Timing) -> Panels {
 
 // Plays one frame of a picture, and passes each glow to `see`, along with the latched words.
 pub fn Panels.play(edit self, frame: [Signal], picture: Planes, see: fn(Glow, [u8])) {
+  claim @now == old @now + frame.sum(signal => duration(signal))
+
   var unsent: [u8] = []  // the rest of the load that's under way
-  for signal in frame {
+  for done, signal in frame {
+    invariant @now == old @now + frame[..done].sum(earlier => duration(earlier))
+
     ticks = signal.ticks()
     if not @is_blanked and ticks > 0 { @shine(ticks, see) }
 

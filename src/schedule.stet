@@ -22,7 +22,7 @@ pub type Schedule {
   pub readonly signals: List<Signal>,
   pub readonly frame_ticks: Int,
 }
-  claim @unit > 0
+  claim @unit > 0 and @frame_ticks > 0
   claim every group in 0..@hardware.groups {
     every value in 0..1 << @depth {
       lit_ticks(@signals, @hardware.timing, group, value) == value * @unit

@@ -17,6 +17,12 @@ pub fn eye(plan: Schedule) -> View {
   View { name: "eye", delay: 0, length: u32(plan.frame_ticks) }
 }
 
+// Which picture belongs in the frame that begins at this tick, if they never run out. It's the
+// latest that's due, unless that would skip one.
+spec fn picture_at(tick: Int, plan: Schedule, fps: Hertz) -> Int {
+  min(tick * fps / plan.hardware.clock, tick / plan.frame_ticks)
+}
+
 // Passes each shot to `keep` once it has closed. Picture n is due n / fps seconds after the start.
 // It waits for the frame that's under way to end, and then gets at least one frame, even if the
 // next is already due. The last picture stays until every shot has closed.
@@ -28,9 +34,28 @@ pub fn play<E>(
   views: [View],
   keep: fn(Shot) fails E,
 ) {
+  // The panels only ever get whole frames, back to back, each with all of the picture that's due.
+  claim before Panels.play(panels, frame, loads, _) {
+    frame == plan.signals
+      and panels.now == Panels.play.calls.size * plan.frame_ticks
+      and pictures.get(min(picture_at(panels.now, plan, fps), pictures.size - 1)) is some(due)
+      and loads.holds(due, positions, plan.hardware, plan.depth)
+  }
+
+  // No picture is left out.
+  claim if succeeds and not pictures.is_empty() {
+    picture_at((Panels.play.calls.size - 1) * plan.frame_ticks, plan, fps) >= pictures.size - 1
+  }
+
   hardware = plan.hardware
   var chain = Panels.new(hardware.timing), shots = List<Shot>()
   for index, picture in pictures {
+    invariant chain.now == Panels.play.calls.size * plan.frame_ticks
+    invariant index == pictures.size or picture_at(chain.now, plan, fps) == index
+    invariant if index > 0 {
+      picture_at(chain.now - plan.frame_ticks, plan, fps) >= index - 1
+    }
+
     bits = planes.split(picture, positions, hardware, plan.depth)
     for at, view in views {
       exposure = Exposure.new(hardware, chain.now + view.delay, view.length)
@@ -40,6 +65,10 @@ pub fn play<E>(
     is_last = index == pictures.size - 1
     next_due = ((index + 1) * hardware.clock).ceil_div(fps)
     loop {
+      invariant chain.now == Panels.play.calls.size * plan.frame_ticks
+      invariant min(picture_at(chain.now, plan, fps), pictures.size - 1) == index
+
+      proof a_frame_later(chain.now, plan, fps, index)
       chain.play(plan.signals, bits, (glow, words) => {
         for edit shot in shots { shot.exposure.add(glow, words) }
       })
@@ -53,4 +82,29 @@ pub fn play<E>(
       if is_over { break }
     }
   }
+}
+
+// A frame moves on by one picture at most, and does so just when the next is due.
+proof fn a_frame_later(tick: Int, plan: Schedule, fps: Hertz, index: Int) {
+  require tick >= 0, index >= 0, picture_at(tick, plan, fps) >= index
+
+  spec later = tick + plan.frame_ticks
+  claim picture_at(later, plan, fps) >= index
+  claim if picture_at(tick, plan, fps) == index {
+    picture_at(later, plan, fps)
+      == if later * fps >= (index + 1) * plan.hardware.clock { index + 1 } else { index }
+  }
+
+  clock = plan.hardware.clock
+  quotient_bound(tick * fps, clock, index)
+  quotient_bound(tick * fps, clock, index + 1)
+  quotient_bound(later * fps, clock, index)
+  quotient_bound(later * fps, clock, index + 1)
+  quotient_bound(later * fps, clock, index + 2)
+  quotient_bound(tick, plan.frame_ticks, index)
+  quotient_bound(tick, plan.frame_ticks, index + 1)
+  quotient_bound(later, plan.frame_ticks, index + 1)
+  quotient_bound(later, plan.frame_ticks, index + 2)
+  scaling_keeps_order(tick, later, fps)
+  if plan.frame_ticks * fps >= clock { prove tick * fps >= (tick / plan.frame_ticks) * clock }
 }

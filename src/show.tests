@@ -51,3 +51,22 @@ test "a picture that falls due in a frame waits for it to end" (shape: Shape, fp
     expect shot.exposure.lit_ticks == fair[min(min(latest_due, frame), 3)]
   }
 }
+
+test "a picture appears with the first frame that begins at or after its time" {
+  // A frame is 13 ticks. These clocks put pictures on, just before and just after a frame's start.
+  (clock, fps) = (each(38, 39, 40, 77, 78, 79, 92), each(1, 3, 7))
+  banner = wiring.parse("panel 1x2\ngroups 1\nclock {clock}\nsettle 0\nchain 1")
+  plan = Schedule.new(banner.hardware, 3, 1)
+  views = [eye(plan), View { name: "late", delay: 11, length: 4 }]
+  shots = shots_of(banner, copy "P6 1 2 255\nabcdef".repeat(8).bytes, plan, fps, views)
+  expect plan.frame_ticks == 13 and shots.size == 8 * 2
+
+  var start = 0
+  for picture in 0..8 {
+    while start * fps < picture * clock { start += plan.frame_ticks }
+    taken = shots.filter(shot => shot.picture == picture).sorted_by(shot => shot.view)
+    expect taken.map(shot => (shot.exposure.opens, Int(shot.exposure.length)))
+      == [(start, 13), (start + 11, 4)]
+    start += plan.frame_ticks
+  }
+}
