@@ -5,6 +5,7 @@ import system
 import ./bands
 import ./dots { Dot, Zoom }
 import ./lights
+import ./panels { Panels }
 import ./photo
 import ./png
 import ./ppm { Picture }
@@ -49,6 +50,27 @@ fn main() -> u8 {
 }
 
 fn run(options: Options) {
+  // The panels are only driven by the player, which gets the user's rates and wiring.
+  claim never uses Panels.play except [show.play]
+  claim before show.play(pictures, positions, plan, fps, _, _) {
+    last read_wiring(file) returned banner
+      and identical(file, options.wiring)
+      and fps == options.fps
+      and lights.is_map_of(positions, banner)
+      and schedule.is_deepest(plan, banner.hardware, options.refresh, options.slices)
+      and pictures.all(picture => fits(picture, banner))
+  }
+
+  // The report is of that schedule too, and a rate is refused only if no depth meets it.
+  claim before report.describe(banner, plan, _, _) {
+    schedule.is_deepest(plan, banner.hardware, options.refresh, options.slices)
+  }
+
+  claim if fails Failure.too_slow(_) {
+    last read_wiring returned banner
+      and schedule.is_too_slow_above(0, banner.hardware, options.refresh, options.slices)
+  }
+
   banner = read_wiring(options.wiring)
   plan = schedule.deepest(banner.hardware, options.refresh, options.slices) else {
     best = report.refresh_rate(Schedule.new(banner.hardware, 1, options.slices))
@@ -61,12 +83,15 @@ fn run(options: Options) {
   }
 
   // All the input is checked before anything is written.
-  files = options.pictures.map(file => io.read(file.path()) catch e {
-    fail Failure.bad_input(e.unquoted())
-  })
+  var files = List<List<u8>>()
+  for file in options.pictures {
+    files.push(io.read(file.path()) catch e { fail Failure.bad_input(e.unquoted()) })
+  }
 
   var pictures = List<Picture>()
   for at, bytes in files {
+    invariant pictures.all(picture => fits(picture, banner))
+
     pictures.append(parse_pictures(options.pictures[at].text(), bytes, banner))
   }
 
@@ -111,7 +136,13 @@ fn too_large_for_png() -> Failure {
   :bad_input("at this zoom, the banner is too large for a PNG")
 }
 
+spec fn fits(picture: Picture, banner: Wiring) -> Bool {
+  picture.width == banner.width and picture.height == banner.height
+}
+
 fn parse_pictures(name: Str, file: [u8], banner: Wiring) -> List<Picture> {
+  claim if succeeds { result.all(picture => fits(picture, banner)) }
+
   pictures = ppm.parse(file) catch e { fail Failure.bad_input("{name}: {e.message}") }
   for picture in pictures {
     if (picture.width, picture.height) != (banner.width, banner.height) {

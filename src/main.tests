@@ -93,6 +93,22 @@ test "the camera's view has the darkest band that the shutter can catch" with sc
   })
 }
 
+test "a slow shutter catches the next picture once --fps makes it due" with scenarios {
+  // One bit makes frames of 100 ticks, 10 a second, and the shutter opens as the first begins.
+  with_tool(() => {
+    write_file("slow", "panel 1x2\ngroups 1\nclock 1000\nsettle 97\nchain 1")
+    (black, white) = ([u8(0); 6], [u8(255); 6])
+    write_file("fade", concat(["P6 1 2 255\n", white, "P6 1 2 255\n", black]))
+
+    // White lasts for 10, 5, 4 or 1 of the shutter's ten frames.
+    for (fps, gray) in [(1, 255), (2, 188), (3, 170), (10, 89), (11, 89)] {
+      result = run_command("slow fade -o views --refresh 10 --shutter 1 --fps {fps}")
+      expect result.stdout.contains("10.00 Hz, 100 ticks a frame")
+      expect read_file_bytes("views/camera-0001.png") == tiny_png([u8(gray); 6])
+    }
+  })
+}
+
 test "it writes nothing if any picture is bad" with scenarios {
   with_tool(() => {
     write_file("good", "P6 1 2 255\nabcdef")
