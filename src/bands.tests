@@ -7,17 +7,19 @@ import ./slicing { Depth, GroupCount }
 import ./wiring
 
 type Small = Int where 1 <= it <= 4
+type Several = Int where 1 <= it <= 6
 type Shutter = Int where 1 <= it <= 400
 
 test "it finds the worst of the photos taken at every tick" (
-  groups: Small,
+  groups: Several,
   depth: Small,
+  slice_bits: Small,
   settle: Small,
   length: Shutter,
 ) {
   banner = wiring.parse("panel 9x{2 * groups}\ngroups {groups}\nclock 1\nsettle {settle}\nchain 1")
   white = concat(["P6 9 {2 * groups} 1\n", List.filled(54 * groups, u8(1))])
-  plan = Schedule.new(banner.hardware, depth, 2)
+  plan = Schedule.new(banner.hardware, depth, 1 << (slice_bits - 1))
   views = List.filled_by(plan.frame_ticks, delay => View { name: "", delay, length: u32(length) })
   var darkest_at = List.filled(views.size, 0)
   show.play(ppm.parse(white), lights.sample_positions(banner), plan, 1, views, shot => {

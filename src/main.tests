@@ -14,13 +14,12 @@ fn with_tool(scene: fn()) {
   )
 }
 
-// The PNG file of a picture that's one pixel wide.
-fn tiny_png(samples: [u8]) -> List<u8> {
+fn tiny_png(samples: [u8], width: png.Side = 1) -> List<u8> {
   var file = List<u8>()
   png.write(
-    1,
-    samples.size / 3,
-    (y, edit row) => row.extend(samples[3 * y..3 * y + 3]),
+    width,
+    samples.size / 3 / width,
+    (y, edit row) => row.extend(samples[3 * width * y..][..3 * width]),
     bytes => file.extend(bytes),
   )
   file
@@ -45,6 +44,23 @@ test "it reports the depth and the refresh rate" with scenarios {
     expect run_command("club --refresh 242").stdout == stdout
     expect run_command("club --refresh 243").stdout.contains("12 bits")
     expect run_command("club --slices 1").stdout.contains("top plane in 1 slice\n")
+  })
+}
+
+test "it reports flashes that are stretched to fill a load" with scenarios {
+  with_tool(() => {
+    expect run_command("club -r 1000").stdout.contains("61 ticks a step, and 1,891 ticks a frame")
+  })
+}
+
+test "the rate is 200 Hz unless it's given" with scenarios {
+  // The tiny panel's one bit takes 5 ticks a frame.
+  with_tool(() => {
+    write_file("just", tiny_wiring.replace("20000000", "1000"))
+    write_file("under", tiny_wiring.replace("20000000", "999"))
+    expect run_command("just").stdout.contains("200.00 Hz")
+    expect run_command("under")
+      == refusal(1, "can't refresh at 200 Hz: even 1 bit only reaches 199.80 Hz")
   })
 }
 
@@ -106,6 +122,24 @@ test "a slow shutter catches the next picture once --fps makes it due" with scen
       expect result.stdout.contains("10.00 Hz, 100 ticks a frame")
       expect read_file_bytes("views/camera-0001.png") == tiny_png([u8(gray); 6])
     }
+  })
+}
+
+test "there are 25 pictures a second unless --fps is given" with scenarios {
+  // White lasts for 8 frames of 5 ticks, which is 4% of the shutter's second.
+  with_tool(() => {
+    write_file("slow", tiny_wiring.replace("20000000", "1000"))
+    write_file("fade", concat(["P6 1 2 255\n", [u8(255); 6], "P6 1 2 255\n", [u8(0); 6]]))
+    expect run_command("slow fade -o views --shutter 1").exit_code == 0
+    expect read_file_bytes("views/camera-0001.png") == tiny_png([u8(56); 6])
+  })
+}
+
+test "--zoom enlarges each pixel in its own place" with scenarios {
+  with_tool(() => {
+    write_file("one", "P6 1 2 255\nabcdef")
+    expect run_command("tiny one -o views --slices 4 --zoom 2").exit_code == 0
+    expect read_file_bytes("views/eye-0001.png") == tiny_png("abcabcabcabcdefdefdefdef", width: 2)
   })
 }
 

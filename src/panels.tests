@@ -1,6 +1,7 @@
 import ./wiring
 import ./ppm
 import ./lights
+import ./samples
 
 // Plays the signals on a panel that's three pixels wide, with two groups and a settling time of 4.
 // Group 0's load is [1, 2, 4], and group 1's is [8, 16, 32].
@@ -38,4 +39,64 @@ test "unblanking before the last group has lost power shows a ghost row" {
 test "changing rows without blanking shows one row's bits on another" {
   expect glows([:load(0, 0), :wait(3), :latch, :unblank, :select(1), :wait(2)])
     == [(0, 4, 5, [1, 2, 4]), (1, 5, 7, [1, 2, 4]), (0, 5, 7, [1, 2, 4])]
+}
+
+type Three = Int where 0 <= it < 3
+type Brief = Int where 0 <= it <= 6
+type Step = load(Three) | latch | select(Three) | unblank | blank | wait(Brief)
+
+fn Step.signal(self) -> Signal {
+  match self {
+    :load(group) => :load(0, group)
+    :latch => :latch
+    :select(group) => :select(group)
+    :unblank => :unblank
+    :blank => :blank
+    :wait(ticks) => :wait(ticks)
+  }
+}
+
+// The tick, the group and the words of all that's lit, worked out one tick at a time.
+fn plain_glows(frame: [Signal], picture: Planes, timing: Timing) -> List<(Int, Int, List<u8>)> {
+  var shifted = List.filled(timing.load, u8(0)), latched = List.filled(timing.load, u8(0))
+  var unsent = List<u8>(), power_left = [0; 3], selected = 0, is_on = false, now = 0
+  var lit = List<(Int, Int, List<u8>)>()
+  for signal in frame {
+    if signal is :load(plane, group) { unsent = copy picture.load(plane, group) }
+    if signal is :unblank | :blank { is_on = signal is :unblank }
+    for _ in 0..signal.ticks() {
+      for group in 0..3 {
+        if is_on and (group == selected or power_left[group] > 0) {
+          lit.push((now, group, latched))
+        }
+
+        power_left[group] = max(power_left[group] - 1, 0)
+      }
+
+      if signal is :latch { latched = shifted }
+      if not unsent.is_empty() { shifted = shifted[1..] + [unsent.remove(0)] }
+      now += 1
+    }
+
+    if signal is :select(group) {
+      power_left[selected] = timing.settle
+      selected = group
+    }
+  }
+
+  lit
+}
+
+test "any signals light what they would one tick at a time" (steps: List<Step>, settle: Brief) {
+  banner = wiring.parse("panel 3x6\ngroups 3\nclock 1\nsettle {settle}\nchain 1")
+  file = samples.noise(banner, 1)
+  picture = planes.split(ppm.parse(file)[0], lights.sample_positions(banner), banner.hardware, 1)
+  frame = [Signal.unblank] + steps.map(step => step.signal())
+
+  var chain = Panels.new(banner.hardware.timing), lit = List<(Int, Int, List<u8>)>()
+  chain.play(frame, picture, (glow, words) => {
+    for tick in glow.start..glow.end { lit.push((tick, glow.group, copy words)) }
+  })
+
+  expect lit.sorted() == plain_glows(frame, picture, banner.hardware.timing)
 }

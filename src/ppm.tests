@@ -34,6 +34,7 @@ test "each mistake is refused" {
 
   expect parse("P6 9999999999 9999999999 255\nabc") fails :truncated
   expect parse("P6 1 1 98\nabc") fails :sample_too_large
+  expect parse(concat(["P6 1 1 256\n", [0, 0, 0, 0, 1, 1]])) fails :sample_too_large
 }
 
 test "a file that's cut short anywhere is refused" {
