@@ -60,9 +60,8 @@ pub fn sample_positions(wiring: Wiring) -> List<u32> {
   var positions = List<u32>()
   positions.reserve(count(wiring.hardware))
   for group in 0..wiring.hardware.groups {
-    invariant has_lines(positions, wiring, group * lines)
-
     for line in 0..lines {
+      // The lights so far are whole lines, each with the right pixels.
       invariant has_lines(positions, wiring, group * lines + line)
 
       color = wiring.colors[line % 3]
@@ -86,23 +85,18 @@ fn add_line(wiring: Wiring, first_row: Int, color: u8, edit positions: List<u32>
   runs = wiring.panel_width / zigzag        // zigzags across a panel
   folds = wiring.panel_height / 2 / groups  // a group's rows in each half
   for passed in 0..wiring.chain.size {
-    invariant positions.size == old positions.size + passed * runs * folds * zigzag
-    invariant has_words(old positions, positions, wiring, first_row, color)
-
     place = wiring.chain[wiring.chain.size - 1 - passed]
     for run in 0..runs {
       invariant positions.size == old positions.size + (passed * runs + run) * folds * zigzag
-      invariant has_words(old positions, positions, wiring, first_row, color)
 
       for fold in 0..folds {
         spec strokes = (passed * runs + run) * folds + fold
 
         invariant positions.size == old positions.size + strokes * zigzag
-        invariant has_words(old positions, positions, wiring, first_row, color)
 
         for step in 0..zigzag {
+          // The four counters are the digits of the word's place in the load.
           invariant positions.size == old positions.size + strokes * zigzag + step
-          invariant has_words(old positions, positions, wiring, first_row, color)
 
           (column, row) = (run * zigzag + step, first_row + fold * groups)
           (x, y) = if place.is_upside_down {

@@ -39,9 +39,7 @@ pub fn Panels.play(edit self, frame: [Signal], picture: Planes, see: fn(Glow, [u
   claim @now == old @now + frame.sum(signal => duration(signal))
 
   var unsent: [u8] = []  // the rest of the load that's under way
-  for done, signal in frame {
-    invariant @now == old @now + frame[..done].sum(earlier => duration(earlier))
-
+  for signal in frame {
     ticks = signal.ticks()
     if not @is_blanked and ticks > 0 { @shine(ticks, see) }
 

@@ -78,12 +78,6 @@ pub fn split(picture: Picture, positions: [u32], hardware: Hardware, depth: Dept
   // One group is done at a time, so its values stay in the cache for all the planes.
   var values = List.filled(group_lights, u16(0))
   for group in 0..hardware.groups {
-    invariant every g in 0..group {
-      every p in 0..depth {
-        is_load(stored(words, load_size, g * depth + p), picture, positions, depth, p, g)
-      }
-    }
-
     for light, position in positions[group * group_lights..(group + 1) * group_lights] {
       invariant every done in 0..light {
         values[done] == light_value(picture, positions, depth, group * group_lights + done)

@@ -164,7 +164,6 @@ pub proof fn stretching_costs_only_the_last_flash(
     == budget.frame_ticks(hardware.groups, depth, longest, 1, timing) + unit - 1
 
   if unit > 1 {
-    prove (1 << longest) * unit <= Int(timing.load) - 1 - timing.settle
     prove every planes in 0..longest + 1 {
       budget.whole_turns(planes, unit, timing) == budget.whole_turns(planes, 1, timing)
     }

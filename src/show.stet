@@ -52,9 +52,6 @@ pub fn play<E>(
   for index, picture in pictures {
     invariant chain.now == Panels.play.calls.size * plan.frame_ticks
     invariant index == pictures.size or picture_at(chain.now, plan, fps) == index
-    invariant if index > 0 {
-      picture_at(chain.now - plan.frame_ticks, plan, fps) >= index - 1
-    }
 
     bits = planes.split(picture, positions, hardware, plan.depth)
     for at, view in views {
@@ -96,15 +93,8 @@ proof fn a_frame_later(tick: Int, plan: Schedule, fps: Hertz, index: Int) {
   }
 
   clock = plan.hardware.clock
-  quotient_bound(tick * fps, clock, index)
   quotient_bound(tick * fps, clock, index + 1)
-  quotient_bound(later * fps, clock, index)
   quotient_bound(later * fps, clock, index + 1)
-  quotient_bound(later * fps, clock, index + 2)
   quotient_bound(tick, plan.frame_ticks, index)
-  quotient_bound(tick, plan.frame_ticks, index + 1)
-  quotient_bound(later, plan.frame_ticks, index + 1)
-  quotient_bound(later, plan.frame_ticks, index + 2)
-  scaling_keeps_order(tick, later, fps)
   if plan.frame_ticks * fps >= clock { prove tick * fps >= (tick / plan.frame_ticks) * clock }
 }

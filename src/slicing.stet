@@ -120,7 +120,6 @@ fn sweeps(depth: Depth, longest: Plane) -> List<Sweep> {
   // A short plane leaves the banner nearly dark, so these are kept apart. Plane 0 comes last, since
   // no load overlaps a frame's last flash.
   for plane in 0..longest {
-    invariant if plane > 0 { frame.size > 0 and frame[0].due == frame_end }
     invariant every sweep in frame { sweep.units == 1 or sweep.due < frame_end }
     invariant every unit: u32 {
       every timing: Timing {

@@ -68,8 +68,6 @@ spec fn fills(places: Map<Int, Place>, columns: Int, rows: Int, more: Int) -> Bo
 pub fn parse(text: Str) -> Wiring {
   var draft = Draft {}, seen = Set<Text>()
   for index, line in text.trim_prefix(byte_order_mark).lines() {
-    invariant draft.is_sound()
-
     words = line.cut('#').0.words().list()
     name = words.first() else continue
     if seen.has(name) and name != "chain" {

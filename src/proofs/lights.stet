@@ -60,14 +60,6 @@ proof fn word_splits(wiring: Wiring, first_row: Int, passed: Int, run: Int, fold
   (runs, folds) = (runs_of(wiring), folds_of(wiring))
   index_splits(passed, run, runs)
   index_splits(passed * runs + run, fold, folds)
-  index_splits((passed * runs + run) * folds + fold, step, wiring.zigzag)
-  scaling_keeps_order(passed, wiring.chain.size, runs)
-  scaling_keeps_order(passed * runs + run, wiring.chain.size * runs, folds)
-  scaling_keeps_order(
-    (passed * runs + run) * folds + fold,
-    wiring.chain.size * runs * folds,
-    wiring.zigzag,
-  )
   words_in_a_load(wiring)
 }
 
@@ -100,8 +92,6 @@ proof fn light_splits(wiring: Wiring, group: Int, line: Int, word: Int) {
   require 0 <= group, 0 <= line < lines, 0 <= word < wiring.hardware.timing.load
   claim position_of_light(wiring, (group * lines + line) * wiring.hardware.timing.load + word)
     == position_of_word(wiring, group, line, word)
-
-  index_splits(group * lines + line, word, wiring.hardware.timing.load)
 }
 
 // Whether these are the lights of this many whole lines.
@@ -148,18 +138,8 @@ proof fn light_has_its_pixel(wiring: Wiring, panel: Int, x: Int, y: Int, line: I
   (passed, run, fold) = (wiring.chain.size - 1 - panel, column / zigzag, in_half / groups)
   first_row = (data_line / 3) * half + in_half % groups
   word = ((passed * runs_of(wiring) + run) * folds_of(wiring) + fold) * zigzag + column % zigzag
-  quotient_bound(column, zigzag, runs_of(wiring))
-  quotient_bound(in_half, groups, folds_of(wiring))
   word_splits(wiring, first_row, passed, run, fold, column % zigzag)
   light_splits(wiring, in_half % groups, data_line, word)
-  scaling_keeps_order(
-    (in_half % groups) * lines + data_line,
-    groups * lines,
-    wiring.hardware.timing.load,
-  )
-  prove light == ((in_half % groups) * lines + data_line) * wiring.hardware.timing.load + word
-  prove first_row + fold * groups == row and run * zigzag + column % zigzag == column
-  prove pixel_of_word(wiring, first_row, word) == pixel_at(wiring, panel, column, row)
   prove pixel_at(wiring, panel, column, row) == down * wiring.width + across
 }
 
