@@ -10,16 +10,10 @@ type Small = Int where 1 <= it <= 4
 type Several = Int where 1 <= it <= 6
 type Shutter = Int where 1 <= it <= 400
 
-test "it finds the worst of the photos taken at every tick" (
-  groups: Several,
-  depth: Small,
-  slice_bits: Small,
-  settle: Small,
-  length: Shutter,
-) {
+fn compare_with_every_photo(groups: Int, depth: Depth, slices: Int, settle: Int, length: Int) {
   banner = wiring.parse("panel 9x{2 * groups}\ngroups {groups}\nclock 1\nsettle {settle}\nchain 1")
   white = concat(["P6 9 {2 * groups} 1\n", List.filled(54 * groups, u8(1))])
-  plan = Schedule.new(banner.hardware, depth, 1 << (slice_bits - 1))
+  plan = Schedule.new(banner.hardware, depth, slices)
   views = List.filled_by(plan.frame_ticks, delay => View { name: "", delay, length: u32(length) })
   var darkest_at = List.filled(views.size, 0)
   show.play(ppm.parse(white), lights.sample_positions(banner), plan, 1, views, shot => {
@@ -30,6 +24,21 @@ test "it finds the worst of the photos taken at every tick" (
   expect darkest_at.min() == darkest_at[band.delay]
   expect band.percent
     == 100 * darkest_at[band.delay] * plan.frame_ticks / (length * plan.full_ticks())
+}
+
+test "it finds the worst of the photos taken at every tick" (
+  groups: Several,
+  depth: Small,
+  slice_bits: Small,
+  settle: Small,
+  length: Shutter,
+) {
+  compare_with_every_photo(groups, depth, 1 << (slice_bits - 1), settle, length)
+}
+
+test "the darkest group needn't be the first" {
+  compare_with_every_photo(2, 5, 1, 0, 21)
+  compare_with_every_photo(2, 4, 1, 2, 61)
 }
 
 const club = Hardware { groups: 8, clock: 20_000_000, timing: Timing { load: 256, settle: 8 } }
