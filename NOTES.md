@@ -6,6 +6,14 @@
 - **Does depth come before slicing?** Slices take time that could buy depth. Each depth has one
   schedule, which is already sliced, and the depths are compared by those. So a depth that would
   only be fast enough unsliced isn't kept, unless the user asks for fewer slices.
+- **Should a schedule be as short as the panels allow?** Three choices cost ticks, so a rate that's
+  only just missed can cost a bit of depth. They're kept, since changing one changes the rates.
+  - The latch comes after a group has settled, though it could share the settling's last tick.
+  - A banner with one row group still selects it and waits for it to settle before each flash.
+  - Flashes that are lengthened to fill a load include the frame's last, which no load hides. So the
+    example refuses 9,000 Hz, though one bit that wasn't lengthened would dimly reach 9,722 Hz.
+- **How dark may a band be?** The spec gives no figure. The report gives the worst for the shutter,
+  and nothing is refused for it.
 - **What if no depth is fast enough?** The command refuses, and says what rate it could reach.
 - **What kind of shutter?** One that opens for all rows at once. A rolling shutter isn't simulated.
 

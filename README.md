@@ -51,23 +51,43 @@ A tick is one pulse of the shift clock. `zigzag` and `colors` may be left out.
     chain 5u 6u 7u 8u  # panel 1 is next to the controller, and u means upside down
 
 ## How sure it is
-**Proved** of every schedule, against the description of the panels in src/pins.stet:
-- In a frame, a light is lit for exactly its value times one fixed number of ticks, which isn't 0.
-  Quantizing a picture and putting each value's bits into the loads are only tested.
-- The row group and the latch change only while the output is blanked, and only a finished load is
-  latched. The output comes on only once the last group has lost power, and only with the selected
-  group's own bits.
-- A frame shows only bits that it loaded itself, and ends blanked with no load under way. That the
-  player keeps one picture for a whole frame, and changes it on time, is only tested.
-- The schedule that's kept meets the refresh rate, and that of no greater depth does. A rate is
-  refused only if no depth's schedule meets it. That the schedules waste no time is only tested.
+**Proved,** for every wiring, picture and option, against the description of the panels in
+src/pins.stet:
+- **Brightness.** Each load holds the bits of its lights' values, and a value is its pixel's amount
+  of light, rounded to the depth. In a frame, a light is lit for exactly its value times one fixed
+  number of ticks, which isn't 0. The sRGB curve that gives the amount of light is only tested.
+- **No ghost rows.** The row group and the latch change only while the output is blanked, and only a
+  finished load is latched. The output comes on only once the last group has lost power, and only
+  with the selected group's own bits.
+- **No torn pictures.** The panels get whole frames, back to back, each with the loads of one
+  picture. That's the latest picture that's due at your `--fps` when the frame begins, unless one
+  would be skipped. A frame shows only bits that it loaded itself, and ends at rest.
+- **Depth.** The schedule that's played and reported meets your `--refresh`, and no greater depth's
+  would. A rate is refused as too fast only if no depth meets it. Each depth's schedule takes
+  exactly the ticks that src/budget.stet works out from the hardware. That isn't the least that any
+  driver could take, and NOTES.md says where the two differ.
+- **Slices.** Their number follows the rule in NOTES.md, and the output never stays on for longer
+  than one slice. Unless you give `--slices`, that's less than two loads. How they're spread through
+  the frame, and how dark a band can get, are only tested.
+- **Wiring.** A wiring that's accepted covers the banner with no gap or overlap, and has a line for
+  each color. Each color of each pixel goes to the light at its place, as src/lights.stet describes
+  the panels. That the wiring is the one that the file describes is only tested.
+- No file can crash or hang the picture reader. Reading a picture's header rightly is only tested.
 
-It's also proved that no file can crash or hang the picture reader.
+The proofs stop at the signals and loads that the simulated panels are given. Apart from the picture
+reader's, they don't say that a run finishes, or that good input is accepted.
 
-**Only tested:** the slices' spread and the absence of bands, the wiring file and the wiring order,
-the simulator, the views and the report. The fast loops are compared with plain versions, and the
-eye's view with the picture itself, on generated banners and on one of 1,024 panels. Other indexes
-and sums are checked at run time.
+**Only tested,** besides those:
+- The simulator and the adding up of light, against versions that go one tick at a time.
+- The search for the darkest band, against a photo taken at every tick.
+- When each view is taken, how it's developed and zoomed, the PNG files, the command line and the
+  report's text. The eye's view is compared with the picture itself, on generated banners and on one
+  of 1,024 panels.
+
+The order of the sweeps is tested for every depth and length of slice, and the bands on generated
+hardware. The curve is checked against the standard at every depth, for every sample of every
+one-byte range and of five wider ones. A test that lays out its own panels checks where the latched
+words land. Indexes and sums that the compiler couldn't prove safe are checked at run time.
 
 On one core, a minute of the example's size at 25 pictures a second takes about half a second, and
 a picture of 2048x1024 about 75 ms. All the pictures are held in memory.
