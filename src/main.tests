@@ -53,6 +53,17 @@ test "it reports flashes that are stretched to fill a load" with scenarios {
   })
 }
 
+test "stretching the flashes costs no depth, and no rate" with scenarios {
+  // Three bits take 56 loads and latches of 257 ticks, and one bit takes 8. The last flash gets
+  // what's left of the 14,492 or 2,222 ticks that a frame may take.
+  with_tool(() => {
+    three_bits = run_command("club -r 1380").stdout
+    expect three_bits.contains("3 bits") and three_bits.contains("100 ticks a step")
+    one_bit = run_command("club -r 9000").stdout
+    expect one_bit.contains("9000.90 Hz") and one_bit.contains("166 ticks a step")
+  })
+}
+
 test "the rate is 200 Hz unless it's given" with scenarios {
   // The tiny panel's one bit takes 5 ticks a frame.
   with_tool(() => {
