@@ -62,6 +62,12 @@ pub spec fn needed_ticks(hardware: Hardware, depth: Depth, slices: Slices?) -> I
   budget.frame_ticks(hardware.groups, depth, longest, filling_unit(depth, slices, timing), timing)
 }
 
+// The ticks that a frame of this depth needs if its flashes aren't stretched at all.
+pub spec fn least_ticks(hardware: Hardware, depth: Depth, slices: Slices?) -> Int {
+  timing = hardware.timing
+  budget.frame_ticks(hardware.groups, depth, slice_plane(depth, slices, timing), 1, timing)
+}
+
 // Returns the schedule of greatest depth that refreshes at least this often, if there is one.
 pub fn deepest(hardware: Hardware, refresh: Hertz, slices: Slices?) -> Schedule? {
   claim if result is some(kept) { is_deepest(kept, hardware, refresh, slices) }
@@ -83,6 +89,7 @@ pub spec fn is_deepest(kept: Schedule, hardware: Hardware, refresh: Int, slices:
     and is_too_slow_above(kept.depth, hardware, refresh, slices)
 }
 
+// Whether every greater depth would miss the rate, however dim it was made.
 pub spec fn is_too_slow_above(
   depth: Int,
   hardware: Hardware,
@@ -91,7 +98,7 @@ pub spec fn is_too_slow_above(
 ) -> Bool {
   every deeper in 1..=max_depth {
     if deeper > depth {
-      refresh * needed_ticks(hardware, deeper, slices) > hardware.clock
+      refresh * least_ticks(hardware, deeper, slices) > hardware.clock
     }
   }
 }
