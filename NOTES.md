@@ -10,8 +10,10 @@
   only just missed can cost a bit of depth. They're kept, since changing one changes the rates.
   - The latch comes after a group has settled, though it could share the settling's last tick.
   - A banner with one row group still selects it and waits for it to settle before each flash.
-  - Flashes that are lengthened to fill a load include the frame's last, which no load hides. So the
-    example refuses 9,000 Hz, though one bit that wasn't lengthened would dimly reach 9,722 Hz.
+  - A frame's first load is made in the dark, and not behind the last flash of the frame before.
+- **Does depth come before brightness?** It does, since the spec asks only for depth. So a depth that
+  only just meets the rate can be dim. The example's 3 bits get 247 ticks a step at 1,366 Hz, 100 at
+  1,380 Hz and 6 at 1,389 Hz. Hiding a frame's first load would give both.
 - **How dark may a band be?** The spec gives no figure. The report gives the worst for the shutter,
   and nothing is refused for it.
 - **What if no depth is fast enough?** The command refuses, and says what rate it could reach.
@@ -31,7 +33,8 @@
 - Samples are sRGB. A light's value is the nearest to its amount of light, with no dithering.
 - Unless `--slices` is given, a slice is the shortest plane that lasts as long as a load, but the top
   plane is cut into at least four. No plane is cut finer than plane 0, so a low depth may get fewer.
-- If every flash would be shorter than a load, all are lengthened by one whole factor to fill it.
+- If every flash would be shorter than a load, all are lengthened by one whole factor to fill it,
+  or as far as `--refresh` allows.
 - Selecting a group and latching each take one blanked tick. A sweep visits the groups in
   bit-reversed order.
 - The first word of a load ends up at the left edge of the last panel, if that's upright. A zigzag

@@ -63,9 +63,9 @@ src/pins.stet:
   picture. That's the latest picture that's due at your `--fps` when the frame begins, unless one
   would be skipped. A frame shows only bits that it loaded itself, and ends at rest.
 - **Depth.** The schedule that's played and reported meets your `--refresh`, and no greater depth's
-  would. A rate is refused as too fast only if no depth meets it. Each depth's schedule takes
-  exactly the ticks that src/budget.stet works out from the hardware. That isn't the least that any
-  driver could take, and NOTES.md says where the two differ.
+  would, however dim it was made. A rate is refused as too fast only if no depth meets it. Each
+  depth's schedule takes exactly the ticks that src/budget.stet works out from the hardware. That
+  isn't the least that any driver could take, and NOTES.md says where the two differ.
 - **Slices.** Their number follows the rule in NOTES.md, and the output never stays on for longer
   than one slice. Unless you give `--slices`, that's less than two loads. How they're spread through
   the frame, and how dark a band can get, are only tested.

@@ -76,10 +76,11 @@ test "the rate is 200 Hz unless it's given" with scenarios {
 }
 
 test "it refuses a rate that no depth meets" with scenarios {
-  // One bit takes eight loads and latches of 257 ticks, and a last flash of 247.
+  // One bit takes eight loads and latches of 257 ticks, and a last flash of one tick at least.
   with_tool(() => {
-    expect run_command("club -r 9000")
-      == refusal(1, "can't refresh at 9000 Hz: even 1 bit only reaches 8684.32 Hz")
+    expect run_command("club -r 9722").stdout.contains("9722.89 Hz")
+    expect run_command("club -r 9723")
+      == refusal(1, "can't refresh at 9723 Hz: even 1 bit only reaches 9722.89 Hz")
   })
 }
 

@@ -55,13 +55,6 @@ spec fn filling_unit(depth: Depth, slices: Slices?, timing: Timing) -> Int {
   max((Int(timing.load) - 1 - timing.settle) / (1 << slice_plane(depth, slices, timing)), 1)
 }
 
-// The ticks that a frame of this depth needs.
-pub spec fn needed_ticks(hardware: Hardware, depth: Depth, slices: Slices?) -> Int {
-  timing = hardware.timing
-  longest = slice_plane(depth, slices, timing)
-  budget.frame_ticks(hardware.groups, depth, longest, filling_unit(depth, slices, timing), timing)
-}
-
 // The ticks that a frame of this depth needs if its flashes aren't stretched at all.
 pub spec fn least_ticks(hardware: Hardware, depth: Depth, slices: Slices?) -> Int {
   timing = hardware.timing
@@ -74,19 +67,28 @@ pub fn deepest(hardware: Hardware, refresh: Hertz, slices: Slices?) -> Schedule?
   claim if result is none { is_too_slow_above(0, hardware, refresh, slices) }
 
   for depth in reverse 1..=max_depth {
-    schedule = Schedule.new(hardware, depth, slices)
-    if schedule.frame_ticks <= hardware.clock / refresh { return schedule }
+    brightest = Schedule.new(hardware, depth, slices)
+    excess = brightest.frame_ticks - hardware.clock / refresh
+    if excess <= 0 { return brightest }
+
+    // Depth comes before brightness, and each tick off the unit is a tick off the frame.
+    if excess < brightest.unit {
+      return Schedule.new(hardware, depth, slices, max_unit: u32(brightest.unit - excess))
+    }
   }
 
   none
 }
 
 // Whether this many of the schedule's frames fit in a second, and those of no greater depth would.
+// Its flashes fill the loads, or else one more tick would miss the rate.
 pub spec fn is_deepest(kept: Schedule, hardware: Hardware, refresh: Int, slices: Slices?) -> Bool {
   kept.hardware == hardware
     and kept.is_made_to_order(slices)
     and refresh * kept.frame_ticks <= hardware.clock
     and is_too_slow_above(kept.depth, hardware, refresh, slices)
+    and (kept.unit == filling_unit(kept.depth, slices, hardware.timing)
+      or refresh * (kept.frame_ticks + 1) > hardware.clock)
 }
 
 // Whether every greater depth would miss the rate, however dim it was made.
@@ -103,15 +105,23 @@ pub spec fn is_too_slow_above(
   }
 }
 
-// Whether it's sliced and stretched by the rules above, and takes just the time that it needs.
+// Whether it's sliced by the rules above, and takes just the time that it needs.
 spec fn Schedule.is_made_to_order(self, slices: Slices?) -> Bool {
   @slices == 1 << (@depth - 1 - slice_plane(@depth, slices, @hardware.timing))
-    and @unit == filling_unit(@depth, slices, @hardware.timing)
-    and @frame_ticks == needed_ticks(@hardware, @depth, slices)
+    and @unit <= filling_unit(@depth, slices, @hardware.timing)
+    and @frame_ticks == least_ticks(@hardware, @depth, slices) + @unit - 1
 }
 
-pub fn Schedule.new(hardware: Hardware, depth: Depth, slices: Slices?) -> Schedule {
+// Short flashes are stretched to fill the loads, but to no more than `max_unit` ticks a step.
+pub fn Schedule.new(
+  hardware: Hardware,
+  depth: Depth,
+  slices: Slices?,
+  max_unit: u32 = u32.max_value(),
+) -> Schedule {
+  require max_unit > 0
   claim result.hardware == hardware and result.depth == depth and result.is_made_to_order(slices)
+  claim result.unit == min(filling_unit(depth, slices, hardware.timing), Int(max_unit))
 
   // Left to itself, it never lets one row keep the others dark for as long as two loads.
   claim if slices is none and hardware.timing.load > 0 {
@@ -119,7 +129,8 @@ pub fn Schedule.new(hardware: Hardware, depth: Depth, slices: Slices?) -> Schedu
   }
 
   longest = longest_unsliced(depth, slices, hardware.timing)
-  unit = stretched_unit(longest, hardware.timing)
+  unit = min(stretched_unit(longest, hardware.timing), max_unit)
+  proof stretching_costs_only_the_last_flash(hardware, depth, slices, unit)
   frame = signals.drive(slicing.flashes(depth, longest, hardware.groups, unit), hardware.timing)
   frame_ticks = frame.sum(signal => signal.ticks())
   spec slice = (1 << longest) * unit
@@ -159,16 +170,18 @@ fn stretched_unit(longest: Plane, timing: Timing) -> u32 {
 
 // Filling the loads with light doesn't slow the banner, but for the last flash, which no load
 // hides.
-pub proof fn stretching_costs_only_the_last_flash(
+proof fn stretching_costs_only_the_last_flash(
   hardware: Hardware,
   depth: Depth,
   slices: Slices?,
+  unit: Int,
 ) {
+  require 1 <= unit <= filling_unit(depth, slices, hardware.timing)
+
   spec timing = hardware.timing
   spec longest = slice_plane(depth, slices, timing)
-  spec unit = filling_unit(depth, slices, timing)
-  claim needed_ticks(hardware, depth, slices)
-    == budget.frame_ticks(hardware.groups, depth, longest, 1, timing) + unit - 1
+  claim budget.frame_ticks(hardware.groups, depth, longest, unit, timing)
+    == least_ticks(hardware, depth, slices) + unit - 1
 
   if unit > 1 {
     prove every planes in 0..longest + 1 {

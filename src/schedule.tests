@@ -27,13 +27,22 @@ test "a schedule's length on other hardware, worked by hand" {
 test "the slowest and the fastest rates" {
   expect deepest(club, 1, none)?.depth == 16
   expect deepest(club, 8_600, none)?.depth == 1
-  expect deepest(club, 9_000, none) is none
+  expect deepest(club, 9_722, none)?.depth == 1
+  expect deepest(club, 9_723, none) is none
   expect deepest(club, 4_000_000_000, none) is none
 }
 
 test "short flashes are stretched to fill a load" {
   schedule = Schedule.new(club, 6, none)
   expect (schedule.slices, schedule.unit) == (4, 247 / 8)
+}
+
+test "flashes are stretched only as far as the rate allows" {
+  // Five bits take nine sweeps of loads, and then the last flash.
+  for (spare, depth, unit) in [(62, 5, 61), (61, 5, 61), (60, 5, 60), (1, 5, 1), (0, 4, 123)] {
+    kept = deepest(Hardware { ..club, clock: 9 * 8 * 257 + spare }, 1, none)
+    expect kept?.depth == depth and kept?.unit == u32(unit)
+  }
 }
 
 fn automatic_slices(depth: Depth, load: u32) -> Int {
