@@ -121,6 +121,17 @@ test "the camera's view has the darkest band that the shutter can catch" with sc
   })
 }
 
+test "a fast shutter's photo is of its own picture, even one that lasts a single frame"
+    with scenarios {
+  with_tool(() => {
+    (black, white) = (List.filled(3 * 128 * 32, u8(0)), List.filled(3 * 128 * 32, u8(255)))
+    header = "P6 128 32 255\n"
+    write_file("flash", concat([header, black, header, black, header, white]))
+    expect run_command("club flash -o views --refresh 120 --fps 120").exit_code == 0
+    expect read_file_bytes("views/camera-0002.png") == tiny_png(black, width: 128)
+  })
+}
+
 test "a slow shutter catches the next picture once --fps makes it due" with scenarios {
   // One bit makes frames of 100 ticks, 10 a second, and the shutter opens as the first begins.
   with_tool(() => {
