@@ -1,5 +1,6 @@
 // These tests run the real main on a simulated machine.
 import server/scenarios { CommandResult, read_file_bytes, run_command, start_command, write_file }
+import ./srgb
 
 const club_wiring: [u8] = embed "../examples/club.wiring"
 
@@ -121,14 +122,73 @@ test "the camera's view has the darkest band that the shutter can catch" with sc
   })
 }
 
-test "a fast shutter's photo is of its own picture, even one that lasts a single frame"
-    with scenarios {
+test "a fast shutter's photo is of its own picture, even a brief one" with scenarios {
   with_tool(() => {
     (black, white) = (List.filled(3 * 128 * 32, u8(0)), List.filled(3 * 128 * 32, u8(255)))
     header = "P6 128 32 255\n"
     write_file("flash", concat([header, black, header, black, header, white]))
     expect run_command("club flash -o views --refresh 120 --fps 120").exit_code == 0
     expect read_file_bytes("views/camera-0002.png") == tiny_png(black, width: 128)
+  })
+}
+
+type Few = Int where 1 <= it <= 3
+
+// These keep a frame, a picture's stay and the shutter's time within a few times each other.
+type Rate = Int where 8 <= it <= 40
+
+// The samples of a view that's one pixel wide. Each row is in a chunk of its own.
+fn column_samples(path: Str, height: Int) -> List<u8> {
+  file = read_file_bytes(path) else panic("the view was written")
+  List.filled_by(3 * height, at => file[61 + 21 * (at / 3) + at % 3])
+}
+
+test "each photo has all that it can of its own picture" (
+  groups: Few,
+  folds: Few,
+  settle: Few,
+  refresh: Rate,
+  fps: Rate,
+  shutter: Rate,
+) with scenarios {
+  height = 2 * groups * folds
+  text = "panel 1x{height}\ngroups {groups}\nclock 1000\nsettle {settle}\nchain 1"
+  plan = schedule.deepest(wiring.parse(text).hardware, refresh, none) else panic("one bit fits")
+  options = "--refresh {refresh} --fps {fps} --shutter {shutter}"
+  open_ticks = 1000 / shutter
+
+  // Red, green and blue follow each other, so a sample tells which picture its light came from.
+  pictures = List.filled_by(3, color => {
+    concat(["P6 1 {height} 1\n", List.filled_by(3 * height, at => u8(Int(at % 3 == color)))])
+  })
+
+  with_tool(() => {
+    write_file("column", text)
+    write_file("all", pictures.join([]))
+    expect run_command("column all -o show {options}").exit_code == 0
+
+    var now = 0
+    for color, picture in pictures {
+      appears = now
+      now += plan.frame_ticks
+      while now * fps < (color + 1) * 1000 { now += plan.frame_ticks }
+      stay = now - appears
+
+      seen = column_samples("show/camera-000{color + 1}.png", height)
+      if color == 2 or open_ticks + plan.frame_ticks <= stay {
+        // There's time to open at any moment of a frame, so the other pictures make no difference.
+        write_file("one", picture)
+        expect run_command("column one -o still {options}").exit_code == 0
+        expect seen == column_samples("still/camera-0001.png", height)
+      } else if open_ticks <= stay {
+        for at, sample in seen { expect at % 3 == color or sample == 0 }
+      } else {
+        whole_stay = 255.0 * srgb.from_light(F64(stay) / F64(open_ticks))
+        for row in 0..height {
+          expect (F64(seen[3 * row + color]) - whole_stay).abs() < 0.53
+        }
+      }
+    }
   })
 }
 
