@@ -42,7 +42,8 @@
 - Picture n, counted from 0, is due n / fps seconds in, and appears with the first frame that begins
   then or later. None is skipped, so if `--fps` is above the refresh rate, each gets one frame.
 - The shutter's time is rounded down to whole ticks, and refused if that leaves none. It opens in a
-  picture's first frame, and a slow one also catches the pictures that follow.
+  picture's first frame, early enough to close before the next picture appears. If it's too slow for
+  that, it opens as the picture appears, and also catches those that follow.
 - In both views, white is the average light of a light at full value, however dim the banner is.
 - The refresh rate and the camera's percentage are rounded down.
 - All the input is checked before any view is written. A view replaces a file of its name, and other

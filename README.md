@@ -17,7 +17,8 @@ Build it with `stet build`, which writes tmp/main.
     camera    at 1/1000 s, every row of a white picture gets at least 90% of its light
 
 That writes eye-0001.png and camera-0001.png for the first picture, and so on. The camera's photo
-is taken at the worst moment for bands. To see the black bands that slicing prevents, turn it off:
+is taken at the worst moment for bands while its picture is up. To see the black bands that slicing
+prevents, turn it off:
 
     $ tmp/main examples/club.wiring examples/club.ppm --out tmp/whole --zoom 7 --slices 1
 

@@ -9,15 +9,17 @@ pub data Band {
 // A flash of one group. `lit_before` is the total of that group's earlier flashes in the frame.
 data Span { start: Int, end: Int, lit_before: Int }
 
-pub fn darkest(plan: Schedule, shutter_ticks: u32) -> Band {
-  require shutter_ticks > 0
+// The shutter opens no more than `latest` ticks after a frame begins.
+pub fn darkest(plan: Schedule, shutter_ticks: u32, latest: Int = Int.max_value()) -> Band {
+  require shutter_ticks > 0, latest >= 0
 
-  // Of the times when a group gets least, one is always just as a flash of its own ends.
+  // Of the times when a group gets least, one is always just as a flash of its own ends, or else
+  // the first or the last that's allowed.
   var least = Int.max_value(), delay: Size = 0
   for spans in spans_by_group(plan) {
-    for span in spans {
-      caught = lit_by(span.end + shutter_ticks, spans, plan) - lit_by(span.end, spans, plan)
-      if caught < least { (least, delay) = (caught, span.end % plan.frame_ticks) }
+    for opens in spans.map(span => min(span.end, latest)) + [0] {
+      caught = lit_by(opens + shutter_ticks, spans, plan) - lit_by(opens, spans, plan)
+      if caught < least { (least, delay) = (caught, opens % plan.frame_ticks) }
     }
   }
 

@@ -24,6 +24,11 @@ fn compare_with_every_photo(groups: Int, depth: Depth, slices: Int, settle: Int,
   expect darkest_at.min() == darkest_at[band.delay]
   expect band.percent
     == 100 * darkest_at[band.delay] * plan.frame_ticks / (length * plan.full_ticks())
+
+  for latest in 0..plan.frame_ticks {
+    early = darkest(plan, u32(length), latest)
+    expect early.delay <= latest and darkest_at[..latest + 1].min() == darkest_at[early.delay]
+  }
 }
 
 test "it finds the worst of the photos taken at every tick" (

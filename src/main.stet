@@ -98,7 +98,7 @@ fn run(options: Options) {
   band = bands.darkest(plan, shutter_ticks)
   print(report.describe(banner, plan, options.shutter, band))
   if options.out is some(folder) and not pictures.is_empty() {
-    views = [show.eye(plan), View { name: "camera", delay: band.delay, length: shutter_ticks }]
+    views = [show.eye(plan), show.camera(band, shutter_ticks)]
     write_views(folder.path(), pictures, banner, plan, views, options) catch io.Error(e) {
       fail Failure.write_failed(e.unquoted())
     }

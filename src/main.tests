@@ -143,14 +143,7 @@ fn column_samples(path: Str, height: Int) -> List<u8> {
   List.filled_by(3 * height, at => file[61 + 21 * (at / 3) + at % 3])
 }
 
-test "each photo has all that it can of its own picture" (
-  groups: Few,
-  folds: Few,
-  settle: Few,
-  refresh: Rate,
-  fps: Rate,
-  shutter: Rate,
-) with scenarios {
+fn check_photos(groups: Int, folds: Int, settle: Int, refresh: Int, fps: Int, shutter: Int) {
   height = 2 * groups * folds
   text = "panel 1x{height}\ngroups {groups}\nclock 1000\nsettle {settle}\nchain 1"
   plan = schedule.deepest(wiring.parse(text).hardware, refresh, none) else panic("one bit fits")
@@ -190,6 +183,21 @@ test "each photo has all that it can of its own picture" (
       }
     }
   })
+}
+
+test "each photo has all that it can of its own picture" (
+  groups: Few,
+  folds: Few,
+  settle: Few,
+  refresh: Rate,
+  fps: Rate,
+  shutter: Rate,
+) with scenarios {
+  check_photos(groups, folds, settle, refresh, fps, shutter)
+}
+
+test "a shutter that lasts as long as a picture has all of it" with scenarios {
+  check_photos(groups: 3, folds: 1, settle: 1, refresh: 28, fps: 1, shutter: 1)
 }
 
 test "a slow shutter catches the next picture once --fps makes it due" with scenarios {

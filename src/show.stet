@@ -1,4 +1,5 @@
 // Plays a series of pictures on the simulated banner, and takes views of each.
+import ./bands { Band }
 import ./exposure { Exposure }
 import ./panels { Panels }
 import ./planes
@@ -6,8 +7,8 @@ import ./ppm { Picture }
 import ./schedule { Hertz, Schedule }
 
 // An exposure to take of each picture. It opens `delay` ticks after that picture's first frame
-// does.
-pub data View { name: Text, delay: Size, length: u32 }
+// does. A photo opens earlier if it would run into the next picture.
+pub data View { name: Text, delay: Size, length: u32, is_photo: Bool = false }
 
 // `picture` and `view` are positions in their lists.
 pub data Shot { picture: Size, view: Size, exposure: Exposure }
@@ -15,6 +16,18 @@ pub data Shot { picture: Size, view: Size, exposure: Exposure }
 // An eye averages over time, and all of a picture's frames are alike, so one stands for them all.
 pub fn eye(plan: Schedule) -> View {
   View { name: "eye", delay: 0, length: u32(plan.frame_ticks) }
+}
+
+pub fn camera(band: Band, shutter_ticks: u32) -> View {
+  View { name: "camera", delay: band.delay, length: shutter_ticks, is_photo: true }
+}
+
+// When the view opens, if its picture is replaced after `stay` ticks. A photo takes the darkest
+// band that it can catch in that time, and one that's too slow for that opens as the picture
+// appears.
+fn View.delay_within(self, stay: Int, plan: Schedule) -> Size {
+  if not @is_photo or @delay + @length <= stay { return @delay }
+  bands.darkest(plan, @length, latest: max(stay - @length, 0)).delay
 }
 
 // Which picture belongs in the frame that begins at this tick, if they never run out. It's the
@@ -54,13 +67,15 @@ pub fn play<E>(
     invariant index == pictures.size or picture_at(chain.now, plan, fps) == index
 
     bits = planes.split(picture, positions, hardware, plan.depth)
+    is_last = index == pictures.size - 1
+    next_due = ((index + 1) * hardware.clock).ceil_div(fps)
+    stay = max(next_due - chain.now, 1).round_up(plan.frame_ticks)
     for at, view in views {
-      exposure = Exposure.new(hardware, chain.now + view.delay, view.length)
+      delay = if is_last { view.delay } else { view.delay_within(stay, plan) }
+      exposure = Exposure.new(hardware, chain.now + delay, view.length)
       shots.push(Shot { picture: index, view: at, exposure })
     }
 
-    is_last = index == pictures.size - 1
-    next_due = ((index + 1) * hardware.clock).ceil_div(fps)
     loop {
       invariant chain.now == Panels.play.calls.size * plan.frame_ticks
       invariant min(picture_at(chain.now, plan, fps), pictures.size - 1) == index

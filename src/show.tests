@@ -52,6 +52,21 @@ test "a picture that falls due in a frame waits for it to end" (shape: Shape, fp
   }
 }
 
+test "a photo has the darkest band that fits in its picture's stay" {
+  // A frame is 91 ticks, so the first picture stays for one frame or two.
+  banner = wiring.parse("panel 3x6\ngroups 3\nclock {each(80, 91, 92)}\nsettle 1\nchain 1")
+  plan = Schedule.new(banner.hardware, 4, 2)
+  expect plan.frame_ticks == 91
+
+  stay = if banner.hardware.clock <= 91 { 91 } else { 182 }
+  file = samples.noise(banner, 1) + samples.noise(banner, 2)
+  for length in 1..=stay {
+    views = [camera(bands.darkest(plan, u32(length)), u32(length))]
+    opens = shots_of(banner, file, plan, 1, views)[0].exposure.opens
+    expect opens == bands.darkest(plan, u32(length), stay - length).delay
+  }
+}
+
 test "a picture appears with the first frame that begins at or after its time" {
   // A frame is 13 ticks. These clocks put pictures on, just before and just after a frame's start.
   (clock, fps) = (each(38, 39, 40, 77, 78, 79, 92), each(1, 3, 7))
