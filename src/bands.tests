@@ -46,6 +46,8 @@ test "the darkest group needn't be the first" {
   compare_with_every_photo(2, 4, 1, 2, 61)
 }
 
+test "the darkest group can be the last of many" { compare_with_every_photo(8, 4, 1, 1, 83) }
+
 const club = Hardware { groups: 8, clock: 20_000_000, timing: Timing { load: 256, settle: 8 } }
 
 test "at 1/1000 s, whole flashes leave rows black, and sliced ones don't" {
