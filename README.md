@@ -62,11 +62,13 @@ src/pins.stet:
   with the selected group's own bits.
 - **No torn pictures.** The panels get whole frames, back to back, each with the loads of one
   picture. That's the latest picture that's due at your `--fps` when the frame begins, unless one
-  would be skipped. A frame shows only bits that it loaded itself, and ends at rest.
+  would be skipped. A frame shows only bits that it loaded itself, and ends at rest. That all the
+  pictures of your files are played, and in their order, is only tested.
 - **Depth.** The schedule that's played and reported meets your `--refresh`, and no greater depth's
   would, however dim it was made. A rate is refused as too fast only if no depth meets it. Each
   depth's schedule takes exactly the ticks that src/budget.stet works out from the hardware. That
-  isn't the least that any driver could take, and NOTES.md says where the two differ.
+  isn't the least that any driver could take, and NOTES.md says where the two differ. Fewer
+  `--slices` can allow more depth.
 - **Slices.** Their number follows the rule in NOTES.md, and the output never stays on for longer
   than one slice. Unless you give `--slices`, that's less than two loads. How they're spread through
   the frame, and how dark a band can get, are only tested.
@@ -81,9 +83,9 @@ reader's, they don't say that a run finishes, or that good input is accepted.
 **Only tested,** besides those:
 - The simulator and the adding up of light, against versions that go one tick at a time.
 - The search for the darkest band, against a photo taken at every tick.
-- When each view is taken, how it's developed and zoomed, the PNG files, the command line and the
-  report's text. The eye's view is compared with the picture itself, on generated banners and on one
-  of 1,024 panels.
+- When each view is taken, how it's developed and zoomed, the PNG files, the command line, and the
+  text of the report and of a refusal. The eye's view is compared with the picture itself, on
+  generated banners and on one of 1,024 panels.
 
 The order of the sweeps is tested for every depth and length of slice, and the bands on generated
 hardware. The curve is checked against the standard at every depth, for every sample of every

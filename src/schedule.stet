@@ -123,7 +123,7 @@ pub fn Schedule.new(
   claim result.hardware == hardware and result.depth == depth and result.is_made_to_order(slices)
   claim result.unit == min(filling_unit(depth, slices, hardware.timing), Int(max_unit))
 
-  // Left to itself, it never lets one row keep the others dark for as long as two loads.
+  // Left to itself, it makes no flash as long as two loads.
   claim if slices is none and hardware.timing.load > 0 {
     longest_flash(result.signals, hardware.timing) < 2 * hardware.timing.load
   }
