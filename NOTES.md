@@ -5,19 +5,27 @@
   lines, a latch, a blanking line and up to 32 row groups.
 - **Does depth come before slicing?** Slices take time that could buy depth. Each depth has one
   schedule, which is already sliced, and the depths are compared by those. So a depth that would
-  only be fast enough unsliced isn't kept, unless the user asks for fewer slices.
+  only be fast enough unsliced isn't kept, unless the user asks for fewer slices. That can cost a
+  lot for nothing: at 1,000 Hz the example gets 5 bits, or 9 with `--slices 1`, and its darkest band
+  at 1/1000 s is 92% either way.
 - **Should a schedule be as short as the panels allow?** Three choices cost ticks, so a rate that's
   only just missed can cost a bit of depth. They're kept, since changing one changes the rates.
-  - The latch comes after a group has settled, though it could share the settling's last tick.
+  - The latch comes after a group has settled, though it could share the settling's last tick. So
+    the example gets 12 bits at 243 Hz, and not 13.
   - A banner with one row group still selects it and waits for it to settle before each flash.
+    Writing `settle 0` for it saves the wait.
   - A frame's first load is made in the dark, and not behind the last flash of the frame before.
 - **Does depth come before brightness?** It does, since the spec asks only for depth. So a depth that
   only just meets the rate can be dim. The example's 3 bits get 247 ticks a step at 1,366 Hz, 100 at
   1,380 Hz and 6 at 1,389 Hz. Hiding a frame's first load would give both.
 - **How dark may a band be?** The spec gives no figure. The report gives the worst for the shutter,
-  and nothing is refused for it.
+  and nothing is refused for it. A long chain gets black rows at 1/1000 s, as six 64x64 panels with
+  32 groups and the example's clock do at 100 Hz. At 200 Hz they get 32%, and only 4 bits.
 - **What if no depth is fast enough?** The command refuses, and says what rate it could reach.
-- **What kind of shutter?** One that opens for all rows at once. A rolling shutter isn't simulated.
+- **What kind of shutter?** One that opens for all rows at once. A rolling shutter isn't simulated,
+  though most phones have one.
+- **Should a run remove an earlier run's views?** It removes nothing, so a short show that's written
+  over a longer one looks as if it ended with the old pictures.
 
 ## Rules that must always hold
 1. In each frame, each light is lit for a number of ticks that's exactly proportional to its
