@@ -92,8 +92,6 @@ fn add_line(wiring: Wiring, first_row: Int, color: u8, edit positions: List<u32>
       for fold in 0..folds {
         spec strokes = (passed * runs + run) * folds + fold
 
-        invariant positions.size == old positions.size + strokes * zigzag
-
         for step in 0..zigzag {
           // The four counters are the digits of the word's place in the load.
           invariant positions.size == old positions.size + strokes * zigzag + step

@@ -110,6 +110,5 @@ proof fn a_frame_later(tick: Int, plan: Schedule, fps: Hertz, index: Int) {
   clock = plan.hardware.clock
   quotient_bound(tick * fps, clock, index + 1)
   quotient_bound(later * fps, clock, index + 1)
-  quotient_bound(tick, plan.frame_ticks, index)
   if plan.frame_ticks * fps >= clock { prove tick * fps >= (tick / plan.frame_ticks) * clock }
 }
