@@ -15,9 +15,9 @@
   - A banner with one row group still selects it and waits for it to settle before each flash.
     Writing `settle 0` for it saves the wait.
   - A frame's first load is made in the dark, and not behind the last flash of the frame before.
-- **Does depth come before brightness?** It does, since the spec asks only for depth. So a depth that
-  only just meets the rate can be dim. The example's 3 bits get 247 ticks a step at 1,366 Hz, 100 at
-  1,380 Hz and 6 at 1,389 Hz. Hiding a frame's first load would give both.
+- **Does depth come before brightness?** It does, since the spec asks only for depth. So a depth
+  that only just meets the rate can be dim. The example's 3 bits get 247 ticks a step at 1,366 Hz,
+  100 at 1,380 Hz and 6 at 1,389 Hz. Hiding a frame's first load would give both.
 - **How dark may a band be?** The spec gives no figure. The report gives the worst for the shutter,
   and nothing is refused for it. A long chain gets black rows at 1/1000 s, as six 64x64 panels with
   32 groups and the example's clock do at 100 Hz. At 200 Hz they get 32%, and only 4 bits.
