@@ -22,6 +22,9 @@ prevents, turn it off:
 
     $ tmp/main examples/club.wiring examples/club.ppm --out tmp/whole --zoom 7 --slices 1
 
+Give each show an empty folder. A run removes no file, so a short show that's written over a longer
+one would look as if it ended with the old show's pictures.
+
 Dim colors are made of a few short flashes, which a fast shutter can miss, so they shift in a photo
 even when it has no bands. A higher refresh rate helps, and costs depth.
 
@@ -67,8 +70,8 @@ src/pins.stet:
 - **Depth.** The schedule that's played and reported meets your `--refresh`, and no greater depth's
   would, however dim it was made. A rate is refused as too fast only if no depth meets it. Each
   depth's schedule takes exactly the ticks that src/budget.stet works out from the hardware. That
-  isn't the least that any driver could take, and NOTES.md says where the two differ. Fewer
-  `--slices` can allow more depth.
+  isn't the least that any driver could take: the latch has a tick of its own, for one, and a lone
+  group is still selected and settles. Fewer `--slices` can allow more depth.
 - **Slices.** Their number follows the rule in NOTES.md, and the output never stays on for longer
   than one slice. Unless you give `--slices`, that's less than two loads. How they're spread through
   the frame, and how dark a band can get, are only tested.
