@@ -65,6 +65,43 @@ test "stretching the flashes costs no depth, and no rate" with scenarios {
   })
 }
 
+const long_wiring = """
+  panel 64x32
+  groups 16
+  clock 20000000
+  settle 8
+  chain 1 2 3 4 5 6 7 8 9 10 11 12 13
+  """
+
+test "a depth that only just meets the rate keeps all its light" with scenarios {
+  long = """
+    banner    832x32, 13 panels, 16 row groups, 832 ticks a load
+    depth     2 bits, with the top plane in 2 slices
+    refresh   500.20 Hz, 39,984 ticks a frame
+    light     823 ticks a step, and 2,469 ticks a frame at full value
+    camera    at 1/1000 s, every row of a white picture gets at least 66% of its light
+
+    """
+  club = """
+    banner    128x32, 8 panels, 8 row groups, 256 ticks a load
+    depth     3 bits, with the top plane in 4 slices
+    refresh   1389.66 Hz, 14,392 ticks a frame
+    light     247 ticks a step, and 1,729 ticks a frame at full value
+    camera    at 1/1000 s, every row of a white picture gets at least 92% of its light
+
+    """
+  with_tool(() => {
+    write_file("long", long_wiring)
+    for rate in [500, 490] {
+      expect run_command("long --refresh {rate}") == CommandResult { stdout: long }
+    }
+
+    for rate in [1389, 1366] {
+      expect run_command("club --refresh {rate}") == CommandResult { stdout: club }
+    }
+  })
+}
+
 test "the rate is 200 Hz unless it's given" with scenarios {
   // The tiny panel's one bit takes 5 ticks a frame.
   with_tool(() => {
