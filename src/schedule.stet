@@ -81,14 +81,13 @@ pub fn deepest(hardware: Hardware, refresh: Hertz, slices: Slices?) -> Schedule?
 }
 
 // Whether this many of the schedule's frames fit in a second, and those of no greater depth would.
-// Its flashes fill the loads, or else one more tick would miss the rate.
+// Its flashes fill the loads.
 pub spec fn is_deepest(kept: Schedule, hardware: Hardware, refresh: Int, slices: Slices?) -> Bool {
   kept.hardware == hardware
     and kept.is_made_to_order(slices)
     and refresh * kept.frame_ticks <= hardware.clock
     and is_too_slow_above(kept.depth, hardware, refresh, slices)
-    and (kept.unit == filling_unit(kept.depth, slices, hardware.timing)
-      or refresh * (kept.frame_ticks + 1) > hardware.clock)
+    and kept.unit == filling_unit(kept.depth, slices, hardware.timing)
 }
 
 // Whether every greater depth would miss the rate, however dim it was made.
@@ -102,6 +101,22 @@ pub spec fn is_too_slow_above(
     if deeper > depth {
       refresh * least_ticks(hardware, deeper, slices) > hardware.clock
     }
+  }
+}
+
+// At a given depth and number of slices, the banner is just as bright whatever rate is asked for.
+pub proof fn the_rate_never_dims(
+  hardware: Hardware,
+  rate: Hertz,
+  slices: Slices?,
+  other_rate: Hertz,
+  other_slices: Slices?,
+) {
+  claim if deepest(hardware, rate, slices) is some(one)
+      and deepest(hardware, other_rate, other_slices) is some(other)
+      and one.depth == other.depth
+      and one.slices == other.slices {
+    one.unit == other.unit and one.frame_ticks == other.frame_ticks
   }
 }
 
