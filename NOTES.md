@@ -1,19 +1,18 @@
 # Notes
 
 ## Open questions about the spec
-- **Does depth come before brightness?** It does, since the spec asks only for depth. So a depth
-  that only just meets the rate can be dim. The example's 3 bits get 247 ticks a step at 1,366 Hz,
-  100 at 1,380 Hz and 6 at 1,389 Hz. Hiding a frame's first load would give both.
+None.
 
 ## Rules that must always hold
 1. In each frame, each light is lit for a number of ticks that's exactly proportional to its
    quantized value.
 2. No ghost rows: the row group changes only while the output is blanked, and a row never shows
-   another row's bits.
-3. No torn pictures: a picture changes only between frames.
+   another row's bits, also as the show starts and where two frames meet.
+3. No torn pictures: all of a frame's light is of one picture, from its first flash to its last.
 4. The banner refreshes at least as fast as I asked, at the greatest color depth that can.
 5. The longest flashes are sliced and spread through the frame, to avoid dark bands on camera.
 6. Each pixel comes out on the light where it belongs, in its own color, however the panels are wired.
+7. At a given depth and number of slices, the banner is just as bright whatever rate I ask for.
 
 ## Other rules
 - The panels are like the common HUB75 kind: one chain, six data lines, a latch, a blanking line and
@@ -24,8 +23,14 @@
 - Depths are compared by their sliced schedules, so one that would only be fast enough unsliced
   isn't kept. Slices buy light as well, and `--slices` is there for whoever prefers depth.
 - A rate that no depth meets is refused, and the refusal names the rate that 1 bit reaches.
-- If every flash would be shorter than a load, all are lengthened by one whole factor to fill it,
-  or as far as `--refresh` allows.
+- If every flash would be shorter than a load, all are lengthened by the whole factor that fills it.
+  `--refresh` chooses the depth, and never dims one. A rate that's met exactly is met.
+- A frame begins as its first flash lights, and lasts until the next frame's first flash lights. From
+  any flash's start to the next one's is max(load, flash + 1 + settle) + 1 ticks.
+- A frame's first plane is loaded while the last flash of the frame before shines, whether or not
+  the picture changes there.
+- Time is counted from the beginning of the first frame. The show's very first load, select, settling
+  and latch come before that, in the dark, and are part of no frame.
 - Selecting a group and latching each take one blanked tick, and the latch's comes after the
   settling. A banner with one group still selects it and settles before each flash.
 - A sweep visits the groups in bit-reversed order.

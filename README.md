@@ -12,7 +12,7 @@ Build it with `stet build`, which writes tmp/main.
     $ tmp/main examples/club.wiring examples/club.ppm --out tmp/sliced --zoom 7
     banner    128x32, 8 panels, 8 row groups, 256 ticks a load
     depth     13 bits, with the top plane in 16 slices
-    refresh   242.66 Hz, 82,417 ticks a frame
+    refresh   242.67 Hz, 82,416 ticks a frame
     light     1 tick a step, and 8,191 ticks a frame at full value
     camera    at 1/1000 s, every row of a white picture gets at least 90% of its light
 

@@ -19,7 +19,7 @@ pub fn darkest(plan: Schedule, shutter_ticks: u32, latest: Int = Int.max_value()
   for spans in spans_by_group(plan) {
     for opens in spans.map(span => min(span.end, latest)) + [0] {
       caught = lit_by(opens + shutter_ticks, spans, plan) - lit_by(opens, spans, plan)
-      if caught < least { (least, delay) = (caught, opens % plan.frame_ticks) }
+      if caught < least { (least, delay) = (caught, opens) }
     }
   }
 
@@ -30,6 +30,10 @@ pub fn darkest(plan: Schedule, shutter_ticks: u32, latest: Int = Int.max_value()
 fn spans_by_group(plan: Schedule) -> List<List<Span>> {
   var groups = List.filled(plan.hardware.groups, List<Span>())
   var now = 0, selected = 0, start = 0
+  for signal in plan.lead_in {
+    if signal is :select(group) { selected = group }
+  }
+
   for signal in plan.signals {
     match signal {
       :select(group) => selected = group
@@ -44,7 +48,7 @@ fn spans_by_group(plan: Schedule) -> List<List<Span>> {
 
         spans.push(Span { start, end: now, lit_before })
       }
-      :load(_, _) | :latch | :wait(_) => {}
+      :load(_, _) | :load_next(_, _) | :latch | :wait(_) => {}
     }
 
     now += signal.ticks()

@@ -2,8 +2,8 @@
 // share no code with the scheduler, so a schedule that wastes a tick breaks its claim.
 import ./signals { Timing }
 
-// The ticks from a flash's latch to the next. The next load goes on while it shines, and while the
-// next group is selected and settles.
+// The ticks from a flash's start to the next one's. The next load goes on while it shines, and
+// while the next group is selected and settles.
 pub spec fn turn(flash_ticks: Int, timing: Timing) -> Int {
   max(Int(timing.load), flash_ticks + 1 + timing.settle) + 1
 }
@@ -21,7 +21,7 @@ pub spec fn group_turns(depth: Int, longest: Int, unit: Int, timing: Timing) -> 
   whole_turns(longest, unit, timing) + slices * turn((1 << longest) * unit, timing)
 }
 
-// A frame begins with a load in the dark. It ends with a shortest flash, which no load follows.
+// A frame is its flashes' turns, and its last flash is no exception.
 pub spec fn frame_ticks(groups: Int, depth: Int, longest: Int, unit: Int, timing: Timing) -> Int {
-  turn(0, timing) + groups * group_turns(depth, longest, unit, timing) - turn(unit, timing) + unit
+  groups * group_turns(depth, longest, unit, timing)
 }

@@ -92,8 +92,9 @@ test "the words that are latched paint the picture on the real panels" (shape: S
 
   colors =
     samples.layout(shape).colors.bytes.map(letter => "rgb".find(letter) else panic("a color"))
-  var painted = List.filled(raster.size, u8(0)), chain = Panels.new(banner.hardware.timing)
-  chain.play(schedule.Schedule.new(banner.hardware, 1, 1).signals, bits, (glow, words) => {
+  var painted = List.filled(raster.size, u8(0)), chain = Panels.new(banner.hardware.timing, now: 0)
+  plan = schedule.Schedule.new(banner.hardware, 1, 1)
+  chain.play(plan.lead_in + plan.signals, bits, bits, (glow, words) => {
     for passed, halves in along_the_cable(shape, glow.group) {
       word = words[words.size - 1 - passed]
       for line in 0..6 {

@@ -73,7 +73,7 @@ fn run(options: Options) {
 
   banner = read_wiring(options.wiring)
   plan = schedule.deepest(banner.hardware, options.refresh, options.slices) else {
-    best = report.refresh_rate(Schedule.new(banner.hardware, 1, options.slices, max_unit: 1))
+    best = report.refresh_rate(Schedule.new(banner.hardware, 1, options.slices))
     fail Failure.too_slow("can't refresh at {options.refresh} Hz: even 1 bit only reaches {best}")
   }
 

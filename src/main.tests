@@ -35,7 +35,7 @@ test "it reports the depth and the refresh rate" with scenarios {
   stdout = """
     banner    128x32, 8 panels, 8 row groups, 256 ticks a load
     depth     13 bits, with the top plane in 16 slices
-    refresh   242.66 Hz, 82,417 ticks a frame
+    refresh   242.67 Hz, 82,416 ticks a frame
     light     1 tick a step, and 8,191 ticks a frame at full value
     camera    at 1/1000 s, every row of a white picture gets at least 90% of its light
 
@@ -55,13 +55,13 @@ test "it reports flashes that are stretched to fill a load" with scenarios {
 }
 
 test "stretching the flashes costs no depth, and no rate" with scenarios {
-  // Three bits take 56 loads and latches of 257 ticks, and one bit takes 8. The last flash gets
-  // what's left of the 14,492 or 2,222 ticks that a frame may take.
+  // Three bits take 56 loads and latches of 257 ticks, and one bit takes 8. Each flash fills all of
+  // a load but the select and the settling.
   with_tool(() => {
     three_bits = run_command("club -r 1380").stdout
-    expect three_bits.contains("3 bits") and three_bits.contains("100 ticks a step")
+    expect three_bits.contains("3 bits") and three_bits.contains("247 ticks a step")
     one_bit = run_command("club -r 9000").stdout
-    expect one_bit.contains("9000.90 Hz") and one_bit.contains("166 ticks a step")
+    expect one_bit.contains("9727.62 Hz") and one_bit.contains("247 ticks a step")
   })
 }
 
@@ -114,11 +114,11 @@ test "the rate is 200 Hz unless it's given" with scenarios {
 }
 
 test "it refuses a rate that no depth meets" with scenarios {
-  // One bit takes eight loads and latches of 257 ticks, and a last flash of one tick at least.
+  // One bit takes eight loads and latches of 257 ticks.
   with_tool(() => {
-    expect run_command("club -r 9722").stdout.contains("9722.89 Hz")
-    expect run_command("club -r 9723")
-      == refusal(1, "can't refresh at 9723 Hz: even 1 bit only reaches 9722.89 Hz")
+    expect run_command("club -r 9727").stdout.contains("9727.62 Hz")
+    expect run_command("club -r 9728")
+      == refusal(1, "can't refresh at 9728 Hz: even 1 bit only reaches 9727.62 Hz")
   })
 }
 

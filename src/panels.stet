@@ -19,27 +19,34 @@ pub type Panels {
   all_settled_at: Int,
 }
 
-pub fn Panels.new(timing: Timing) -> Panels {
-  claim result.now == 0
+pub fn Panels.new(timing: Timing, now: Int) -> Panels {
+  claim result.now == now
 
   Panels {
-    now: 0,
+    now,
     timing,
     shifted: List.filled(timing.load, u8(0)),
     latched: List.filled(timing.load, u8(0)),
     is_blanked: true,
     selected: 0,
-    powered_until: [0; max_groups],
-    all_settled_at: 0,
+    powered_until: [now; max_groups],
+    all_settled_at: now,
   }
 }
 
-// Plays one frame of a picture, and passes each glow to `see`, along with the latched words.
-pub fn Panels.play(edit self, frame: [Signal], picture: Planes, see: fn(Glow, [u8])) {
-  claim @now == old @now + frame.sum(signal => duration(signal))
+// Plays a frame or the lead-in, and passes each glow to `see`, along with the latched words. `next`
+// is the picture of the frame that follows.
+pub fn Panels.play(
+  edit self,
+  signals: [Signal],
+  picture: Planes,
+  next: Planes,
+  see: fn(Glow, [u8]),
+) {
+  claim @now == old @now + signals.sum(signal => duration(signal))
 
   var unsent: [u8] = []  // the rest of the load that's under way
-  for signal in frame {
+  for signal in signals {
     ticks = signal.ticks()
     if not @is_blanked and ticks > 0 { @shine(ticks, see) }
 
@@ -52,6 +59,7 @@ pub fn Panels.play(edit self, frame: [Signal], picture: Planes, see: fn(Glow, [u
 
     match signal {
       :load(plane, group) => unsent = picture.load(plane, group)
+      :load_next(plane, group) => unsent = next.load(plane, group)
       :select(group) => @select(group)
       :unblank => @is_blanked = false
       :blank => @is_blanked = true

@@ -11,9 +11,10 @@ fn glows(frame: [Signal]) -> List<(Int, Int, Int, List<u8>)> {
   file = concat(["P6 3 4 1\n", diagonal, List.filled(18, u8(0)), diagonal])
   picture = planes.split(ppm.parse(file)[0], lights.sample_positions(banner), banner.hardware, 1)
 
-  var chain = Panels.new(banner.hardware.timing), seen = List<(Int, Int, Int, List<u8>)>()
+  var chain = Panels.new(banner.hardware.timing, now: 0), seen = List<(Int, Int, Int, List<u8>)>()
   chain.play(
     frame,
+    picture,
     picture,
     (glow, words) => seen.push((glow.group, glow.start, glow.end, copy words)),
   )
@@ -43,11 +44,12 @@ test "changing rows without blanking shows one row's bits on another" {
 
 type Three = Int where 0 <= it < 3
 type Brief = Int where 0 <= it <= 6
-type Step = load(Three) | latch | select(Three) | unblank | blank | wait(Brief)
+type Step = load(Three) | load_next(Three) | latch | select(Three) | unblank | blank | wait(Brief)
 
 fn Step.signal(self) -> Signal {
   match self {
     :load(group) => :load(0, group)
+    :load_next(group) => :load_next(0, group)
     :latch => :latch
     :select(group) => :select(group)
     :unblank => :unblank
@@ -57,12 +59,18 @@ fn Step.signal(self) -> Signal {
 }
 
 // The tick, the group and the words of all that's lit, worked out one tick at a time.
-fn plain_glows(frame: [Signal], picture: Planes, timing: Timing) -> List<(Int, Int, List<u8>)> {
+fn plain_glows(
+  frame: [Signal],
+  picture: Planes,
+  next: Planes,
+  timing: Timing,
+) -> List<(Int, Int, List<u8>)> {
   var shifted = List.filled(timing.load, u8(0)), latched = List.filled(timing.load, u8(0))
   var unsent = List<u8>(), power_left = [0; 3], selected = 0, is_on = false, now = 0
   var lit = List<(Int, Int, List<u8>)>()
   for signal in frame {
     if signal is :load(plane, group) { unsent = copy picture.load(plane, group) }
+    if signal is :load_next(plane, group) { unsent = copy next.load(plane, group) }
     if signal is :unblank | :blank { is_on = signal is :unblank }
     for _ in 0..signal.ticks() {
       for group in 0..3 {
@@ -89,14 +97,15 @@ fn plain_glows(frame: [Signal], picture: Planes, timing: Timing) -> List<(Int, I
 
 test "any signals light what they would one tick at a time" (steps: List<Step>, settle: Brief) {
   banner = wiring.parse("panel 3x6\ngroups 3\nclock 1\nsettle {settle}\nchain 1")
-  file = samples.noise(banner, 1)
-  picture = planes.split(ppm.parse(file)[0], lights.sample_positions(banner), banner.hardware, 1)
+  file = samples.noise(banner, 1) + samples.noise(banner, 2)
+  positions = lights.sample_positions(banner)
+  loads = ppm.parse(file).map(picture => planes.split(picture, positions, banner.hardware, 1))
   frame = [Signal.unblank] + steps.map(step => step.signal())
 
-  var chain = Panels.new(banner.hardware.timing), lit = List<(Int, Int, List<u8>)>()
-  chain.play(frame, picture, (glow, words) => {
+  var chain = Panels.new(banner.hardware.timing, now: 0), lit = List<(Int, Int, List<u8>)>()
+  chain.play(frame, loads[0], loads[1], (glow, words) => {
     for tick in glow.start..glow.end { lit.push((tick, glow.group, copy words)) }
   })
 
-  expect lit.sorted() == plain_glows(frame, picture, banner.hardware.timing)
+  expect lit.sorted() == plain_glows(frame, loads[0], loads[1], banner.hardware.timing)
 }

@@ -1,6 +1,6 @@
 // Chooses the color depth, and with it the schedule that every frame follows.
 import ./budget
-import ./pins { duration, ends_at_rest, has_no_ghosts, lit_ticks, longest_flash }
+import ./pins { duration, has_no_ghosts, idle, is_at_rest, lit_ticks, longest_flash, pins_at }
 import ./signals { Signal, Timing }
 import ./slicing { Depth, GroupCount, Plane, max_depth }
 
@@ -18,23 +18,36 @@ pub type Schedule {
   pub readonly hardware: Hardware,
   pub readonly depth: Depth,
   pub readonly slices: Int,
-  pub readonly unit: u32,  // the ticks that a light is lit for each step of its value
-  pub readonly signals: List<Signal>,
+  pub readonly unit: u32,              // the ticks that a light is lit for each step of its value
+  pub readonly lead_in: List<Signal>,  // played once, before a show's first frame
+  pub readonly signals: List<Signal>,  // played for each frame
   pub readonly frame_ticks: Int,
 }
-  claim @unit > 0 and @frame_ticks > 0
-  claim every group in 0..@hardware.groups {
-    every value in 0..1 << @depth {
-      lit_ticks(@signals, @hardware.timing, group, value) == value * @unit
-    }
-  }
-  claim has_no_ghosts(@signals, @hardware.timing)
-  claim ends_at_rest(@signals, @hardware.timing)
+  claim @unit > 0 and @slices > 0 and @frame_ticks > 0
   claim @frame_ticks == @signals.sum(signal => duration(signal))
 
+  // The lead-in is dark. The rest holds for each frame of a show, as those before leave the pins.
+  claim has_no_ghosts(idle(), @lead_in, @hardware.timing)
+  claim longest_flash(idle(), @lead_in, @hardware.timing) == 0
+  claim every number: Int {
+    start = pins_at(number, @lead_in, @signals, @hardware.timing)
+    is_at_rest(start) and has_no_ghosts(start, @signals, @hardware.timing)
+  }
+
+  claim every number: Int {
+    start = pins_at(number, @lead_in, @signals, @hardware.timing)
+    every group in 0..@hardware.groups {
+      every value in 0..1 << @depth {
+        lit_ticks(start, @signals, @hardware.timing, group, value) == value * @unit
+      }
+    }
+  }
+
   // The top plane really is cut into this many slices, and no other flash is longer than one.
-  claim @slices > 0
-  claim longest_flash(@signals, @hardware.timing) * @slices <= (1 << (@depth - 1)) * @unit
+  claim every number: Int {
+    start = pins_at(number, @lead_in, @signals, @hardware.timing)
+    longest_flash(start, @signals, @hardware.timing) * @slices <= (1 << (@depth - 1)) * @unit
+  }
 
 // The plane whose length a slice has. It's the shortest that makes no more slices than the user
 // asked for. Otherwise it's the shortest that lasts as long as a load, or makes only four slices.
@@ -67,27 +80,19 @@ pub fn deepest(hardware: Hardware, refresh: Hertz, slices: Slices?) -> Schedule?
   claim if result is none { is_too_slow_above(0, hardware, refresh, slices) }
 
   for depth in reverse 1..=max_depth {
-    brightest = Schedule.new(hardware, depth, slices)
-    excess = brightest.frame_ticks - hardware.clock / refresh
-    if excess <= 0 { return brightest }
-
-    // Depth comes before brightness, and each tick off the unit is a tick off the frame.
-    if excess < brightest.unit {
-      return Schedule.new(hardware, depth, slices, max_unit: u32(brightest.unit - excess))
-    }
+    plan = Schedule.new(hardware, depth, slices)
+    if plan.frame_ticks <= hardware.clock / refresh { return plan }
   }
 
   none
 }
 
 // Whether this many of the schedule's frames fit in a second, and those of no greater depth would.
-// Its flashes fill the loads.
 pub spec fn is_deepest(kept: Schedule, hardware: Hardware, refresh: Int, slices: Slices?) -> Bool {
   kept.hardware == hardware
     and kept.is_made_to_order(slices)
     and refresh * kept.frame_ticks <= hardware.clock
     and is_too_slow_above(kept.depth, hardware, refresh, slices)
-    and kept.unit == filling_unit(kept.depth, slices, hardware.timing)
 }
 
 // Whether every greater depth would miss the rate, however dim it was made.
@@ -120,43 +125,47 @@ pub proof fn the_rate_never_dims(
   }
 }
 
-// Whether it's sliced by the rules above, and takes just the time that it needs.
+// Whether it's sliced by the rules above, fills its loads, and takes just the time that it needs.
 spec fn Schedule.is_made_to_order(self, slices: Slices?) -> Bool {
   @slices == 1 << (@depth - 1 - slice_plane(@depth, slices, @hardware.timing))
-    and @unit <= filling_unit(@depth, slices, @hardware.timing)
-    and @frame_ticks == least_ticks(@hardware, @depth, slices) + @unit - 1
+    and @unit == filling_unit(@depth, slices, @hardware.timing)
+    and @frame_ticks == least_ticks(@hardware, @depth, slices)
 }
 
-// Short flashes are stretched to fill the loads, but to no more than `max_unit` ticks a step.
-pub fn Schedule.new(
-  hardware: Hardware,
-  depth: Depth,
-  slices: Slices?,
-  max_unit: u32 = u32.max_value(),
-) -> Schedule {
-  require max_unit > 0
+pub fn Schedule.new(hardware: Hardware, depth: Depth, slices: Slices?) -> Schedule {
   claim result.hardware == hardware and result.depth == depth and result.is_made_to_order(slices)
-  claim result.unit == min(filling_unit(depth, slices, hardware.timing), Int(max_unit))
 
   // Left to itself, it makes no flash as long as two loads.
   claim if slices is none and hardware.timing.load > 0 {
-    longest_flash(result.signals, hardware.timing) < 2 * hardware.timing.load
+    every number: Int {
+      start = pins_at(number, result.lead_in, result.signals, hardware.timing)
+      longest_flash(start, result.signals, hardware.timing) < 2 * hardware.timing.load
+    }
   }
 
-  longest = longest_unsliced(depth, slices, hardware.timing)
-  unit = min(stretched_unit(longest, hardware.timing), max_unit)
-  proof stretching_costs_only_the_last_flash(hardware, depth, slices, unit)
-  frame = signals.drive(slicing.flashes(depth, longest, hardware.groups, unit), hardware.timing)
+  timing = hardware.timing
+  longest = longest_unsliced(depth, slices, timing)
+  unit = stretched_unit(longest, timing)
+  proof stretching_takes_no_time(hardware, depth, slices)
+  flashes = slicing.flashes(depth, longest, hardware.groups, unit)
+  lead_in = signals.lead_in(flashes[0], timing)
+  frame = signals.drive(flashes, timing)
   frame_ticks = frame.sum(signal => signal.ticks())
+
+  // Every frame finds the pins as the first did.
+  spec ready = signals.ready_for(flashes[0])
+  prove every number: Int { pins_at(number, lead_in, frame, timing) == ready }
+
   spec slice = (1 << longest) * unit
-  prove longest_flash(frame, hardware.timing) <= slice
+  prove longest_flash(ready, frame, timing) <= slice
   prove slice * (1 << (depth - 1 - longest)) == (1 << (depth - 1)) * unit
-  prove if slices is none and hardware.timing.load > 0 { slice < 2 * hardware.timing.load }
+  prove if slices is none and timing.load > 0 { slice < 2 * timing.load }
   Schedule {
     hardware,
     depth,
     slices: 1 << (depth - 1 - longest),
     unit,
+    lead_in,
     signals: frame,
     frame_ticks,
   }
@@ -183,20 +192,13 @@ fn stretched_unit(longest: Plane, timing: Timing) -> u32 {
   u32(max(room / (1 << longest), 1))
 }
 
-// Filling the loads with light doesn't slow the banner, but for the last flash, which no load
-// hides.
-proof fn stretching_costs_only_the_last_flash(
-  hardware: Hardware,
-  depth: Depth,
-  slices: Slices?,
-  unit: Int,
-) {
-  require 1 <= unit <= filling_unit(depth, slices, hardware.timing)
-
+// Filling the loads with light doesn't slow the banner.
+proof fn stretching_takes_no_time(hardware: Hardware, depth: Depth, slices: Slices?) {
   spec timing = hardware.timing
   spec longest = slice_plane(depth, slices, timing)
+  spec unit = filling_unit(depth, slices, timing)
   claim budget.frame_ticks(hardware.groups, depth, longest, unit, timing)
-    == least_ticks(hardware, depth, slices) + unit - 1
+    == least_ticks(hardware, depth, slices)
 
   if unit > 1 {
     prove every planes in 0..longest + 1 {

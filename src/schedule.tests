@@ -2,10 +2,10 @@ const club = Hardware { groups: 8, clock: 20_000_000, timing: Timing { load: 256
 
 test "a schedule's length, worked by hand" {
   // Thirteen bits make 31 sweeps of 256 ticks, which then select, settle and latch, and 8 shorter
-  // ones that wait for a load and latch. The first load and the last flash overlap nothing.
+  // ones that wait for a load and latch.
   schedule = Schedule.new(club, 13, none)
   expect (schedule.slices, schedule.unit) == (16, 1)
-  expect schedule.frame_ticks == 8 * (31 * (256 + 1 + 8 + 1) + 8 * (256 + 1)) + 1
+  expect schedule.frame_ticks == 8 * (31 * (256 + 1 + 8 + 1) + 8 * (256 + 1))
 }
 
 test "a depth is kept down to the last tick" {
@@ -15,9 +15,9 @@ test "a depth is kept down to the last tick" {
 }
 
 test "a schedule's length on other hardware, worked by hand" {
-  // Every flash fits in a load. Seven sweeps of slices and two of whole planes end with 247 ticks.
+  // Every flash fits in a load. There are seven sweeps of slices, and two of whole planes.
   long_chain = Hardware { groups: 3, clock: 1, timing: Timing { load: 1000, settle: 9 } }
-  expect Schedule.new(long_chain, 5, none).frame_ticks == 3 * (7 + 2) * 1001 + 247
+  expect Schedule.new(long_chain, 5, none).frame_ticks == 3 * (7 + 2) * 1001
 
   // No load is ever waited for, since settling takes longer.
   slow_rows = Hardware { groups: 2, clock: 1, timing: Timing { load: 4, settle: 50 } }
@@ -27,8 +27,8 @@ test "a schedule's length on other hardware, worked by hand" {
 test "the slowest and the fastest rates" {
   expect deepest(club, 1, none)?.depth == 16
   expect deepest(club, 8_600, none)?.depth == 1
-  expect deepest(club, 9_722, none)?.depth == 1
-  expect deepest(club, 9_723, none) is none
+  expect deepest(club, 9_727, none)?.depth == 1
+  expect deepest(club, 9_728, none) is none
   expect deepest(club, 4_000_000_000, none) is none
 }
 
@@ -37,9 +37,9 @@ test "short flashes are stretched to fill a load" {
   expect (schedule.slices, schedule.unit) == (4, 247 / 8)
 }
 
-test "flashes are stretched only as far as the rate allows" {
-  // Five bits take nine sweeps of loads, and then the last flash.
-  for (spare, depth, unit) in [(62, 5, 61), (61, 5, 61), (60, 5, 60), (1, 5, 1), (0, 4, 123)] {
+test "flashes are stretched in full, however little time the rate leaves" {
+  // Five bits take nine sweeps of loads.
+  for (spare, depth, unit) in [(62, 5, 61), (60, 5, 61), (1, 5, 61), (0, 5, 61), (-1, 4, 123)] {
     kept = deepest(Hardware { ..club, clock: 9 * 8 * 257 + spare }, 1, none)
     expect kept?.depth == depth and kept?.unit == u32(unit)
   }

@@ -2,7 +2,7 @@
 import ./bands { Band }
 import ./exposure { Exposure }
 import ./panels { Panels }
-import ./planes
+import ./planes { Planes }
 import ./ppm { Picture }
 import ./schedule { Hertz, Schedule }
 
@@ -36,9 +36,22 @@ spec fn picture_at(tick: Int, plan: Schedule, fps: Hertz) -> Int {
   min(tick * fps / plan.hardware.clock, tick / plan.frame_ticks)
 }
 
-// Passes each shot to `keep` once it has closed. Picture n is due n / fps seconds after the start.
-// It waits for the frame that's under way to end, and then gets at least one frame, even if the
-// next is already due. The last picture stays until every shot has closed.
+// Whether these are all the loads of the picture for that frame. The last picture stays.
+spec fn are_due_at(
+  tick: Int,
+  loads: Planes,
+  pictures: [Picture],
+  positions: [u32],
+  plan: Schedule,
+  fps: Hertz,
+) -> Bool {
+  pictures.get(min(picture_at(tick, plan, fps), pictures.size - 1)) is some(due)
+    and loads.holds(due, positions, plan.hardware, plan.depth)
+}
+
+// Passes each shot to `keep` once it has closed. Picture n is due n / fps seconds after the first
+// frame begins. It waits for the frame that's under way to end, and then gets at least one frame,
+// even if the next is already due. The last picture stays until every shot has closed.
 pub fn play<E>(
   pictures: [Picture],
   positions: [u32],
@@ -47,27 +60,42 @@ pub fn play<E>(
   views: [View],
   keep: fn(Shot) fails E,
 ) {
-  // The panels only ever get whole frames, back to back, each with all of the picture that's due.
-  claim before Panels.play(panels, frame, loads, _) {
-    frame == plan.signals
-      and panels.now == Panels.play.calls.size * plan.frame_ticks
-      and pictures.get(min(picture_at(panels.now, plan, fps), pictures.size - 1)) is some(due)
-      and loads.holds(due, positions, plan.hardware, plan.depth)
+  // One chain gets the lead-in and then whole frames, back to back from tick 0. Each frame has all
+  // of the picture that's due, including the load that's made for it before it begins.
+  claim Panels.new.calls.size <= 1
+  claim before Panels.play(panels, signals, loads, next_loads, _) {
+    next_begins = Panels.play.calls.size * plan.frame_ticks
+    are_due_at(next_begins, next_loads, pictures, positions, plan, fps)
+      and if Panels.play.calls.size == 0 {
+        signals == plan.lead_in
+      } else {
+        signals == plan.signals
+          and panels.now == next_begins - plan.frame_ticks
+          and are_due_at(panels.now, loads, pictures, positions, plan, fps)
+      }
   }
 
   // No picture is left out.
   claim if succeeds and not pictures.is_empty() {
-    picture_at((Panels.play.calls.size - 1) * plan.frame_ticks, plan, fps) >= pictures.size - 1
+    Panels.play.calls.size > 1
+      and picture_at((Panels.play.calls.size - 2) * plan.frame_ticks, plan, fps)
+        >= pictures.size - 1
   }
 
+  if pictures.is_empty() { return }
   hardware = plan.hardware
-  var chain = Panels.new(hardware.timing), shots = List<Shot>()
-  for index, picture in pictures {
-    invariant chain.now == Panels.play.calls.size * plan.frame_ticks
+  var bits = planes.split(pictures[0], positions, hardware, plan.depth)
+  var chain = Panels.new(hardware.timing, now: -plan.lead_in.sum(signal => signal.ticks()))
+  chain.play(plan.lead_in, bits, bits, (_, _) => {})
+
+  var shots = List<Shot>()
+  for index in 0..pictures.size {
+    invariant chain.now == (Panels.play.calls.size - 1) * plan.frame_ticks
     invariant index == pictures.size or picture_at(chain.now, plan, fps) == index
 
-    bits = planes.split(picture, positions, hardware, plan.depth)
     is_last = index == pictures.size - 1
+    coming =
+      pictures.get(index + 1).map(next => planes.split(next, positions, hardware, plan.depth))
     next_due = ((index + 1) * hardware.clock).ceil_div(fps)
     stay = max(next_due - chain.now, 1).round_up(plan.frame_ticks)
     for at, view in views {
@@ -77,11 +105,13 @@ pub fn play<E>(
     }
 
     loop {
-      invariant chain.now == Panels.play.calls.size * plan.frame_ticks
+      invariant chain.now == (Panels.play.calls.size - 1) * plan.frame_ticks
       invariant min(picture_at(chain.now, plan, fps), pictures.size - 1) == index
 
       proof a_frame_later(chain.now, plan, fps, index)
-      chain.play(plan.signals, bits, (glow, words) => {
+      is_next_due = chain.now + plan.frame_ticks >= next_due
+      next_bits = if is_next_due and coming is some(loads) { loads } else { bits }
+      chain.play(plan.signals, bits, next_bits, (glow, words) => {
         for edit shot in shots { shot.exposure.add(glow, words) }
       })
 
@@ -90,9 +120,11 @@ pub fn play<E>(
       }
 
       shots.retain(shot => shot.exposure.closes() > chain.now)
-      is_over = if is_last { shots.is_empty() } else { chain.now >= next_due }
+      is_over = if is_last { shots.is_empty() } else { is_next_due }
       if is_over { break }
     }
+
+    bits = take coming else break
   }
 }
 

@@ -53,12 +53,12 @@ test "a picture that falls due in a frame waits for it to end" (shape: Shape, fp
 }
 
 test "a photo has the darkest band that fits in its picture's stay" {
-  // A frame is 91 ticks, so the first picture stays for one frame or two.
-  banner = wiring.parse("panel 3x6\ngroups 3\nclock {each(80, 91, 92)}\nsettle 1\nchain 1")
+  // A frame is 90 ticks, so the first picture stays for one frame or two.
+  banner = wiring.parse("panel 3x6\ngroups 3\nclock {each(80, 90, 91)}\nsettle 1\nchain 1")
   plan = Schedule.new(banner.hardware, 4, 2)
-  expect plan.frame_ticks == 91
+  expect plan.frame_ticks == 90
 
-  stay = if banner.hardware.clock <= 91 { 91 } else { 182 }
+  stay = if banner.hardware.clock <= 90 { 90 } else { 180 }
   file = samples.noise(banner, 1) + samples.noise(banner, 2)
   for length in 1..=stay {
     views = [camera(bands.darkest(plan, u32(length)), u32(length))]

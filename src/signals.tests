@@ -1,10 +1,8 @@
 test "a frame of two flashes, worked by hand" {
   flashes = [Flash { plane: 3, group: 0, ticks: 8 }, Flash { plane: 0, group: 1, ticks: 1 }]
-  expect drive(flashes, Timing { load: 16, settle: 2 }) == [
-    :load(3, 0),
-    :select(0),
-    :wait(15),
-    :latch,
+  timing = Timing { load: 16, settle: 2 }
+  expect lead_in(flashes[0], timing) == [:load_next(3, 0), :select(0), :wait(15), :latch]
+  expect drive(flashes, timing) == [
     :load(0, 1),
     :unblank,
     :wait(8),
@@ -12,9 +10,13 @@ test "a frame of two flashes, worked by hand" {
     :select(1),
     :wait(7),
     :latch,
+    :load_next(3, 0),
     :unblank,
     :wait(1),
     :blank,
+    :select(0),
+    :wait(14),
+    :latch,
   ]
 }
 
@@ -23,5 +25,5 @@ test "a load takes no time of its own while a flash shines" (load: u8, settle: u
   flash = Flash { plane: 0, group: 0, ticks }
   one = drive([flash], timing).sum(signal => signal.ticks())
   two = drive([flash, flash], timing).sum(signal => signal.ticks())
-  expect two - one == max(Int(load), Int(ticks) + 1 + settle) + 1
+  expect one == max(Int(load), Int(ticks) + 1 + settle) + 1 and two == 2 * one
 }

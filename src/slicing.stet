@@ -117,8 +117,7 @@ fn sweeps(depth: Depth, longest: Plane) -> List<Sweep> {
 
   var frame = List<Sweep>()
 
-  // A short plane leaves the banner nearly dark, so these are kept apart. Plane 0 comes last, since
-  // no load overlaps a frame's last flash.
+  // A short plane leaves the banner nearly dark, so these are kept apart. Plane 0 comes last.
   for plane in 0..longest {
     invariant every sweep in frame { sweep.units == 1 or sweep.due < frame_end }
     invariant every unit: u32 {

@@ -36,7 +36,7 @@ def black_rows(path):
 
 def the_example_has_bands_only_if_it_is_not_sliced():
     club = [examples / "club.wiring", examples / "club.ppm"]
-    assert "242.66 Hz" in banner(*club, "--out", "sliced")
+    assert "242.67 Hz" in banner(*club, "--out", "sliced")
     assert b"".join(png_rows("sliced/eye-0002.png")) == club[1].read_bytes()[-128 * 32 * 3 :]
     assert black_rows("sliced/camera-0001.png") == black_rows("sliced/camera-0002.png") == 0
 
