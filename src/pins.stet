@@ -29,6 +29,12 @@ pub spec fn pins_at(number: Int, lead_in: [Signal], frame: [Signal], timing: Tim
   handed_on(pins_at(number - 1, lead_in, frame, timing), frame, timing)
 }
 
+// If a frame hands on the state that the lead-in did, then every frame begins in it.
+pub proof fn frames_begin_alike(start: Pins, lead_in: [Signal], frame: [Signal], timing: Timing) {
+  require handed_on(idle(), lead_in, timing) == start, handed_on(start, frame, timing) == start
+  claim every number: Int { pins_at(number, lead_in, frame, timing) == start }
+}
+
 // The state that these signals leave to the frame that follows them.
 pub spec fn handed_on(start: Pins, signals: [Signal], timing: Timing) -> Pins {
   pins = pins_after(start, signals, timing)

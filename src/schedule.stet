@@ -152,10 +152,8 @@ pub fn Schedule.new(hardware: Hardware, depth: Depth, slices: Slices?) -> Schedu
   frame = signals.drive(flashes, timing)
   frame_ticks = frame.sum(signal => signal.ticks())
 
-  // Every frame finds the pins as the first did.
   spec ready = signals.ready_for(flashes[0])
-  prove every number: Int { pins_at(number, lead_in, frame, timing) == ready }
-
+  proof pins.frames_begin_alike(ready, lead_in, frame, timing)
   spec slice = (1 << longest) * unit
   prove longest_flash(ready, frame, timing) <= slice
   prove slice * (1 << (depth - 1 - longest)) == (1 << (depth - 1)) * unit
