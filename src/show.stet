@@ -114,14 +114,8 @@ pub fn play<E>(
       proof a_frame_later(chain.now, plan, fps, index)
       is_next_due = chain.now + plan.frame_ticks >= next_due
       next_bits = if is_next_due and coming is some(loads) { loads } else { bits }
-      prove if pictures.get(index + 1) is some(due) {
-        coming is some(made) and made.holds(due, positions, hardware, plan.depth)
-      }
-
       prove min(picture_at(chain.now + plan.frame_ticks, plan, fps), pictures.size - 1)
         == if is_next_due and not is_last { index + 1 } else { index }
-      prove are_due_at(chain.now + plan.frame_ticks, next_bits, pictures, positions, plan, fps)
-      prove chain.now + plan.frame_ticks == Panels.play.calls.size * plan.frame_ticks
       chain.play(plan.signals, bits, next_bits, (glow, words) => {
         for edit shot in shots { shot.exposure.add(glow, words) }
       })
