@@ -102,6 +102,36 @@ test "a depth that only just meets the rate keeps all its light" with scenarios 
   })
 }
 
+test "fewer slices can buy depth" with scenarios {
+  stdout = """
+    banner    128x32, 8 panels, 8 row groups, 256 ticks a load
+    depth     8 bits, with the top plane in 2 slices
+    refresh   1080.84 Hz, 18,504 ticks a frame
+    light     3 ticks a step, and 765 ticks a frame at full value
+    camera    at 1/1000 s, every row of a white picture gets at least 92% of its light
+
+    """
+  with_tool(() => {
+    expect run_command("club --refresh 1000 --slices 2") == CommandResult { stdout }
+  })
+}
+
+test "a frame's last flash waits for the next group to settle, like any other" with scenarios {
+  // Each of the 14 flashes takes a tick, a select, 30 ticks of settling and a latch.
+  stdout = """
+    banner    4x4, 1 panel, 2 row groups, 4 ticks a load
+    depth     3 bits, with the top plane in 4 slices
+    refresh   216.45 Hz, 462 ticks a frame
+    light     1 tick a step, and 7 ticks a frame at full value
+    camera    at 1/100 s, every row of a white picture gets at least 99% of its light
+
+    """
+  with_tool(() => {
+    write_file("slow_rows", "panel 4x4\ngroups 2\nclock 100000\nsettle 30\nchain 1\n")
+    expect run_command("slow_rows --shutter 100") == CommandResult { stdout }
+  })
+}
+
 test "the rate is 200 Hz unless it's given" with scenarios {
   // The tiny panel's one bit takes 5 ticks a frame.
   with_tool(() => {
@@ -115,8 +145,16 @@ test "the rate is 200 Hz unless it's given" with scenarios {
 
 test "it refuses a rate that no depth meets" with scenarios {
   // One bit takes eight loads and latches of 257 ticks.
+  stdout = """
+    banner    128x32, 8 panels, 8 row groups, 256 ticks a load
+    depth     1 bit, with the top plane in 1 slice
+    refresh   9727.62 Hz, 2,056 ticks a frame
+    light     247 ticks a step, and 247 ticks a frame at full value
+    camera    at 1/1000 s, every row of a white picture gets at least 92% of its light
+
+    """
   with_tool(() => {
-    expect run_command("club -r 9727").stdout.contains("9727.62 Hz")
+    expect run_command("club -r 9727") == CommandResult { stdout }
     expect run_command("club -r 9728")
       == refusal(1, "can't refresh at 9728 Hz: even 1 bit only reaches 9727.62 Hz")
   })
@@ -166,6 +204,28 @@ test "a fast shutter's photo is of its own picture, even a brief one" with scena
     write_file("flash", concat([header, black, header, black, header, white]))
     expect run_command("club flash -o views --refresh 120 --fps 120").exit_code == 0
     expect read_file_bytes("views/camera-0002.png") == tiny_png(black, width: 128)
+  })
+}
+
+test "pictures that get one frame each lend each other no light" with scenarios {
+  stdout = """
+    banner    8x4, 1 panel, 2 row groups, 8 ticks a load
+    depth     3 bits, with the top plane in 4 slices
+    refresh   100.00 Hz, 126 ticks a frame
+    light     6 ticks a step, and 42 ticks a frame at full value
+    camera    at 1/200 s, every row of a white picture gets at least 85% of its light
+
+    """
+  with_tool(() => {
+    write_file("small", "panel 8x4\ngroups 2\nclock 12600\nsettle 1\nchain 1\n")
+    (header, black, white) = ("P6\n8 4\n126\n", [u8(0); 96], [u8(126); 96])
+    write_file("blink", concat([header, black, header, white, header, black]))
+    expect run_command("small blink --out views --fps 100 --refresh 100 --shutter 200")
+      == CommandResult { stdout }
+    expect read_file_bytes("views/eye-0002.png") == tiny_png([u8(255); 96], width: 8)
+    for name in ["eye-0001", "camera-0001", "eye-0003", "camera-0003"] {
+      expect read_file_bytes("views/{name}.png") == tiny_png(black, width: 8)
+    }
   })
 }
 
@@ -268,6 +328,17 @@ test "--zoom enlarges each pixel in its own place" with scenarios {
     write_file("one", "P6 1 2 255\nabcdef")
     expect run_command("tiny one -o views --slices 4 --zoom 2").exit_code == 0
     expect read_file_bytes("views/eye-0001.png") == tiny_png("abcabcabcabcdefdefdefdef", width: 2)
+  })
+}
+
+test "a run removes none of an earlier run's views" with scenarios {
+  with_tool(() => {
+    write_file("two", "P6 1 2 255\nabcdefP6 1 2 255\nghijkl")
+    write_file("one", "P6 1 2 255\nmnopqr")
+    expect run_command("tiny two -o views --slices 4").exit_code == 0
+    expect run_command("tiny one -o views --slices 4").exit_code == 0
+    expect read_file_bytes("views/eye-0001.png") == tiny_png("mnopqr")
+    expect read_file_bytes("views/eye-0002.png") == tiny_png("ghijkl")
   })
 }
 

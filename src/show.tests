@@ -4,6 +4,7 @@ import ./slicing { Depth }
 import ./wiring { Wiring }
 
 type SliceBits = Int where 0 <= it <= 5
+type Shallow = Int where 1 <= it <= 5
 type Rate = Int where 20 <= it <= 2000
 
 fn shots_of(banner: Wiring, file: [u8], plan: Schedule, fps: Hertz, views: [View]) -> List<Shot> {
@@ -29,6 +30,42 @@ test "each light is lit in exact proportion to its value" (
   shots = shots_of(banner, file, plan, 100, [eye(plan)])
   expect shots.map(shot => shot.exposure.lit_ticks)
     == ppm.parse(file).map(picture => fair_ticks(banner, picture, plan))
+}
+
+test "each flash lights on time with its own bits, from tick 0 and across the joins" (
+  shape: Shape,
+  depth: Shallow,
+  slice_bits: SliceBits,
+) {
+  banner = samples.wire(shape)
+  timing = banner.hardware.timing
+  plan = Schedule.new(banner.hardware, depth, 1 << slice_bits)
+  flashes = slicing.flashes(depth, max(depth - 1 - slice_bits, 0), shape.groups, plan.unit)
+
+  // There's a view of each flash, and one of the dark that follows it.
+  var views = List<View>(), now = 0
+  for flash in flashes {
+    turn = max(Int(timing.load), flash.ticks + 1 + timing.settle) + 1
+    views.push(View { name: "", delay: now, length: u32(flash.ticks) })
+    views.push(View { name: "", delay: now + flash.ticks, length: u32(turn - flash.ticks) })
+    now += turn
+  }
+
+  // Each picture gets one frame.
+  file = [1, 2, 3].map(seed => samples.noise(banner, u8(seed))).join([])
+  fair = ppm.parse(file).map(picture => fair_ticks(banner, picture, plan))
+  shots = shots_of(banner, file, plan, banner.hardware.clock, views)
+  expect plan.frame_ticks == now and shots.size == 3 * views.size
+
+  for shot in shots {
+    flash = flashes[shot.view / 2]
+    expect shot.exposure.opens == shot.picture * now + views[shot.view].delay
+    expect shot.exposure.lit_ticks == List.filled_by(lights.count(banner.hardware), light => {
+      value = fair[shot.picture][light] / plan.unit
+      is_shining = shot.view % 2 == 0 and light / (6 * Int(timing.load)) == flash.group
+      if is_shining and ((value >> flash.plane) & 1) == 1 { u32(flash.ticks) } else { 0 }
+    })
+  }
 }
 
 test "a picture that falls due in a frame waits for it to end" (shape: Shape, fps: Rate) {
