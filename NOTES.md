@@ -25,12 +25,12 @@ None.
 - A rate that no depth meets is refused, and the refusal names the rate that 1 bit reaches.
 - If every flash would be shorter than a load, all are lengthened by the whole factor that fills it.
   `--refresh` chooses the depth, and never dims one. A rate that's met exactly is met.
-- A frame begins as its first flash lights, and lasts until the next frame's first flash lights. From
-  any flash's start to the next one's is max(load, flash + 1 + settle) + 1 ticks.
+- A frame begins as its first flash lights, and lasts until the next frame's first flash lights.
+  From any flash's start to the next one's is max(load, flash + 1 + settle) + 1 ticks.
 - A frame's first plane is loaded while the last flash of the frame before shines, whether or not
   the picture changes there.
-- Time is counted from the beginning of the first frame. The show's very first load, select, settling
-  and latch come before that, in the dark, and are part of no frame.
+- Time is counted from the beginning of the first frame. The show's very first load, select,
+  settling and latch come before that, in the dark, and are part of no frame.
 - Selecting a group and latching each take one blanked tick, and the latch's comes after the
   settling. A banner with one group still selects it and settles before each flash.
 - A sweep visits the groups in bit-reversed order.

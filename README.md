@@ -3,8 +3,9 @@
 Drives a simulated supporters' banner, made of cheap light panels that light one row group at a
 time. It splits each picture into bit planes, and schedules the shifting, latching and blanking.
 The longest flashes are sliced and spread through the frame, and each plane is loaded while the one
-before it shines. It keeps the greatest color depth, up to 16 bits, that meets your refresh rate,
-and writes what an eye and a fast shutter would see.
+before it shines, even from one frame to the next. It keeps the greatest color depth, up to 16 bits,
+that meets your refresh rate, and never dims the banner to get there. It writes what an eye and a
+fast shutter would see.
 
 ## Running it
 Build it with `stet build`, which writes tmp/main.
@@ -56,17 +57,20 @@ A tick is one pulse of the shift clock. `zigzag` and `colors` may be left out.
 
 ## How sure it is
 **Proved,** for every wiring, picture and option, against the description of the panels in
-src/pins.stet:
+src/pins.stet. The proofs follow the panels from the start of a show through every frame, so they
+cover the joins between frames too.
 - **Brightness.** Each load holds the bits of its lights' values, and a value is its pixel's amount
   of light, rounded to the depth. In a frame, a light is lit for exactly its value times one fixed
   number of ticks, which isn't 0. The sRGB curve that gives the amount of light is only tested.
+- **No dimming.** Short flashes are always lengthened by the whole factor that fills a load. At a
+  given depth and number of slices, every `--refresh` gives the same light in the same time.
 - **No ghost rows.** The row group and the latch change only while the output is blanked, and only a
   finished load is latched. The output comes on only once the last group has lost power, and only
-  with the selected group's own bits.
-- **No torn pictures.** The panels get whole frames, back to back, each with the loads of one
-  picture. That's the latest picture that's due at your `--fps` when the frame begins, unless one
-  would be skipped. A frame shows only bits that it loaded itself, and ends at rest. That all the
-  pictures of your files are played, and in their order, is only tested.
+  with the selected group's own bits. Nothing is lit before the first frame.
+- **No torn pictures.** After the show's first load, the panels get whole frames, back to back. All
+  of a frame's light is of one picture, including the plane that was loaded during the frame before.
+  That's the latest picture that's due at your `--fps` when the frame begins, unless one would be
+  skipped. That all the pictures of your files are played, and in their order, is only tested.
 - **Depth.** The schedule that's played and reported meets your `--refresh`, and no greater depth's
   would, however dim it was made. A rate is refused as too fast only if no depth meets it. Each
   depth's schedule takes exactly the ticks that src/budget.stet works out from the hardware. That
@@ -84,7 +88,10 @@ The proofs stop at the signals and loads that the simulated panels are given. Ap
 reader's, they don't say that a run finishes, or that good input is accepted.
 
 **Only tested,** besides those:
-- The simulator and the adding up of light, against versions that go one tick at a time.
+- The simulator, including which picture it takes each load from, and the adding up of light,
+  against versions that go one tick at a time.
+- When each flash lights within its frame, and that the first does so as the frame begins, against a
+  timetable made from the rule in NOTES.md.
 - The search for the darkest band, against a photo taken at every tick.
 - When each view is taken, how it's developed and zoomed, the PNG files, the command line, and the
   text of the report and of a refusal. The eye's view is compared with the picture itself, on
