@@ -11,12 +11,26 @@ None.
 3. No torn pictures: all of a frame's light is of one picture, from its first flash to its last.
 4. The banner refreshes at least as fast as I asked, at the greatest color depth that can.
 5. The longest flashes are sliced and spread through the frame, to avoid dark bands on camera.
-6. Each pixel comes out on the light where it belongs, in its own color, however the panels are wired.
+6. Each pixel comes out on the light where it belongs, in its own color, however the panels are wired
+   and whatever the chains' lengths. Filler never lights anything, and the word that `--find` names
+   is the one that lights that pixel.
 7. At a given depth and number of slices, the banner is just as bright whatever rate I ask for.
+8. In every frame all the chains show the same picture, and equal values get equal light on every
+   chain.
+9. Pasting the lines from `--chains` in place of the old ones gives the same report and views.
 
 ## Other rules
-- The panels are like the common HUB75 kind: one chain, six data lines, a latch, a blanking line and
-  up to 32 row groups.
+- The panels are like the common HUB75 kind. Each chain has its own six data lines. All the chains
+  share the clock, the latch, the blanking line and up to 32 row groups, and shift at once.
+- A load lasts as long as the longest chain needs. A shorter chain first gets filler words, which
+  fall off its far end. The schedule follows from that load, even where a shorter one costs a bit.
+- Chains are lettered from `a` to `p`, in lower case. Either every panel has a letter or none has.
+  A gap or a repeat in a chain's numbers is refused, and the refusal names the panel.
+- `--chains N` cuts one chain into runs whose lengths differ by one at most, the longer first. A
+  wiring of several chains is refused whatever N is, and so is an N above 16 or the panels' number.
+- `--find` gives the panel's own group and half, and counts words from 1, filler included. It takes
+  two plain numbers with a comma between, and refuses a pixel outside the banner.
+- A bad wiring, `--chains` or `--find` is refused with 2, even if the rate couldn't be met either.
 - Samples are sRGB. A light's value is the nearest to its amount of light, with no dithering.
 - Unless `--slices` is given, a slice is the shortest plane that lasts as long as a load, but the top
   plane is cut into at least four. No plane is cut finer than plane 0, so a low depth may get fewer.
@@ -34,8 +48,8 @@ None.
 - Selecting a group and latching each take one blanked tick, and the latch's comes after the
   settling. A banner with one group still selects it and settles before each flash.
 - A sweep visits the groups in bit-reversed order.
-- The first word of a load ends up at the left edge of the last panel, if that's upright. A zigzag
-  begins on the group's highest row.
+- A chain's first word after any filler ends up at the left edge of its last panel, if that's
+  upright. A zigzag begins on the group's highest row.
 - Picture n, counted from 0, is due n / fps seconds in, and appears with the first frame that begins
   then or later. None is skipped, so if `--fps` is above the refresh rate, each gets one frame.
 - The shutter's time is rounded down to whole ticks, and refused if that leaves none. It opens in a
@@ -47,4 +61,5 @@ None.
 - The refresh rate and the camera's percentage are rounded down.
 - All the input is checked before any view is written. A view replaces a file of its name, and a run
   removes no file.
-- A panel's sides and `settle` go up to 65,535, and a banner has fewer than 2^32 lights.
+- A panel's sides and `settle` go up to 65,535, and a banner has fewer than 2^32 lights. Filler
+  doesn't count toward those.
