@@ -1,7 +1,6 @@
 // Adds up the light that falls within a stretch of time, as an eye or a camera does.
 import ./lights { lines }
 import ./panels { Glow }
-import ./schedule { Hardware }
 
 pub type Exposure {
   pub readonly opens: Int,
@@ -9,8 +8,8 @@ pub type Exposure {
   pub readonly lit_ticks: List<u32>,  // for each light
 }
 
-pub fn Exposure.new(hardware: Hardware, opens: Int, length: u32) -> Exposure {
-  Exposure { opens, length, lit_ticks: List.filled(lights.count(hardware), u32(0)) }
+pub fn Exposure.new(light_count: Size, opens: Int, length: u32) -> Exposure {
+  Exposure { opens, length, lit_ticks: List.filled(light_count, u32(0)) }
 }
 
 pub fn Exposure.closes(self) -> Int { @opens + @length }

@@ -1,12 +1,10 @@
-import ./signals { Timing }
-
 test "it matches a count of one tick at a time" (
   glows: List<(Bool, u8, u8, [u8; 37])>,
   opens: u8,
   length: u8,
 ) {
-  hardware = Hardware { groups: 2, clock: 1, timing: Timing { load: 37, settle: 0 } }
-  var exposure = Exposure.new(hardware, opens, length), expected = List.filled(2 * 6 * 37, u32(0))
+  var exposure = Exposure.new(2 * 6 * 37, opens, length)
+  var expected = List.filled(2 * 6 * 37, u32(0))
   for (is_second, start, end, words) in glows.first_items(8) {
     group = Int(is_second)
     exposure.add(Glow { group, start, end }, words)

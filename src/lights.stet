@@ -2,19 +2,16 @@
 //
 // A load is a series of words, with a bit for each of six data lines: three for the upper half of
 // a panel, and three for the lower. Lights are numbered in the order that suits a load, as
-// `(group * lines + line) * words_in_a_load + word`.
+// `(group * lines + line) * wiring.words + word`.
 //
 // The word that's shifted first travels farthest, to the last panel's left edge. If a group has
 // several rows in each half, the words go `zigzag` along the highest, then as far along the next,
 // and so on, before they move right.
-import ./schedule { Hardware }
 import ./wiring { Wiring }
 
 part proofs/lights
 
 pub const lines = 6
-
-pub fn count(hardware: Hardware) -> Size { hardware.groups * lines * hardware.timing.load }
 
 // The light at a pixel of a panel, on one of its half's three data lines. The panel is counted from
 // the controller, and the pixel from the panel's top left as it hangs.
@@ -34,7 +31,7 @@ spec fn light_at(
 
   zigzags_before = (wiring.chain.size - 1 - panel) * (wiring.panel_width / zigzag) + column / zigzag
   word = (zigzags_before * (half / groups) + in_half / groups) * zigzag + column % zigzag
-  ((in_half % groups) * 6 + data_line) * wiring.hardware.timing.load + word
+  ((in_half % groups) * 6 + data_line) * wiring.words + word
 }
 
 // Whether each color of each pixel is shown by the light that's there, and there are no others.
@@ -58,7 +55,7 @@ pub fn sample_positions(wiring: Wiring) -> List<u32> {
   claim is_map_of(result, wiring)
 
   var positions = List<u32>()
-  positions.reserve(count(wiring.hardware))
+  positions.reserve(3 * wiring.width * wiring.height)
   for group in 0..wiring.hardware.groups {
     for line in 0..lines {
       // The lights so far are whole lines, each with the right pixels.
@@ -78,7 +75,7 @@ pub fn sample_positions(wiring: Wiring) -> List<u32> {
 
 // Adds the lights on one data line of one group, in the order in which their bits are shifted.
 fn add_line(wiring: Wiring, first_row: Int, color: u8, edit positions: List<u32>) {
-  claim positions.size == old positions.size + wiring.hardware.timing.load
+  claim positions.size == old positions.size + wiring.words
   claim has_words(old positions, positions, wiring, first_row, color)
 
   (groups, zigzag) = (wiring.hardware.groups, wiring.zigzag)

@@ -2,6 +2,7 @@ import ./panels { Panels }
 import ./planes
 import ./ppm
 import ./samples { Shape }
+import ./schedule
 
 fn positions_for(text: Str) -> List<u32> {
   sample_positions(wiring.parse("clock 1\nsettle 0\n{text}"))
@@ -46,7 +47,7 @@ fn plain_light(banner: Wiring, x: Int, y: Int, color: Int) -> Int {
     (banner.chain.size - 1 - panel) * width * folds + run * banner.zigzag + column % banner.zigzag
   line =
     (banner.colors.find(u8(color)) else panic("each color has a line")) + 3 * (row / (height / 2))
-  ((row % groups) * 6 + line) * banner.hardware.timing.load + word
+  ((row % groups) * 6 + line) * banner.words + word
 }
 
 test "each color of each pixel has its own light" (shape: Shape) {

@@ -60,17 +60,18 @@ pub spec fn Planes.holds(
   every group in 0..hardware.groups {
     every plane in 0..depth {
       words = @loaded(plane, group)
-      words.size == hardware.timing.load and is_load(words, picture, positions, depth, plane, group)
+      hardware.groups * lines * words.size == positions.size
+        and is_load(words, picture, positions, depth, plane, group)
     }
   }
 }
 
 // `positions` is the sample that each light shows, from `lights.sample_positions`.
 pub fn split(picture: Picture, positions: [u32], hardware: Hardware, depth: Depth) -> Planes {
-  require positions.size == lights.count(hardware)
+  require positions.size % (hardware.groups * lines) == 0
   claim result.holds(picture, positions, hardware, depth)
 
-  load_size = hardware.timing.load
+  load_size = u32(positions.size / (hardware.groups * lines))
   group_lights = lines * Int(load_size)
   value_of = quantized_values(picture.max_sample, depth)
   var words = List.filled(hardware.groups * depth * load_size, u8(0))

@@ -103,7 +103,7 @@ pub fn play<E>(
     stay = max(next_due - chain.now, 1).round_up(plan.frame_ticks)
     for at, view in views {
       delay = if is_last { view.delay } else { view.delay_within(stay, plan) }
-      exposure = Exposure.new(hardware, chain.now + delay, view.length)
+      exposure = Exposure.new(positions.size, chain.now + delay, view.length)
       shots.push(Shot { picture: index, view: at, exposure })
     }
 

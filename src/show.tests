@@ -60,9 +60,9 @@ test "each flash lights on time with its own bits, from tick 0 and across the jo
   for shot in shots {
     flash = flashes[shot.view / 2]
     expect shot.exposure.opens == shot.picture * now + views[shot.view].delay
-    expect shot.exposure.lit_ticks == List.filled_by(lights.count(banner.hardware), light => {
+    expect shot.exposure.lit_ticks == List.filled_by(3 * banner.width * banner.height, light => {
       value = fair[shot.picture][light] / plan.unit
-      is_shining = shot.view % 2 == 0 and light / (6 * Int(timing.load)) == flash.group
+      is_shining = shot.view % 2 == 0 and light / (6 * Int(banner.words)) == flash.group
       if is_shining and ((value >> flash.plane) & 1) == 1 { u32(flash.ticks) } else { 0 }
     })
   }

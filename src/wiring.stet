@@ -18,6 +18,7 @@ pub type Wiring {
   pub readonly zigzag: Side,        // how far the data runs along a row before it moves to the next
   pub readonly colors: [u8; 3],     // what each data line of a half drives, where red is 0
   pub readonly chain: List<Place>,  // beginning at the controller
+  pub readonly words: u32,          // how many the panels' shift registers hold in all
   pub readonly hardware: Hardware,
 }
   // The panels cover the banner, with no gap and no overlap.
@@ -28,9 +29,10 @@ pub type Wiring {
   claim @chain.all_distinct(place => (place.column, place.row))
   claim every color in 0..3 { @colors.has(u8(color)) }
 
-  // A load has a word for each pixel that a group lights in the panels' upper halves.
+  // There's a word for each pixel that a group lights in the panels' upper halves.
   claim @panel_width % @zigzag == 0 and @panel_height % (2 * @hardware.groups) == 0
-  claim 2 * @hardware.groups * @hardware.timing.load == @width * @height
+  claim 2 * @hardware.groups * @words == @width * @height
+  claim @hardware.timing.load == @words
 
 pub data BadWiring { message: Text }
 
@@ -152,9 +154,19 @@ fn Draft.finish(self) -> Wiring {
   width = @columns * panel_width
   height = @rows * panel_height
   proof quotient_bound(width * height, 2 * groups, width * @rows * (panel_height / (2 * groups)))
-  timing = Timing { load: u32(width * height / (2 * groups)), settle }
-  hardware = Hardware { groups, clock, timing }
-  Wiring { width, height, panel_width, panel_height, zigzag, colors: @colors, chain, hardware }
+  words = u32(width * height / (2 * groups))
+  hardware = Hardware { groups, clock, timing: Timing { load: words, settle } }
+  Wiring {
+    width,
+    height,
+    panel_width,
+    panel_height,
+    zigzag,
+    colors: @colors,
+    chain,
+    words,
+    hardware,
+  }
 }
 
 fn number(name: Str, value: Str, low: Int, high: Int) -> Int {
