@@ -16,7 +16,8 @@ fn compare_with_every_photo(groups: Int, depth: Depth, slices: Int, settle: Int,
   plan = Schedule.new(banner.hardware, depth, slices)
   views = List.filled_by(plan.frame_ticks, delay => View { name: "", delay, length: u32(length) })
   var darkest_at = List.filled(views.size, 0)
-  show.play(ppm.parse(white), lights.sample_positions(banner), plan, 1, views, shot => {
+  positions = lights.sample_positions(banner)
+  show.play(ppm.parse(white), positions, banner.chain_sizes(), plan, 1, views, shot => {
     darkest_at[shot.view] = shot.exposure.lit_ticks.min() else panic("there are lights")
   })
 

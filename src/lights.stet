@@ -2,7 +2,8 @@
 //
 // A load is a series of words, with a bit for each of six data lines: three for the upper half of
 // a panel, and three for the lower. Lights are numbered in the order that suits a load, as
-// `(group * lines + line) * wiring.words + word`.
+// `(group * lines + line) * wiring.words + word`. That leaves out filler, and counts the words as
+// if the chains were joined end to end, as src/registers.stet does.
 //
 // The word that's shifted first travels farthest, to the last panel's left edge. If a group has
 // several rows in each half, the words go `zigzag` along the highest, then as far along the next,
@@ -13,8 +14,8 @@ part proofs/lights
 
 pub const lines = 6
 
-// The light at a pixel of a panel, on one of its half's three data lines. The panel is counted from
-// the controller, and the pixel from the panel's top left as it hangs.
+// The light at a pixel of a panel, on one of its half's three data lines. The panel is a position
+// in `wiring.panels`, and the pixel is counted from the panel's top left as it hangs.
 spec fn light_at(
   wiring: Wiring,
   panel: Int,
@@ -29,14 +30,15 @@ spec fn light_at(
   row = if is_upside_down { wiring.panel_height - 1 - y } else { y }
   (in_half, data_line) = if row < half { (row, line) } else { (row - half, 3 + line) }
 
-  zigzags_before = (wiring.chain.size - 1 - panel) * (wiring.panel_width / zigzag) + column / zigzag
+  zigzags_before =
+    (wiring.panels.size - 1 - panel) * (wiring.panel_width / zigzag) + column / zigzag
   word = (zigzags_before * (half / groups) + in_half / groups) * zigzag + column % zigzag
   ((in_half % groups) * 6 + data_line) * wiring.words + word
 }
 
 // Whether each color of each pixel is shown by the light that's there, and there are no others.
 pub spec fn is_map_of(positions: [u32], wiring: Wiring) -> Bool {
-  positions.size == 3 * wiring.width * wiring.height and every panel, place in wiring.chain {
+  positions.size == 3 * wiring.width * wiring.height and every panel, place in wiring.panels {
     every y in 0..wiring.panel_height {
       every x in 0..wiring.panel_width {
         every line in 0..3 {
@@ -81,8 +83,8 @@ fn add_line(wiring: Wiring, first_row: Int, color: u8, edit positions: List<u32>
   (groups, zigzag) = (wiring.hardware.groups, wiring.zigzag)
   runs = wiring.panel_width / zigzag        // zigzags across a panel
   folds = wiring.panel_height / 2 / groups  // a group's rows in each half
-  for passed in 0..wiring.chain.size {
-    place = wiring.chain[wiring.chain.size - 1 - passed]
+  for passed in 0..wiring.panels.size {
+    place = wiring.panels[wiring.panels.size - 1 - passed]
     for run in 0..runs {
       invariant positions.size == old positions.size + (passed * runs + run) * folds * zigzag
 

@@ -35,16 +35,16 @@ test "the data lines can drive the colors in any order" {
 // This goes the other way, from a pixel to its light.
 fn plain_light(banner: Wiring, x: Int, y: Int, color: Int) -> Int {
   (width, height, groups) = (banner.panel_width, banner.panel_height, banner.hardware.groups)
-  panel = banner.chain.find_where(place => (place.column, place.row) == (x / width, y / height))
+  panel = banner.panels.find_where(place => (place.column, place.row) == (x / width, y / height))
     else panic("the panels cover the banner")
-  is_turned = banner.chain[panel].is_upside_down
+  is_turned = banner.panels[panel].is_upside_down
   column = if is_turned { width - 1 - x % width } else { x % width }
   row = if is_turned { height - 1 - y % height } else { y % height }
 
   folds = height / 2 / groups
   run = (column / banner.zigzag) * folds + (row % (height / 2)) / groups
   word =
-    (banner.chain.size - 1 - panel) * width * folds + run * banner.zigzag + column % banner.zigzag
+    (banner.panels.size - 1 - panel) * width * folds + run * banner.zigzag + column % banner.zigzag
   line =
     (banner.colors.find(u8(color)) else panic("each color has a line")) + 3 * (row / (height / 2))
   ((row % groups) * 6 + line) * banner.words + word
@@ -93,7 +93,8 @@ test "the words that are latched paint the picture on the real panels" (shape: S
 
   colors =
     samples.layout(shape).colors.bytes.map(letter => "rgb".find(letter) else panic("a color"))
-  var painted = List.filled(raster.size, u8(0)), chain = Panels.new(banner.hardware.timing, now: 0)
+  var painted = List.filled(raster.size, u8(0))
+  var chain = Panels.new(banner.hardware.timing, banner.chain_sizes(), now: 0)
   plan = schedule.Schedule.new(banner.hardware, 1, 1)
   chain.play(plan.lead_in + plan.signals, bits, bits, (glow, words) => {
     for passed, halves in along_the_cable(shape, glow.group) {

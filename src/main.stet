@@ -52,11 +52,12 @@ fn main() -> u8 {
 fn run(options: Options) {
   // The panels are only driven by the player, which gets the user's rates and wiring.
   claim never uses Panels.play except [show.play]
-  claim before show.play(pictures, positions, plan, fps, _, _) {
+  claim before show.play(pictures, positions, chain_sizes, plan, fps, _, _) {
     last read_wiring(file) returned banner
       and identical(file, options.wiring)
       and fps == options.fps
       and lights.is_map_of(positions, banner)
+      and chain_sizes == banner.chain_sizes()
       and schedule.is_deepest(plan, banner.hardware, options.refresh, options.slices)
       and pictures.all(picture => fits(picture, banner))
   }
@@ -118,7 +119,7 @@ fn write_views(
   positions = lights.sample_positions(banner)
   dot = Dot.new(options.zoom)
   io.make_folders(folder)
-  show.play(pictures, positions, plan, options.fps, views, shot => {
+  show.play(pictures, positions, banner.chain_sizes(), plan, options.fps, views, shot => {
     samples = photo.develop(shot.exposure, positions, plan)
     name = "{views[shot.view].name}-{(shot.picture + 1).zero_pad(4)}.png"
     io.save_with("{folder}/{name}", durable: false, add => {

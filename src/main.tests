@@ -371,3 +371,40 @@ test "a reader that goes away ends the tool with 141" with scenarios {
     expect process.wait_for_exit(1m) == 141
   })
 }
+
+test "twelve chains give a large banner its depth" with scenarios {
+  twelve = """
+    panel 64x32
+    groups 16
+    clock 20000000
+    settle 8
+    chain a2 a1 b1 b2 c2 c1 d1 d2
+    chain e2u e1u f1u f2u g2u g1u h1u h2u
+    chain i2 i1 j1 j2 k2 k1 l1 l2
+    """
+  lengths = "abcdefghijkl".char_list().map(letter => "{letter} has 2 panels").join(", ")
+  stdout = """
+    banner    512x96, 24 panels, 16 row groups, 128 ticks a load
+    chains    {lengths}
+    depth     12 bits, with the top plane in 16 slices
+    refresh   241.26 Hz, 82,896 ticks a frame
+    light     1 tick a step, and 4,095 ticks a frame at full value
+    camera    at 1/1000 s, every row of a white picture gets at least 90% of its light
+
+    """
+  with_tool(() => {
+    write_file("twelve", twelve)
+    expect run_command("twelve") == CommandResult { stdout }
+  })
+}
+
+const club_panels = "panel 32x16\ngroups 8\nclock 20000000\nsettle 8\n"
+
+test "a gap in a chain is refused by the panel's name" with scenarios {
+  with_tool(() => {
+    write_file("gap", "{club_panels}chain a1 a2 b1 b3\n")
+    for options in ["", " --refresh 1000000"] {
+      expect run_command("gap{options}") == refusal(2, "gap: the chain has no panel b2")
+    }
+  })
+}

@@ -1,7 +1,8 @@
-// Simulates the chain of panels. It does whatever the signals say, as hardware would, so a driver's
-// mistake shows up as light in the wrong place.
+// Simulates the chains of panels. It does whatever the signals say, as hardware would, so a
+// driver's mistake shows up as light in the wrong place.
 import ./pins { duration }
 import ./planes { Planes }
+import ./registers { Registers }
 import ./signals { Signal, Timing }
 import ./slicing { Group, max_groups }
 
@@ -11,7 +12,7 @@ pub data Glow { group: Group, start: Int, end: Int }
 pub type Panels {
   pub readonly now: Int,  // in ticks
   timing: Timing,
-  shifted: List<u8>,  // the shift registers, beginning with the farthest from the controller
+  shifted: Registers,
   latched: List<u8>,
   is_blanked: Bool,
   selected: Group,
@@ -19,14 +20,15 @@ pub type Panels {
   all_settled_at: Int,
 }
 
-pub fn Panels.new(timing: Timing, now: Int) -> Panels {
+// `chain_sizes` is how many words each chain holds.
+pub fn Panels.new(timing: Timing, chain_sizes: [u32], now: Int) -> Panels {
   claim result.now == now
 
   Panels {
     now,
     timing,
-    shifted: List.filled(timing.load, u8(0)),
-    latched: List.filled(timing.load, u8(0)),
+    shifted: Registers.new(chain_sizes),
+    latched: List.filled(chain_sizes.sum(), u8(0)),
     is_blanked: true,
     selected: 0,
     powered_until: [now; max_groups],
@@ -45,21 +47,22 @@ pub fn Panels.play(
 ) {
   claim @now == old @now + signals.sum(signal => duration(signal))
 
-  var unsent: [u8] = []  // the rest of the load that's under way
+  var load: [u8] = []
+  var left = 0  // ticks until that load is in
   for signal in signals {
     ticks = signal.ticks()
     if not @is_blanked and ticks > 0 { @shine(ticks, see) }
 
     // A latch takes the words that were in when its tick began.
-    if signal is :latch { @latched.copy_from(@shifted) }
-    sent = min(ticks, unsent.size)
-    @shift_in(unsent[..sent])
-    unsent = unsent[sent..]
+    if signal is :latch { @latched.copy_from(@shifted.words) }
+    sent = min(ticks, left)
+    if sent > 0 { @shifted.shift(load, left, sent) }
+    left -= sent
     @now += ticks
 
     match signal {
-      :load(plane, group) => unsent = picture.load(plane, group)
-      :load_next(plane, group) => unsent = next.load(plane, group)
+      :load(plane, group) => (load, left) = (picture.load(plane, group), @timing.load)
+      :load_next(plane, group) => (load, left) = (next.load(plane, group), @timing.load)
       :select(group) => @select(group)
       :unblank => @is_blanked = false
       :blank => @is_blanked = true
@@ -79,13 +82,6 @@ fn Panels.shine(self, ticks: Int, see: fn(Glow, [u8])) {
       see(Glow { group, start: @now, end: min(until, end) }, @latched)
     }
   }
-}
-
-fn Panels.shift_in(edit self, words: [u8]) {
-  if words.is_empty() { return }
-  kept = @shifted.size - words.size
-  @shifted.copy_items(words.size, 0, kept)
-  @shifted[kept..].copy_from(words)
 }
 
 fn Panels.select(edit self, group: Group) {

@@ -11,7 +11,8 @@ fn glows(frame: [Signal]) -> List<(Int, Int, Int, List<u8>)> {
   file = concat(["P6 3 4 1\n", diagonal, List.filled(18, u8(0)), diagonal])
   picture = planes.split(ppm.parse(file)[0], lights.sample_positions(banner), banner.hardware, 1)
 
-  var chain = Panels.new(banner.hardware.timing, now: 0), seen = List<(Int, Int, Int, List<u8>)>()
+  var chain = Panels.new(banner.hardware.timing, banner.chain_sizes(), now: 0)
+  var seen = List<(Int, Int, Int, List<u8>)>()
   chain.play(
     frame,
     picture,
@@ -102,7 +103,8 @@ test "any signals light what they would one tick at a time" (steps: List<Step>, 
   loads = ppm.parse(file).map(picture => planes.split(picture, positions, banner.hardware, 1))
   frame = [Signal.unblank] + steps.map(step => step.signal())
 
-  var chain = Panels.new(banner.hardware.timing, now: 0), lit = List<(Int, Int, List<u8>)>()
+  var chain = Panels.new(banner.hardware.timing, banner.chain_sizes(), now: 0)
+  var lit = List<(Int, Int, List<u8>)>()
   chain.play(frame, loads[0], loads[1], (glow, words) => {
     for tick in glow.start..glow.end { lit.push((tick, glow.group, copy words)) }
   })

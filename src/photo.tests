@@ -9,7 +9,8 @@ fn seen_by_eye(banner: Wiring, file: [u8], depth: Depth) -> List<u8> {
   plan = Schedule.new(banner.hardware, depth, 4)
   positions = lights.sample_positions(banner)
   var seen = List<u8>()
-  show.play(ppm.parse(file), positions, plan, 1000, [show.eye(plan)], shot => {
+  views = [show.eye(plan)]
+  show.play(ppm.parse(file), positions, banner.chain_sizes(), plan, 1000, views, shot => {
     seen = develop(shot.exposure, positions, plan)
   })
 

@@ -5,16 +5,22 @@ import ./wiring { Wiring }
 
 pub fn describe(wiring: Wiring, plan: Schedule, shutter: Hertz, band: Band) -> Text {
   hardware = wiring.hardware
-  panels = wiring.chain.size.with_noun("panel")
+  panels = wiring.panels.size.with_noun("panel")
   groups = hardware.groups.with_noun("row group")
   """
     banner    {wiring.width}x{wiring.height}, {panels}, {groups}, {ticks(hardware.timing.load)} a load
-    depth     {plan.depth.with_noun("bit")}, with the top plane in {plan.slices.with_noun("slice")}
+    {chains_line(wiring)}depth     {plan.depth.with_noun("bit")}, with the top plane in {plan.slices.with_noun("slice")}
     refresh   {refresh_rate(plan)}, {ticks(plan.frame_ticks)} a frame
     light     {ticks(plan.unit)} a step, and {ticks(plan.full_ticks())} a frame at full value
     camera    at 1/{shutter} s, every row of a white picture gets at least {band.percent}% of its light
 
     """
+}
+
+fn chains_line(wiring: Wiring) -> Text {
+  if wiring.chains.size == 1 { return "" }
+  lengths = wiring.chains.map(chain => "{chain.letter} has {chain.length.with_noun("panel")}")
+  "chains    {lengths.join(", ")}\n"
 }
 
 // This rounds down, so it never shows a rate that the banner doesn't reach.

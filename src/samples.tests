@@ -1,6 +1,6 @@
 // Small banners of every kind, for the other modules' tests.
 import random
-import ./wiring { Wiring }
+import ./wiring { Chain, Wiring }
 
 type Few = Int where 1 <= it <= 3
 
@@ -12,12 +12,13 @@ pub data Shape {
   columns: Few,
   rows: Few,
   settle: u8,
-  seed: u8,  // decides the order of the panels and the colors, and which panels are upside down
+  cuts: List<u8>,  // where the cable is cut into chains, if anywhere
+  seed: u8,  // decides the letters, the order of the panels and colors, and what's upside down
 }
 
-// What a shape's seed decides. The panels go across and then down, each with its number in the
-// chain and whether it's upside down.
-pub data Layout { panels: List<(Int, Bool)>, colors: Text }
+// What a shape's seed decides. The panels go across and then down, each with its number along
+// the uncut cable and whether it's upside down.
+pub data Layout { panels: List<(Int, Bool)>, colors: Text, chains: List<Chain> }
 
 pub fn layout(shape: Shape) -> Layout {
   var rng = random.new(shape.seed)
@@ -25,10 +26,29 @@ pub fn layout(shape: Shape) -> Layout {
   var colors: List<Str> = ["r", "g", "b"]
   rng.shuffle(edit numbers)
   rng.shuffle(edit colors)
-  Layout { panels: numbers.map(number => (number, rng.below(2) != 0)), colors: colors.join("") }
+  panels = numbers.map(number => (number, rng.below(2) != 0))
+
+  cuts = shape.cuts.first_items(3).map(cut => Int(cut) % panels.size)
+  var ends = (cuts + [0, panels.size]).sorted(), letters = "abcdefghijklmnop".char_list()
+  ends.dedup()
+  rng.shuffle(edit letters)
+  has_letters = ends.size > 2 or rng.below(2) == 0
+  used = letters[..ends.size - 1].sorted()
+  chains = List.filled_by(used.size, at => {
+    Chain { letter: if has_letters { "{used[at]}" } else { "" }, length: ends[at + 1] - ends[at] }
+  })
+
+  Layout { panels, colors: colors.join(""), chains }
 }
 
-pub fn wire(shape: Shape) -> Wiring {
+// The panels' names, along the uncut cable.
+pub fn Layout.names(self) -> List<Text> {
+  @chains.flat_map(chain => List.filled_by(chain.length, at => "{chain.letter}{at + 1}"))
+}
+
+pub fn wire(shape: Shape) -> Wiring { wiring.parse(wiring_text(shape)) }
+
+pub fn wiring_text(shape: Shape) -> Text {
   drawn = layout(shape)
   var text = """
     panel {shape.zigzag * shape.zigzags_across}x{2 * shape.groups * shape.rows_in_a_group}
@@ -40,10 +60,11 @@ pub fn wire(shape: Shape) -> Wiring {
     """
   for at, (number, is_upside_down) in drawn.panels {
     if at % shape.columns == 0 { text.add("\nchain") }
-    text.add(if is_upside_down { " {number}u" } else { " {number}" })
+    text.add(" {drawn.names()[number - 1]}")
+    if is_upside_down { text.add("u") }
   }
 
-  wiring.parse(text)
+  text
 }
 
 // A PPM file of one picture, with random samples that include the darkest and the brightest.

@@ -55,12 +55,13 @@ spec fn are_due_at(
 pub fn play<E>(
   pictures: [Picture],
   positions: [u32],
+  chain_sizes: [u32],
   plan: Schedule,
   fps: Hertz,
   views: [View],
   keep: fn(Shot) fails E,
 ) {
-  // One chain gets the lead-in and then whole frames, back to back from tick 0. Each frame has all
+  // One banner gets the lead-in and then whole frames, back to back from tick 0. Each frame has all
   // of the picture that's due, including the load that's made for it before it begins.
   claim Panels.new.calls.size <= 1
   claim before Panels.play(panels, signals, loads, next_loads, _) {
@@ -85,13 +86,14 @@ pub fn play<E>(
   if pictures.is_empty() { return }
   hardware = plan.hardware
   var bits = planes.split(pictures[0], positions, hardware, plan.depth)
-  var chain = Panels.new(hardware.timing, now: -plan.lead_in.sum(signal => signal.ticks()))
-  chain.play(plan.lead_in, bits, bits, (_, _) => {})
+  var banner =
+    Panels.new(hardware.timing, chain_sizes, now: -plan.lead_in.sum(signal => signal.ticks()))
+  banner.play(plan.lead_in, bits, bits, (_, _) => {})
 
   var shots = List<Shot>()
   for index in 0..pictures.size {
-    invariant chain.now == (Panels.play.calls.size - 1) * plan.frame_ticks
-    invariant index == pictures.size or picture_at(chain.now, plan, fps) == index
+    invariant banner.now == (Panels.play.calls.size - 1) * plan.frame_ticks
+    invariant index == pictures.size or picture_at(banner.now, plan, fps) == index
     invariant if pictures.get(index) is some(due) {
       bits.holds(due, positions, hardware, plan.depth)
     }
@@ -100,31 +102,31 @@ pub fn play<E>(
     coming =
       pictures.get(index + 1).map(next => planes.split(next, positions, hardware, plan.depth))
     next_due = ((index + 1) * hardware.clock).ceil_div(fps)
-    stay = max(next_due - chain.now, 1).round_up(plan.frame_ticks)
+    stay = max(next_due - banner.now, 1).round_up(plan.frame_ticks)
     for at, view in views {
       delay = if is_last { view.delay } else { view.delay_within(stay, plan) }
-      exposure = Exposure.new(positions.size, chain.now + delay, view.length)
+      exposure = Exposure.new(positions.size, banner.now + delay, view.length)
       shots.push(Shot { picture: index, view: at, exposure })
     }
 
     loop {
-      invariant chain.now == (Panels.play.calls.size - 1) * plan.frame_ticks
-      invariant min(picture_at(chain.now, plan, fps), pictures.size - 1) == index
+      invariant banner.now == (Panels.play.calls.size - 1) * plan.frame_ticks
+      invariant min(picture_at(banner.now, plan, fps), pictures.size - 1) == index
 
-      proof a_frame_later(chain.now, plan, fps, index)
-      is_next_due = chain.now + plan.frame_ticks >= next_due
+      proof a_frame_later(banner.now, plan, fps, index)
+      is_next_due = banner.now + plan.frame_ticks >= next_due
       next_bits = if is_next_due and coming is some(loads) { loads } else { bits }
-      prove min(picture_at(chain.now + plan.frame_ticks, plan, fps), pictures.size - 1)
+      prove min(picture_at(banner.now + plan.frame_ticks, plan, fps), pictures.size - 1)
         == if is_next_due and not is_last { index + 1 } else { index }
-      chain.play(plan.signals, bits, next_bits, (glow, words) => {
+      banner.play(plan.signals, bits, next_bits, (glow, words) => {
         for edit shot in shots { shot.exposure.add(glow, words) }
       })
 
       for shot in shots {
-        if shot.exposure.closes() <= chain.now { keep(shot) }
+        if shot.exposure.closes() <= banner.now { keep(shot) }
       }
 
-      shots.retain(shot => shot.exposure.closes() > chain.now)
+      shots.retain(shot => shot.exposure.closes() > banner.now)
       is_over = if is_last { shots.is_empty() } else { is_next_due }
       if is_over { break }
     }

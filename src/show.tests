@@ -9,7 +9,8 @@ type Rate = Int where 20 <= it <= 2000
 
 fn shots_of(banner: Wiring, file: [u8], plan: Schedule, fps: Hertz, views: [View]) -> List<Shot> {
   var shots = List<Shot>()
-  play(ppm.parse(file), lights.sample_positions(banner), plan, fps, views, shot => shots.push(shot))
+  (positions, sizes) = (lights.sample_positions(banner), banner.chain_sizes())
+  play(ppm.parse(file), positions, sizes, plan, fps, views, shot => shots.push(shot))
   shots
 }
 

@@ -15,7 +15,7 @@ import ./pins {
 import ./slicing { Flash, Group, Plane, Ticks, flash_ticks, turns }
 
 pub data Timing {
-  load: u32,    // the ticks that it takes to fill the chain's shift registers
+  load: u32,    // the ticks that it takes to fill the longest chain's shift registers
   settle: u16,  // how many ticks a group stays powered after another is selected
 }
 

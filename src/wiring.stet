@@ -5,34 +5,46 @@ import ./slicing { GroupCount, max_groups }
 
 const byte_order_mark = "\u{feff}"  // Some editors begin a file with this.
 
+const max_chains = 16
+const letters = "abcdefghijklmnop"
+
 type Side = Int where 1 <= it <= 65_535
+type ChainIndex = Int where 0 <= it < max_chains  // a letter's position, or 0 if there are none
 
 // Where a panel hangs in the banner, counted in panels from the top left.
 pub data Place { column: Size, row: Size, is_upside_down: Bool }
+
+// A cable and the number of panels on it. Its letter is empty if the wiring has no letters.
+pub data Chain { letter: Text, length: Size }
 
 pub type Wiring {
   pub readonly width: Size,  // of the whole banner, in pixels
   pub readonly height: Size,
   pub readonly panel_width: Side,
   pub readonly panel_height: Side,
-  pub readonly zigzag: Side,        // how far the data runs along a row before it moves to the next
-  pub readonly colors: [u8; 3],     // what each data line of a half drives, where red is 0
-  pub readonly chain: List<Place>,  // beginning at the controller
-  pub readonly words: u32,          // how many the panels' shift registers hold in all
+  pub readonly zigzag: Side,  // how far the data runs along a row before it moves to the next
+  pub readonly colors: [u8; 3],  // what each data line of a half drives, where red is 0
+  pub readonly panels: List<Place>,  // a chain at a time, each beginning at the controller
+  pub readonly chains: List<Chain>,  // in their letters' order
+  pub readonly words: u32,  // how many the panels' shift registers hold in all
   pub readonly hardware: Hardware,
 }
   // The panels cover the banner, with no gap and no overlap.
-  claim @width * @height == @chain.size * @panel_width * @panel_height
-  claim every place in @chain {
+  claim @width * @height == @panels.size * @panel_width * @panel_height
+  claim every place in @panels {
     (place.column + 1) * @panel_width <= @width and (place.row + 1) * @panel_height <= @height
   }
-  claim @chain.all_distinct(place => (place.column, place.row))
+  claim @panels.all_distinct(place => (place.column, place.row))
   claim every color in 0..3 { @colors.has(u8(color)) }
 
   // There's a word for each pixel that a group lights in the panels' upper halves.
   claim @panel_width % @zigzag == 0 and @panel_height % (2 * @hardware.groups) == 0
   claim 2 * @hardware.groups * @words == @width * @height
-  claim @hardware.timing.load == @words
+
+// How many words each chain holds.
+pub fn Wiring.chain_sizes(self) -> List<u32> {
+  @chains.map(chain => u32(chain.length * (@words / @panels.size)))
+}
 
 pub data BadWiring { message: Text }
 
@@ -46,7 +58,9 @@ type Draft {
   colors: [u8; 3] = [0, 1, 2],
   columns: Size = 0,
   rows: Size = 0,
-  places: Map<Int, Place> = Map(),  // by the panel's number
+  is_lettered: Bool = false,
+  places: Map<(Int, Int), Place> = Map(),         // by the panel's chain and number
+  lengths: [Size; max_chains] = [0; max_chains],  // how many panels each chain has
 }
 
 // Whether the panels so far fill their rows, each in a place of its own.
@@ -55,7 +69,7 @@ spec fn Draft.is_sound(self) -> Bool {
 }
 
 // Whether there's one panel at each place in these rows, and at the first few of the next.
-spec fn fills(places: Map<Int, Place>, columns: Int, rows: Int, more: Int) -> Bool {
+spec fn fills(places: Map<(Int, Int), Place>, columns: Int, rows: Int, more: Int) -> Bool {
   places.size == rows * columns + more
     and every _, place in places {
       place.column < columns and (place.row < rows or (place.row == rows and place.column < more))
@@ -116,10 +130,19 @@ fn Draft.read_chain(edit self, panels: [Str]) {
   for column, word in panels {
     invariant fills(@places, @columns, @rows, column)
 
-    panel = word.trim_suffix("u").parse_digits(10)
-      else fail needs("chain", "panel numbers, such as 3, or 3u for one that's upside down")
-    if @places.has(panel) { fail BadWiring { message: "panel {panel} is given twice" } }
-    @places[panel] = Place { column, row: @rows, is_upside_down: word.ends_with("u") }
+    (letter, panel) = parse_name(word.trim_suffix("u"))
+    if @places.is_empty() { @is_lettered = letter is not none }
+    if @is_lettered != (letter is not none) {
+      fail needs("chain", "a letter for every panel, or for none")
+    }
+
+    chain = letter else 0
+    if @places.has((chain, panel)) {
+      fail BadWiring { message: "panel {@letter(chain)}{panel} is given twice" }
+    }
+
+    @places[(chain, panel)] = Place { column, row: @rows, is_upside_down: word.ends_with("u") }
+    @lengths[chain] += 1
   }
 
   @rows += 1
@@ -138,16 +161,15 @@ fn Draft.finish(self) -> Wiring {
   if panel_width % zigzag != 0 { fail needs("zigzag", "to divide the panel's width") }
   if panel_height % (2 * groups) != 0 { fail needs("groups", "to divide half the panel's height") }
 
-  var chain = List<Place>()
-  for panel in 1..=@places.size {
-    invariant chain.size == panel - 1
-    invariant every at, place in chain { @places.get(at + 1) == place }
-
-    chain.push(@places.get(panel) else fail BadWiring { message: "the chain has no panel {panel}" })
+  var panels = List<Place>(), chains = List<Chain>()
+  for chain, length in @lengths {
+    if length == 0 { continue }
+    panels.append(@places_along(chain))
+    chains.push(Chain { letter: @letter(chain), length })
   }
 
   // Lights are numbered in 32 bits, and a pixel has three.
-  if chain.size > Int(u32.max_value()) / (3 * panel_width * panel_height) {
+  if panels.size > Int(u32.max_value()) / (3 * panel_width * panel_height) {
     fail BadWiring { message: "the banner has 2^32 lights or more" }
   }
 
@@ -155,7 +177,7 @@ fn Draft.finish(self) -> Wiring {
   height = @rows * panel_height
   proof quotient_bound(width * height, 2 * groups, width * @rows * (panel_height / (2 * groups)))
   words = u32(width * height / (2 * groups))
-  hardware = Hardware { groups, clock, timing: Timing { load: words, settle } }
+  timing = Timing { load: load_ticks(chains, words / panels.size), settle }
   Wiring {
     width,
     height,
@@ -163,15 +185,49 @@ fn Draft.finish(self) -> Wiring {
     panel_height,
     zigzag,
     colors: @colors,
-    chain,
+    panels,
+    chains,
     words,
-    hardware,
+    hardware: Hardware { groups, clock, timing },
   }
+}
+
+// Returns the places of a chain's panels, beginning at the controller.
+fn Draft.places_along(self, chain: ChainIndex) -> List<Place> {
+  var places = List<Place>()
+  for panel in 1..=@lengths[chain] {
+    places.push(@places.get((chain, panel))
+      else fail BadWiring { message: "the chain has no panel {@letter(chain)}{panel}" })
+  }
+
+  places
+}
+
+fn Draft.letter(self, chain: ChainIndex) -> Str {
+  if @is_lettered { letters[chain..chain + 1] } else { "" }
+}
+
+// A load lasts as long as the longest chain needs.
+fn load_ticks(chains: [Chain], words_in_a_panel: Int) -> u32 {
+  longest = chains.map(chain => chain.length).max() else panic("there's a chain")
+  u32(longest * words_in_a_panel)
 }
 
 fn number(name: Str, value: Str, low: Int, high: Int) -> Int {
   if value.parse_digits(10) is some(n) and low <= n <= high { return n }
   fail needs(name, "a number from {low} to {high}")
+}
+
+// Reads a panel's name, such as 3 or b3, as its chain if it has a letter, and its number.
+fn parse_name(name: Str) -> (ChainIndex?, Int) {
+  if name.parse_digits(10) is some(panel) { return (none, panel) }
+  if name.get(0) is some(letter)
+      and letter.is_letter()
+      and name[1..].parse_digits(10) is some(panel) {
+    return (letters.find(letter) else fail needs("chain", "letters from a to p, as in b3"), panel)
+  }
+
+  fail needs("chain", "panel numbers, such as 3, or 3u for one that's upside down")
 }
 
 fn parse_size(value: Str) -> (Side, Side)? {

@@ -13,7 +13,7 @@ test "a chain that snakes back upside down" {
   expect wiring.colors == [2, 0, 1]
   expect wiring.hardware
     == Hardware { groups: 8, clock: 20_000_000, timing: Timing { load: 128, settle: 8 } }
-  expect wiring.chain.map(place => (place.column, place.row, place.is_upside_down))
+  expect wiring.panels.map(place => (place.column, place.row, place.is_upside_down))
     == [(1, 0, false), (0, 0, false), (0, 1, true), (1, 1, true)]
 }
 
@@ -26,9 +26,13 @@ test "a banner is read as it was written" (shape: Shape) {
   expect (wiring.zigzag, wiring.hardware.groups) == (shape.zigzag, shape.groups)
   expect wiring.hardware.timing.settle == shape.settle
   expect wiring.colors.map(color => "rgb"[color]) == written.colors.bytes
-  expect wiring.chain.size == written.panels.size
+  expect wiring.chains == written.chains
+  panel_words = wiring.panel_width * shape.rows_in_a_group
+  expect wiring.chain_sizes() == written.chains.map(chain => u32(chain.length * panel_words))
+  expect wiring.hardware.timing.load == wiring.chain_sizes().max()
+  expect wiring.panels.size == written.panels.size
   for at, (number, is_upside_down) in written.panels {
-    expect wiring.chain[number - 1]
+    expect wiring.panels[number - 1]
       == Place { column: at % shape.columns, row: at / shape.columns, is_upside_down }
   }
 }
@@ -39,7 +43,7 @@ test "a long chain of large panels, at each setting's limit" {
   expect (wiring.width, wiring.height, wiring.zigzag) == (300 * 65_535, 64, 65_535)
   timing = Timing { load: 300 * 65_535, settle: 65_535 }
   expect wiring.hardware == Hardware { groups: 32, clock: 4_000_000_000, timing }
-  expect wiring.chain
+  expect wiring.panels
     == List.filled_by(300, at => Place { column: 299 - at, row: 0, is_upside_down: true })
 }
 
@@ -71,6 +75,38 @@ test "a chain has each panel once, in a rectangle" {
   expect complaint("{panels}chain 0") == "the chain has no panel 1"
 }
 
+test "chains come in their letters' order, and the longest sets the load" {
+  wiring = parse("{panels}chain p1 d2u\nchain b1u d1")
+  expect wiring.chains.map(chain => "{chain.letter}{chain.length}") == ["b1", "d2", "p1"]
+  expect wiring.panels.map(place => (place.column, place.row, place.is_upside_down))
+    == [(0, 1, true), (1, 1, false), (1, 0, true), (0, 0, false)]
+  expect wiring.chain_sizes() == [32, 64, 32] and wiring.hardware.timing.load == 64
+}
+
+test "each lettered chain has each of its panels once" {
+  expect complaint("chain a2 b2\nchain a1 b2u") == "line 2: panel b2 is given twice"
+  expect complaint("{panels}chain a1 a2 b1 b3") == "the chain has no panel b2"
+  expect complaint("{panels}chain a1 c{each(0, 2, Int.max_value())}") == "the chain has no panel c1"
+}
+
+test "every panel has a letter from a to p, or none has" {
+  mixed = "chain needs a letter for every panel, or for none"
+  expect complaint("chain {each("a1 2", "1 a2", "1 a1", "b1u 1u")}") == "line 1: {mixed}"
+  expect complaint("chain a1\nchain 2") == "line 2: {mixed}"
+  expect complaint("chain {each("q1", "A1", "u1u")}")
+    == "line 1: chain needs letters from a to p, as in b3"
+  expect complaint("chain {each("a", "u", "au", "ab1", "1a", "a-1", "é1")}")
+    .starts_with("line 1: chain needs panel numbers")
+}
+
+test "filler doesn't count toward the limit on lights" {
+  // 21 of these panels are just under the limit, where 16 chains of 6 would be far over it.
+  settings = "panel 8192x8192\ngroups 1\nclock 1\nsettle 0\n"
+  chains = "chain a1 a2 a3 a4 a5 a6 b1 c1 d1 e1 f1 g1 h1 i1 j1 k1 l1 m1 n1 o1 p1"
+  expect parse(settings + chains).hardware.timing.load == 6 * 8192 * 4096
+  expect complaint("{settings}{chains} p2") == "the banner has 2^32 lights or more"
+}
+
 test "the settings have to be there, and fit each other" {
   expect complaint("") == "there's no panel line"
   expect complaint(panels) == "there's no chain line"
@@ -81,7 +117,8 @@ test "the settings have to be there, and fit each other" {
 }
 
 test "a damaged file is read or refused, without a panic" (at: u8, byte: u8) {
-  var text = copy "{panels}zigzag 8\ncolors rbg\nchain 2 1\nchain 3u 4u\n".bytes
+  chains = each("chain 2 1\nchain 3u 4u", "chain a2 a1\nchain b1u p1u")
+  var text = copy "{panels}zigzag 8\ncolors rbg\n{chains}\n".bytes
   text[Int(at) % text.size] = byte
   _ = complaint(text.utf8_lossy())
 }

@@ -18,12 +18,12 @@ spec fn folds_of(wiring: Wiring) -> Int {
 }
 
 proof fn words_in_a_load(wiring: Wiring) {
-  claim wiring.words == wiring.chain.size * runs_of(wiring) * folds_of(wiring) * wiring.zigzag
+  claim wiring.words == wiring.panels.size * runs_of(wiring) * folds_of(wiring) * wiring.zigzag
 }
 
 // The banner's pixel at a column and a row of a panel, as they'd be if the panel were upright.
 spec fn pixel_at(wiring: Wiring, panel: Int, column: Int, row: Int) -> Int {
-  place = wiring.chain.get(panel) else return -1
+  place = wiring.panels.get(panel) else return -1
   x = if place.is_upside_down { wiring.panel_width - 1 - column } else { column }
   y = if place.is_upside_down { wiring.panel_height - 1 - row } else { row }
   (place.row * wiring.panel_height + y) * wiring.width + place.column * wiring.panel_width + x
@@ -37,21 +37,21 @@ spec fn pixel_of_word(wiring: Wiring, first_row: Int, word: Int) -> Int {
   zigzags = strokes / folds_of(wiring)
   pixel_at(
     wiring,
-    wiring.chain.size - 1 - zigzags / runs_of(wiring),
+    wiring.panels.size - 1 - zigzags / runs_of(wiring),
     (zigzags % runs_of(wiring)) * wiring.zigzag + word % wiring.zigzag,
     first_row + (strokes % folds_of(wiring)) * wiring.hardware.groups,
   )
 }
 
 proof fn word_splits(wiring: Wiring, first_row: Int, passed: Int, run: Int, fold: Int, step: Int) {
-  require 0 <= passed < wiring.chain.size, 0 <= run < runs_of(wiring)
+  require 0 <= passed < wiring.panels.size, 0 <= run < runs_of(wiring)
   require 0 <= fold < folds_of(wiring), 0 <= step < wiring.zigzag
 
   spec word = ((passed * runs_of(wiring) + run) * folds_of(wiring) + fold) * wiring.zigzag + step
   claim 0 <= word < wiring.words
   claim pixel_of_word(wiring, first_row, word) == pixel_at(
     wiring,
-    wiring.chain.size - 1 - passed,
+    wiring.panels.size - 1 - passed,
     run * wiring.zigzag + step,
     first_row + fold * wiring.hardware.groups,
   )
@@ -119,10 +119,10 @@ proof fn one_more_line(earlier: [u32], positions: [u32], wiring: Wiring, group: 
 }
 
 proof fn light_has_its_pixel(wiring: Wiring, panel: Int, x: Int, y: Int, line: Int) {
-  require 0 <= panel < wiring.chain.size, 0 <= line < 3
+  require 0 <= panel < wiring.panels.size, 0 <= line < 3
   require 0 <= x < wiring.panel_width, 0 <= y < wiring.panel_height
 
-  spec place = wiring.chain[panel]
+  spec place = wiring.panels[panel]
   spec light = light_at(wiring, panel, place.is_upside_down, x, y, line)
   spec across = place.column * wiring.panel_width + x
   spec down = place.row * wiring.panel_height + y
@@ -134,7 +134,7 @@ proof fn light_has_its_pixel(wiring: Wiring, panel: Int, x: Int, y: Int, line: I
   column = if place.is_upside_down { wiring.panel_width - 1 - x } else { x }
   row = if place.is_upside_down { wiring.panel_height - 1 - y } else { y }
   (in_half, data_line) = if row < half { (row, line) } else { (row - half, 3 + line) }
-  (passed, run, fold) = (wiring.chain.size - 1 - panel, column / zigzag, in_half / groups)
+  (passed, run, fold) = (wiring.panels.size - 1 - panel, column / zigzag, in_half / groups)
   first_row = (data_line / 3) * half + in_half % groups
   word = ((passed * runs_of(wiring) + run) * folds_of(wiring) + fold) * zigzag + column % zigzag
   word_splits(wiring, first_row, passed, run, fold, column % zigzag)
@@ -146,7 +146,7 @@ proof fn all_lines_make_the_map(positions: [u32], wiring: Wiring) {
   require has_lines(positions, wiring, wiring.hardware.groups * lines)
   claim is_map_of(positions, wiring)
 
-  prove every panel, place in wiring.chain {
+  prove every panel, place in wiring.panels {
     every y in 0..wiring.panel_height {
       every x in 0..wiring.panel_width {
         every line in 0..3 {
