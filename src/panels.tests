@@ -59,19 +59,34 @@ fn Step.signal(self) -> Signal {
   }
 }
 
+// What goes down each chain's data lines in a load. A stored load has the last chain's words first.
+fn with_filler(load: [u8], sizes: [u32], timing: Timing) -> List<List<u8>> {
+  List.filled_by(sizes.size, chain => {
+    List.filled(timing.load - sizes[chain], u8(0))
+      + load[sizes[chain + 1..].sum()..][..sizes[chain]]
+  })
+}
+
 // The tick, the group and the words of all that's lit, worked out one tick at a time.
 fn plain_glows(
   frame: [Signal],
   picture: Planes,
   next: Planes,
+  sizes: [u32],
   timing: Timing,
 ) -> List<(Int, Int, List<u8>)> {
-  var shifted = List.filled(timing.load, u8(0)), latched = List.filled(timing.load, u8(0))
-  var unsent = List<u8>(), power_left = [0; 3], selected = 0, is_on = false, now = 0
+  var shifted = sizes.map(size => List.filled(size, u8(0))), latched = shifted.join([])
+  var unsent = List<List<u8>>(), power_left = [0; 3], selected = 0, is_on = false, now = 0
   var lit = List<(Int, Int, List<u8>)>()
   for signal in frame {
-    if signal is :load(plane, group) { unsent = copy picture.load(plane, group) }
-    if signal is :load_next(plane, group) { unsent = copy next.load(plane, group) }
+    if signal is :load(plane, group) {
+      unsent = with_filler(picture.load(plane, group), sizes, timing)
+    }
+
+    if signal is :load_next(plane, group) {
+      unsent = with_filler(next.load(plane, group), sizes, timing)
+    }
+
     if signal is :unblank | :blank { is_on = signal is :unblank }
     for _ in 0..signal.ticks() {
       for group in 0..3 {
@@ -82,8 +97,11 @@ fn plain_glows(
         power_left[group] = max(power_left[group] - 1, 0)
       }
 
-      if signal is :latch { latched = shifted }
-      if not unsent.is_empty() { shifted = shifted[1..] + [unsent.remove(0)] }
+      if signal is :latch { latched = shifted.reversed().join([]) }
+      for chain, edit words in unsent {
+        if not words.is_empty() { shifted[chain] = shifted[chain][1..] + [words.remove(0)] }
+      }
+
       now += 1
     }
 
@@ -97,7 +115,8 @@ fn plain_glows(
 }
 
 test "any signals light what they would one tick at a time" (steps: List<Step>, settle: Brief) {
-  banner = wiring.parse("panel 3x6\ngroups 3\nclock 1\nsettle {settle}\nchain 1")
+  chains = each("3x6\nchain 1", "1x6\nchain a1 b1 b2 b3 c1 c2", "2x6\nchain a1 a2 d1")
+  banner = wiring.parse("groups 3\nclock 1\nsettle {settle}\npanel {chains}")
   file = samples.noise(banner, 1) + samples.noise(banner, 2)
   positions = lights.sample_positions(banner)
   loads = ppm.parse(file).map(picture => planes.split(picture, positions, banner.hardware, 1))
@@ -109,5 +128,6 @@ test "any signals light what they would one tick at a time" (steps: List<Step>, 
     for tick in glow.start..glow.end { lit.push((tick, glow.group, copy words)) }
   })
 
-  expect lit.sorted() == plain_glows(frame, loads[0], loads[1], banner.hardware.timing)
+  expect lit.sorted()
+    == plain_glows(frame, loads[0], loads[1], banner.chain_sizes(), banner.hardware.timing)
 }

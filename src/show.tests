@@ -33,6 +33,17 @@ test "each light is lit in exact proportion to its value" (
     == ppm.parse(file).map(picture => fair_ticks(banner, picture, plan))
 }
 
+test "every chain shows each frame's picture, and gives equal values equal light" {
+  banner = wiring.parse("panel 2x4\ngroups 2\nclock 1000\nsettle 1\nchain a1 c1u c2 c3 p2 p1")
+  plan = Schedule.new(banner.hardware, 8, none)
+
+  // Each gray fills one frame. sRGB's 188 is half the light, and 128 is about a fifth.
+  grays: List<u8> = [255, 0, 188, 128]
+  file = grays.flat_map(gray => concat(["P6 12 4 255\n", List.filled(144, gray)]))
+  expect shots_of(banner, file, plan, 1000, [eye(plan)]).map(shot => shot.exposure.lit_ticks)
+    == [255, 0, 128, 55].map(value => List.filled(144, u32(value) * plan.unit))
+}
+
 test "each flash lights on time with its own bits, from tick 0 and across the joins" (
   shape: Shape,
   depth: Shallow,
