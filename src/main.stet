@@ -12,7 +12,7 @@ import ./ppm { Picture }
 import ./report
 import ./schedule { Hertz, Schedule, Slices }
 import ./show { View }
-import ./wiring { Wiring }
+import ./wiring { ChainCount, Wiring }
 
 // Drives a simulated banner of light panels, reports its color depth and refresh rate, and writes
 // what an eye and a fast shutter would see of each picture.
@@ -25,6 +25,7 @@ data Options {
   fps: Hertz = 25,           // how many pictures to show in a second
   shutter: Hertz = 1000,     // the camera's speed, where 1000 means 1/1000 s
   zoom: Zoom = 1,            // draw each pixel as a lamp of this width
+  chains: ChainCount?,       // try a wiring's one chain as this many, and print their lines
 } where pictures.is_empty() or out is not none, "pictures need --out"
 
 Options is cli.Cli {
@@ -53,8 +54,9 @@ fn run(options: Options) {
   // The panels are only driven by the player, which gets the user's rates and wiring.
   claim never uses Panels.play except [show.play]
   claim before show.play(pictures, positions, chain_sizes, plan, fps, _, _) {
-    last read_wiring(file) returned banner
+    last read_wiring(file, chains) returned banner
       and identical(file, options.wiring)
+      and chains == options.chains
       and fps == options.fps
       and lights.is_map_of(positions, banner)
       and chain_sizes == banner.chain_sizes()
@@ -72,7 +74,7 @@ fn run(options: Options) {
       and schedule.is_too_slow_above(0, banner.hardware, options.refresh, options.slices)
   }
 
-  banner = read_wiring(options.wiring)
+  banner = read_wiring(options.wiring, options.chains)
   plan = schedule.deepest(banner.hardware, options.refresh, options.slices) else {
     best = report.refresh_rate(Schedule.new(banner.hardware, 1, options.slices))
     fail Failure.too_slow("can't refresh at {options.refresh} Hz: even 1 bit only reaches {best}")
@@ -97,7 +99,9 @@ fn run(options: Options) {
   }
 
   band = bands.darkest(plan, shutter_ticks)
-  print(report.describe(banner, plan, options.shutter, band))
+  var text = report.describe(banner, plan, options.shutter, band)
+  if options.chains is not none { text.add("\n{banner.chain_lines()}") }
+  print(text)
   if options.out is some(folder) and not pictures.is_empty() {
     views = [show.eye(plan), show.camera(band, shutter_ticks)]
     write_views(folder.path(), pictures, banner, plan, views, options) catch io.Error(e) {
@@ -155,9 +159,14 @@ fn parse_pictures(name: Str, file: [u8], banner: Wiring) -> List<Picture> {
   pictures
 }
 
-fn read_wiring(file: cli.File) -> Wiring {
+fn read_wiring(file: cli.File, chains: ChainCount?) -> Wiring {
   text = io.read_text(file.path()) catch e { fail Failure.bad_input(e.unquoted()) }
-  wiring.parse(text) catch e { fail Failure.bad_input("{file.text()}: {e.message}") }
+  {
+    written = wiring.parse(text)
+    if chains is some(count) { written.cut(count) } else { written }
+  } catch e {
+    fail Failure.bad_input("{file.text()}: {e.message}")
+  }
 }
 
 fn print(text: Str) {

@@ -1,5 +1,6 @@
 // These tests run the real main on a simulated machine.
 import server/scenarios { CommandResult, read_file_bytes, run_command, start_command, write_file }
+import ./samples { Shape }
 import ./srgb
 
 const club_wiring: [u8] = embed "../examples/club.wiring"
@@ -405,6 +406,70 @@ test "a gap in a chain is refused by the panel's name" with scenarios {
     write_file("gap", "{club_panels}chain a1 a2 b1 b3\n")
     for options in ["", " --refresh 1000000"] {
       expect run_command("gap{options}") == refusal(2, "gap: the chain has no panel b2")
+    }
+  })
+}
+
+test "--chains ends with the new lines, and a shorter load may cost a bit" with scenarios {
+  lengths = "abcdefgh".char_list().map(letter => "{letter} has 1 panel").join(", ")
+  stdout = """
+    banner    128x32, 8 panels, 8 row groups, 32 ticks a load
+    chains    {lengths}
+    depth     12 bits, with the top plane in 64 slices
+    refresh   454.62 Hz, 43,992 ticks a frame
+    light     1 tick a step, and 4,095 ticks a frame at full value
+    camera    at 1/1000 s, every row of a white picture gets at least 98% of its light
+
+    chain d1 c1 b1 a1
+    chain e1u f1u g1u h1u
+
+    """
+  with_tool(() => {
+    expect run_command("club --refresh 240 --chains 8") == CommandResult { stdout }
+    expect run_command("club --chains 1").stdout
+      == run_command("club").stdout + "\nchain a4 a3 a2 a1\nchain a5u a6u a7u a8u\n"
+  })
+}
+
+test "--chains is refused before the rate is" with scenarios {
+  with_tool(() => {
+    write_file("two", "{club_panels}chain a1 a2 b1 b2\n")
+    write_file("good", "P6 1 2 255\nabcdef")
+    for rate in [200, 1_000_000, 4_000_000_000] {
+      for count in [1, 2, 4] {
+        expect run_command("two --chains {count} --refresh {rate}")
+          == refusal(2, "two: --chains needs a wiring of one chain")
+      }
+
+      expect run_command("tiny good -o views --chains 2 --refresh {rate}")
+        == refusal(2, "tiny: --chains needs no more chains than the 1 panel")
+      for count in [0, 17] {
+        result = run_command("club --chains {count} --refresh {rate}")
+        expect result.exit_code == 2 and result.stdout == "" and result.stderr.contains("1 to 16")
+      }
+    }
+
+    expect read_file_bytes("views/eye-0001.png") is none
+  })
+}
+
+test "pasting the lines from --chains gives the same report and views" (shape: Shape, drawn: u8)
+    with scenarios {
+  uncut = Shape { ..shape, cuts: [] }
+  count = 1 + Int(drawn) % (shape.columns * shape.rows)
+  text = samples.wiring_text(uncut)
+  with_tool(() => {
+    write_file("old", text)
+    write_file("show", samples.noise(wiring.parse(text), 1) + samples.noise(wiring.parse(text), 2))
+    tried = run_command("old show -o tried --refresh 50 --fps 50 --chains {count}")
+    (stdout, some(lines)) = tried.stdout.cut_text("\n\n") else panic("there's an empty line")
+
+    write_file("new", text.cut_text("chain").0 + lines)
+    expect run_command("new show -o pasted --refresh 50 --fps 50")
+      == CommandResult { stdout: "{stdout}\n" }
+    for name in ["eye-0001", "camera-0001", "eye-0002", "camera-0002"] {
+      view = read_file_bytes("tried/{name}.png")
+      expect view is not none and view == read_file_bytes("pasted/{name}.png")
     }
   })
 }

@@ -9,6 +9,7 @@ const max_chains = 16
 const letters = "abcdefghijklmnop"
 
 type Side = Int where 1 <= it <= 65_535
+pub type ChainCount = Int where 1 <= it <= max_chains, "has to be from 1 to 16"
 type ChainIndex = Int where 0 <= it < max_chains  // a letter's position, or 0 if there are none
 
 // Where a panel hangs in the banner, counted in panels from the top left.
@@ -44,6 +45,56 @@ pub type Wiring {
 // How many words each chain holds.
 pub fn Wiring.chain_sizes(self) -> List<u32> {
   @chains.map(chain => u32(chain.length * (@words / @panels.size)))
+}
+
+// Returns the chain that has this one of `panels`, and the panel's number on it.
+pub fn Wiring.chain_of(self, panel: Size) -> (Size, Int) {
+  require panel < @panels.size
+
+  var number = panel + 1
+  for at, chain in @chains {
+    if number <= chain.length { return (at, number) }
+    number -= chain.length
+  }
+
+  panic("the chains have all the panels")
+}
+
+// The panel's name as a wiring file gives it, without its u.
+pub fn Wiring.name_of(self, panel: Size) -> Text {
+  (chain, number) = @chain_of(panel)
+  "{@chains[chain].letter}{number}"
+}
+
+// Cuts a wiring's one chain into runs that differ by a panel at most, with the longer ones first.
+pub fn Wiring.cut(self, count: ChainCount) -> Wiring {
+  if @chains.size > 1 { fail needs("--chains", "a wiring of one chain") }
+  if count > @panels.size {
+    fail needs("--chains", "no more chains than the {@panels.size.with_noun("panel")}")
+  }
+
+  var chains = List<Chain>()
+  for chain in 0..count {
+    length = @panels.size / count + Int(chain < @panels.size % count)
+    chains.push(Chain { letter: letters[chain..chain + 1], length })
+  }
+
+  timing = Timing { ..@hardware.timing, load: load_ticks(chains, @words / @panels.size) }
+  Wiring { ..self, chains, hardware: Hardware { ..@hardware, timing } }
+}
+
+// The lines of a wiring file that describe these chains.
+pub fn Wiring.chain_lines(self) -> Text {
+  columns = @width / @panel_width
+  var hung: List<Text> = List.filled(@panels.size, "")
+  for panel, place in @panels {
+    hung[place.row * columns + place.column] = @name_of(panel)
+      + if place.is_upside_down { "u" } else { "" }
+  }
+
+  var lines = ""
+  for row in hung.chunks(columns) { lines.add("chain {row.join(" ")}\n") }
+  lines
 }
 
 pub data BadWiring { message: Text }

@@ -122,3 +122,26 @@ test "a damaged file is read or refused, without a panic" (at: u8, byte: u8) {
   text[Int(at) % text.size] = byte
   _ = complaint(text.utf8_lossy())
 }
+
+test "a cut deals the panels out evenly, and its lines read back as the same wiring" {
+  (size, count) = (each(1..=35), each(1..=16))
+  numbers = List.filled_by(size, at => "{size - at}{"u".repeat(at % 2)}")
+  whole = parse("{panels}chain {numbers.join(" ")}")
+  if count > size {
+    expect whole.cut(count) fails BadWiring { .. }
+    return
+  }
+
+  var dealt = List.filled(count, 0)
+  for panel in 0..size { dealt[panel % count] += 1 }
+  cut = whole.cut(count)
+  expect cut.chains.map(chain => Int(chain.length)) == dealt
+  expect cut.chains.map(chain => chain.letter).join("") == "abcdefghijklmnop"[..count]
+  expect cut.panels == whole.panels
+  expect parse(panels + cut.chain_lines()) == cut
+}
+
+test "a wiring's chain lines are those that it was read from" (shape: Shape) {
+  written = samples.wiring_text(shape).lines().filter(line => line.starts_with("chain")).join("\n")
+  expect samples.wire(shape).chain_lines() == "{written}\n"
+}
