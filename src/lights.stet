@@ -14,6 +14,29 @@ part proofs/lights
 
 pub const lines = 6
 
+// A pixel of the banner, counted from its top left as it's seen from the front.
+pub data Pixel { x: Size, y: Size }
+
+pub Pixel is Shown, FromText {
+  misfit = "has to be X,Y, such as 5,6"
+
+  fn text(self) -> Text { "{@x},{@y}" }
+
+  fn read(text: Str) -> Pixel? {
+    (across, some(down)) = text.cut(',') else return none
+    Pixel { x: try Size.of(try across.parse_digits(10)), y: try Size.of(try down.parse_digits(10)) }
+  }
+}
+
+// Where a pixel's bits go. The group and the half are the panel's own, however it hangs.
+pub data Route {
+  pixel: Pixel,
+  panel: Size,  // a position in `wiring.panels`
+  group: Size,
+  is_lower_half: Bool,
+  word: Int,  // from 1, in the order of shifting, with filler included
+}
+
 // The light at a pixel of a panel, on one of its half's three data lines. The panel is a position
 // in `wiring.panels`, and the pixel is counted from the panel's top left as it hangs.
 spec fn light_at(
@@ -112,4 +135,30 @@ fn add_line(wiring: Wiring, first_row: Int, color: u8, edit positions: List<u32>
   }
 
   proof words_in_a_load(wiring)
+}
+
+// Returns none if the pixel is outside the banner.
+pub fn route_to(wiring: Wiring, pixel: Pixel) -> Route? {
+  if pixel.x >= wiring.width or pixel.y >= wiring.height { return none }
+
+  (width, height) = (wiring.panel_width, wiring.panel_height)
+  panel = wiring.panels.find_where(
+    place => place.column == pixel.x / width and place.row == pixel.y / height
+  ) else panic("the panels cover the banner")
+  (column, row) = if wiring.panels[panel].is_upside_down {
+    (width - 1 - pixel.x % width, height - 1 - pixel.y % height)
+  } else {
+    (pixel.x % width, pixel.y % height)
+  }
+
+  (groups, zigzag, half) = (wiring.hardware.groups, wiring.zigzag, height / 2)
+  is_lower_half = row >= half
+  in_half = if is_lower_half { row - half } else { row }
+  folds = half / groups
+  in_panel = (column / zigzag * folds + in_half / groups) * zigzag + column % zigzag
+
+  // Every chain's load ends with the words of its panel 1, whatever filler it began with.
+  (_, number) = wiring.chain_of(panel)
+  word = wiring.hardware.timing.load - number * width * folds + in_panel + 1
+  Route { pixel, panel, group: in_half % groups, is_lower_half, word }
 }

@@ -107,3 +107,31 @@ test "the words that are latched paint the picture on the real panels" (shape: S
 
   expect painted == raster
 }
+
+test "the word that a route names is the one that reaches its pixel" (shape: Shape) {
+  banner = samples.wire(shape)
+  written = samples.layout(shape)
+  panel_words = shape.zigzag * shape.zigzags_across * shape.rows_in_a_group
+  load = panel_words * (written.chains.map(chain => chain.length).max() else panic("there's one"))
+  for group in 0..shape.groups {
+    cells = along_the_cable(shape, group)
+    var passed = 0
+    for chain in written.chains {
+      // The last word stays next to the controller, and each earlier one goes a step farther.
+      for step in 0..chain.length * panel_words {
+        for half, at in cells[passed + step] {
+          pixel = Pixel { x: at % banner.width, y: at / banner.width }
+          route = route_to(banner, pixel) else panic("it's in the banner")
+          expect banner.name_of(route.panel) == "{chain.letter}{step / panel_words + 1}"
+          expect (route.pixel, route.group, route.is_lower_half) == (pixel, group, half == 1)
+          expect route.word == load - step
+        }
+      }
+
+      passed += chain.length * panel_words
+    }
+  }
+
+  expect route_to(banner, Pixel { x: banner.width, y: 0 }) is none
+  expect route_to(banner, Pixel { x: 0, y: banner.height }) is none
+}

@@ -4,7 +4,7 @@ import io
 import system
 import ./bands
 import ./dots { Dot, Zoom }
-import ./lights
+import ./lights { Pixel, Route }
 import ./panels { Panels }
 import ./photo
 import ./png
@@ -26,10 +26,15 @@ data Options {
   shutter: Hertz = 1000,     // the camera's speed, where 1000 means 1/1000 s
   zoom: Zoom = 1,            // draw each pixel as a lamp of this width
   chains: ChainCount?,       // try a wiring's one chain as this many, and print their lines
+  find: Pixel?,              // say where this pixel's bits go, counting from 0,0 at the top left
 } where pictures.is_empty() or out is not none, "pictures need --out"
 
 Options is cli.Cli {
-  wiring as "WIRING", pictures as "PICTURE", out as "-o --out FOLDER", refresh as "-r --refresh HZ"
+  wiring as "WIRING",
+  pictures as "PICTURE",
+  out as "-o --out FOLDER",
+  refresh as "-r --refresh HZ",
+  find as "--find X,Y"
 }
 
 // Each case holds the message for the user.
@@ -75,6 +80,7 @@ fn run(options: Options) {
   }
 
   banner = read_wiring(options.wiring, options.chains)
+  route = options.find.map(pixel => find_route(banner, pixel))
   plan = schedule.deepest(banner.hardware, options.refresh, options.slices) else {
     best = report.refresh_rate(Schedule.new(banner.hardware, 1, options.slices))
     fail Failure.too_slow("can't refresh at {options.refresh} Hz: even 1 bit only reaches {best}")
@@ -100,6 +106,7 @@ fn run(options: Options) {
 
   band = bands.darkest(plan, shutter_ticks)
   var text = report.describe(banner, plan, options.shutter, band)
+  if route is some(found) { text.add(report.pixel_line(banner, found)) }
   if options.chains is not none { text.add("\n{banner.chain_lines()}") }
   print(text)
   if options.out is some(folder) and not pictures.is_empty() {
@@ -167,6 +174,12 @@ fn read_wiring(file: cli.File, chains: ChainCount?) -> Wiring {
   } catch e {
     fail Failure.bad_input("{file.text()}: {e.message}")
   }
+}
+
+fn find_route(banner: Wiring, pixel: Pixel) -> Route {
+  lights.route_to(banner, pixel) else fail Failure.bad_input(
+    "--find {pixel} is outside the {banner.width}x{banner.height} banner"
+  )
 }
 
 fn print(text: Str) {

@@ -1,5 +1,6 @@
 // Words what the command prints.
 import ./bands { Band }
+import ./lights { Route }
 import ./schedule { Hertz, Schedule }
 import ./wiring { Wiring }
 
@@ -21,6 +22,13 @@ fn chains_line(wiring: Wiring) -> Text {
   if wiring.chains.size == 1 { return "" }
   lengths = wiring.chains.map(chain => "{chain.letter} has {chain.length.with_noun("panel")}")
   "chains    {lengths.join(", ")}\n"
+}
+
+pub fn pixel_line(wiring: Wiring, route: Route) -> Text {
+  place = "panel {wiring.name_of(route.panel)}, group {route.group}"
+  half = if route.is_lower_half { "lower" } else { "upper" }
+  word = "word {route.word.with_commas()} of {Int(wiring.hardware.timing.load).with_commas()}"
+  "pixel     {route.pixel} is on {place}, {half} half, {word}\n"
 }
 
 // This rounds down, so it never shows a rate that the banner doesn't reach.
