@@ -110,24 +110,32 @@ type Draft {
   columns: Size = 0,
   rows: Size = 0,
   is_lettered: Bool = false,
-  places: Map<(Int, Int), Place> = Map(),         // by the panel's chain and number
-  lengths: [Size; max_chains] = [0; max_chains],  // how many panels each chain has
+  chains: List<Map<Int, Place>> = List.filled(max_chains, Map()),  // each by its panels' numbers
 }
 
 // Whether the panels so far fill their rows, each in a place of its own.
 spec fn Draft.is_sound(self) -> Bool {
-  fills(@places, @columns, @rows, 0) and every color in 0..3 { @colors.has(u8(color)) }
+  fills(@chains, @columns, @rows, 0) and every color in 0..3 { @colors.has(u8(color)) }
 }
 
 // Whether there's one panel at each place in these rows, and at the first few of the next.
-spec fn fills(places: Map<(Int, Int), Place>, columns: Int, rows: Int, more: Int) -> Bool {
-  places.size == rows * columns + more
-    and every _, place in places {
-      place.column < columns and (place.row < rows or (place.row == rows and place.column < more))
+spec fn fills(chains: [Map<Int, Place>], columns: Int, rows: Int, more: Int) -> Bool {
+  chains.size == max_chains
+    and chains.sum(places => places.size) == rows * columns + more
+    and every places in chains {
+      every _, place in places {
+        place.column < columns and (place.row < rows or (place.row == rows and place.column < more))
+      }
     }
-    and every a, first in places {
-      every b, second in places {
-        a == b or first.column != second.column or first.row != second.row
+    and every chain, places in chains {
+      every other_chain, others in chains {
+        every a, first in places {
+          every b, second in others {
+            (chain == other_chain and a == b)
+              or first.column != second.column
+              or first.row != second.row
+          }
+        }
       }
     }
 }
@@ -179,21 +187,20 @@ fn Draft.read_chain(edit self, panels: [Str]) {
   }
 
   for column, word in panels {
-    invariant fills(@places, @columns, @rows, column)
+    invariant fills(@chains, @columns, @rows, column)
 
     (letter, panel) = parse_name(word.trim_suffix("u"))
-    if @places.is_empty() { @is_lettered = letter is not none }
+    if @rows == 0 and column == 0 { @is_lettered = letter is not none }
     if @is_lettered != (letter is not none) {
       fail needs("chain", "a letter for every panel, or for none")
     }
 
     chain = letter else 0
-    if @places.has((chain, panel)) {
+    if @chains[chain].has(panel) {
       fail BadWiring { message: "panel {@letter(chain)}{panel} is given twice" }
     }
 
-    @places[(chain, panel)] = Place { column, row: @rows, is_upside_down: word.ends_with("u") }
-    @lengths[chain] += 1
+    @chains[chain][panel] = Place { column, row: @rows, is_upside_down: word.ends_with("u") }
   }
 
   @rows += 1
@@ -213,10 +220,10 @@ fn Draft.finish(self) -> Wiring {
   if panel_height % (2 * groups) != 0 { fail needs("groups", "to divide half the panel's height") }
 
   var panels = List<Place>(), chains = List<Chain>()
-  for chain, length in @lengths {
-    if length == 0 { continue }
-    panels.append(@places_along(chain))
-    chains.push(Chain { letter: @letter(chain), length })
+  for chain, places in @chains {
+    if places.is_empty() { continue }
+    add_chain(places, @letter(chain), edit panels)
+    chains.push(Chain { letter: @letter(chain), length: places.size })
   }
 
   // Lights are numbered in 32 bits, and a pixel has three.
@@ -243,15 +250,12 @@ fn Draft.finish(self) -> Wiring {
   }
 }
 
-// Returns the places of a chain's panels, beginning at the controller.
-fn Draft.places_along(self, chain: ChainIndex) -> List<Place> {
-  var places = List<Place>()
-  for panel in 1..=@lengths[chain] {
-    places.push(@places.get((chain, panel))
-      else fail BadWiring { message: "the chain has no panel {@letter(chain)}{panel}" })
+// Adds a chain's panels in the order of their numbers.
+fn add_chain(places: Map<Int, Place>, letter: Str, edit panels: List<Place>) {
+  for panel in 1..=places.size {
+    panels.push(places.get(panel)
+      else fail BadWiring { message: "the chain has no panel {letter}{panel}" })
   }
-
-  places
 }
 
 fn Draft.letter(self, chain: ChainIndex) -> Str {
