@@ -19,6 +19,12 @@ pub fn Registers.new(sizes: [u32]) -> Registers {
 pub fn Registers.shift(edit self, load: [u8], left: Size, ticks: Size) {
   require load.size == @words.size, ticks <= left
 
+  // A lone chain has no filler. Leaving it to the loop would slow a show by 7%.
+  if @sizes.size == 1 and left <= load.size {
+    shift_chain(edit @words, 0, load[load.size - left..][..ticks])
+    return
+  }
+
   var end = load.size
   for size in @sizes {
     own = load[end - min(left, size)..end - min(left - ticks, size)]
