@@ -8,7 +8,7 @@
 // The word that's shifted first travels farthest, to the last panel's left edge. If a group has
 // several rows in each half, the words go `zigzag` along the highest, then as far along the next,
 // and so on, before they move right.
-import ./wiring { Wiring }
+import ./wiring { Wiring, panels_on }
 
 part proofs/lights
 
@@ -137,8 +137,42 @@ fn add_line(wiring: Wiring, first_row: Int, color: u8, edit positions: List<u32>
   proof words_in_a_load(wiring)
 }
 
-// Returns none if the pixel is outside the banner.
+// Whether this word of a load, counted from 1, stays on the chain, and so isn't filler.
+spec fn is_own_word(wiring: Wiring, chain: Int, word: Int) -> Bool {
+  wiring.chains.get(chain) is some(cable)
+    and word >= 1
+    and 0 <= wiring.hardware.timing.load - word < cable.length * wiring.panel_words()
+}
+
+// The light that a route's word comes to rest at, on one of its half's three data lines. The last
+// word of a load stays next to the controller, and each earlier one goes a step farther.
+spec fn light_reached(wiring: Wiring, chain: Size, route: Route, line: Int) -> Int {
+  nearest = wiring.words - 1 - panels_on(wiring.chains.first_items(chain)) * wiring.panel_words()
+  data_line = if route.is_lower_half { 3 + line } else { line }
+  (route.group * 6 + data_line) * wiring.words
+    + nearest
+    - (wiring.hardware.timing.load - route.word)
+}
+
+// Returns none if the pixel is outside the banner. Otherwise the route's word reaches the pixel's
+// own lights, which are those that `is_map_of` gives its colors.
 pub fn route_to(wiring: Wiring, pixel: Pixel) -> Route? {
+  claim (result is none) == (pixel.x >= wiring.width or pixel.y >= wiring.height)
+  claim if result is some(route) {
+    place = wiring.panels[route.panel]
+    (x, y) = (pixel.x % wiring.panel_width, pixel.y % wiring.panel_height)
+    chain = wiring.chain_of(route.panel).0
+    route.pixel == pixel
+      and place.column == pixel.x / wiring.panel_width
+      and place.row == pixel.y / wiring.panel_height
+      and route.group < wiring.hardware.groups
+      and is_own_word(wiring, chain, route.word)
+      and every line in 0..3 {
+        light_reached(wiring, chain, route, line)
+          == light_at(wiring, route.panel, place.is_upside_down, x, y, line)
+      }
+  }
+
   if pixel.x >= wiring.width or pixel.y >= wiring.height { return none }
 
   (width, height) = (wiring.panel_width, wiring.panel_height)
@@ -158,7 +192,9 @@ pub fn route_to(wiring: Wiring, pixel: Pixel) -> Route? {
   in_panel = (column / zigzag * folds + in_half / groups) * zigzag + column % zigzag
 
   // Every chain's load ends with the words of its panel 1, whatever filler it began with.
-  (_, number) = wiring.chain_of(panel)
-  word = wiring.hardware.timing.load - number * width * folds + in_panel + 1
+  (chain, number) = wiring.chain_of(panel)
+  word = wiring.hardware.timing.load - number * wiring.panel_words() + in_panel + 1
+  proof word_in_its_panel(wiring, column, in_half, panel)
+  prove number * wiring.panel_words() <= wiring.chains[chain].length * wiring.panel_words()
   Route { pixel, panel, group: in_half % groups, is_lower_half, word }
 }

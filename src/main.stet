@@ -79,6 +79,11 @@ fn run(options: Options) {
       and schedule.is_too_slow_above(0, banner.hardware, options.refresh, options.slices)
   }
 
+  // Nor is the rate blamed while the pixel to find is outside the banner.
+  claim if fails Failure.too_slow(_) and options.find is some(pixel) {
+    last read_wiring returned banner and pixel.x < banner.width and pixel.y < banner.height
+  }
+
   banner = read_wiring(options.wiring, options.chains)
   route = options.find.map(pixel => find_route(banner, pixel))
   plan = schedule.deepest(banner.hardware, options.refresh, options.slices) else {
@@ -125,6 +130,8 @@ fn write_views(
   views: [View],
   options: Options,
 ) {
+  proved require plan.hardware == banner.hardware
+
   width = png.Side.of(banner.width * options.zoom) else fail too_large_for_png()
   height = png.Side.of(banner.height * options.zoom) else fail too_large_for_png()
   positions = lights.sample_positions(banner)

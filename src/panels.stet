@@ -19,9 +19,11 @@ pub type Panels {
   powered_until: [Int; max_groups],  // when each group that isn't selected loses its power
   all_settled_at: Int,
 }
+  claim @shifted.sizes.all(size => size <= @timing.load)
 
 // `chain_sizes` is how many words each chain holds.
 pub fn Panels.new(timing: Timing, chain_sizes: [u32], now: Int) -> Panels {
+  proved require chain_sizes.all(size => size <= timing.load)
   claim result.now == now
 
   Panels {
@@ -50,6 +52,8 @@ pub fn Panels.play(
   var load: [u8] = []
   var left = 0  // ticks until that load is in
   for signal in signals {
+    invariant left == 0 or @shifted.is_on_course(load, left)
+
     ticks = signal.ticks()
     if not @is_blanked and ticks > 0 { @shine(ticks, see) }
 

@@ -61,6 +61,8 @@ pub fn play<E>(
   views: [View],
   keep: fn(Shot) fails E,
 ) {
+  proved require chain_sizes.all(size => size <= plan.hardware.timing.load)
+
   // One banner gets the lead-in and then whole frames, back to back from tick 0. Each frame has all
   // of the picture that's due, including the load that's made for it before it begins.
   claim Panels.new.calls.size <= 1

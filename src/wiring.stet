@@ -41,18 +41,40 @@ pub type Wiring {
   // There's a word for each pixel that a group lights in the panels' upper halves.
   claim @panel_width % @zigzag == 0 and @panel_height % (2 * @hardware.groups) == 0
   claim 2 * @hardware.groups * @words == @width * @height
+  claim @words == @panels.size * @panel_words()
+
+  // Each panel is on one chain, and a load lasts just as long as the longest chain needs.
+  claim @chains.all(chain => chain.length > 0) and panels_on(@chains) == @panels.size
+  claim is_longest(@hardware.timing.load, @chains, @panel_words())
+
+// How many words a panel holds.
+pub fn Wiring.panel_words(self) -> Int { @panel_width * (@panel_height / (2 * @hardware.groups)) }
+
+pub spec fn panels_on(chains: [Chain]) -> Int { chains.sum(chain => chain.length) }
+
+spec fn is_longest(words: Int, chains: [Chain], panel_words: Int) -> Bool {
+  (every chain in chains { chain.length * panel_words <= words })
+    and any chain in chains { chain.length * panel_words == words }
+}
 
 // How many words each chain holds.
 pub fn Wiring.chain_sizes(self) -> List<u32> {
-  @chains.map(chain => u32(chain.length * (@words / @panels.size)))
+  claim result.size == @chains.size
+  claim every at, size in result { size == @chains[at].length * @panel_words() }
+
+  @chains.map(chain => u32(chain.length * @panel_words()))
 }
 
 // Returns the chain that has this one of `panels`, and the panel's number on it.
 pub fn Wiring.chain_of(self, panel: Size) -> (Size, Int) {
   require panel < @panels.size
+  claim result.0 < @chains.size and 1 <= result.1 <= @chains[result.0].length
+  claim panels_on(@chains[..result.0]) + result.1 - 1 == panel
 
   var number = panel + 1
   for at, chain in @chains {
+    invariant number >= 1 and panels_on(@chains[..at]) + number - 1 == panel
+
     if number <= chain.length { return (at, number) }
     number -= chain.length
   }
@@ -68,6 +90,15 @@ pub fn Wiring.name_of(self, panel: Size) -> Text {
 
 // Cuts a wiring's one chain into runs that differ by a panel at most, with the longer ones first.
 pub fn Wiring.cut(self, count: ChainCount) -> Wiring {
+  claim fails == (@chains.size > 1 or count > @panels.size)
+  claim if succeeds { is_cut_evenly(result.chains, count) }
+
+  // Only the chains and the load change, so the panels keep their order and hang as before.
+  claim if succeeds {
+    timing = Timing { ..@hardware.timing, load: result.hardware.timing.load }
+    result == Wiring { ..self, chains: result.chains, hardware: Hardware { ..@hardware, timing } }
+  }
+
   if @chains.size > 1 { fail needs("--chains", "a wiring of one chain") }
   if count > @panels.size {
     fail needs("--chains", "no more chains than the {@panels.size.with_noun("panel")}")
@@ -75,12 +106,24 @@ pub fn Wiring.cut(self, count: ChainCount) -> Wiring {
 
   var chains = List<Chain>()
   for chain in 0..count {
+    invariant chains.size == chain
+    invariant panels_on(chains) == chain * (@panels.size / count) + min(chain, @panels.size % count)
+    invariant every at, made in chains {
+      made.length == @panels.size / count + Int(at < @panels.size % count)
+    }
+
     length = @panels.size / count + Int(chain < @panels.size % count)
     chains.push(Chain { letter: letters[chain..chain + 1], length })
   }
 
-  timing = Timing { ..@hardware.timing, load: load_ticks(chains, @words / @panels.size) }
+  timing = Timing { ..@hardware.timing, load: load_ticks(chains, @panel_words()) }
   Wiring { ..self, chains, hardware: Hardware { ..@hardware, timing } }
+}
+
+spec fn is_cut_evenly(chains: [Chain], count: Int) -> Bool {
+  chains.size == count and every at, chain in chains {
+    every earlier in chains[..at] { 0 <= earlier.length - chain.length <= 1 }
+  }
 }
 
 // The lines of a wiring file that describe these chains.
@@ -221,6 +264,12 @@ fn Draft.finish(self) -> Wiring {
 
   var panels = List<Place>(), chains = List<Chain>()
   for chain, places in @chains {
+    invariant panels.size == @chains[..chain].sum(earlier => earlier.size)
+    invariant chains.all(made => made.length > 0) and panels_on(chains) == panels.size
+    invariant every place in panels { place.column < @columns and place.row < @rows }
+    invariant panels.all_distinct(place => (place.column, place.row))
+    invariant every later in chain..max_chains { are_apart(@chains[later], panels) }
+
     if places.is_empty() { continue }
     add_chain(places, @letter(chain), edit panels)
     chains.push(Chain { letter: @letter(chain), length: places.size })
@@ -235,7 +284,8 @@ fn Draft.finish(self) -> Wiring {
   height = @rows * panel_height
   proof quotient_bound(width * height, 2 * groups, width * @rows * (panel_height / (2 * groups)))
   words = u32(width * height / (2 * groups))
-  timing = Timing { load: load_ticks(chains, words / panels.size), settle }
+  panel_words = panel_width * (panel_height / (2 * groups))
+  timing = Timing { load: load_ticks(chains, panel_words), settle }
   Wiring {
     width,
     height,
@@ -250,9 +300,29 @@ fn Draft.finish(self) -> Wiring {
   }
 }
 
+// Whether none of these panels hangs where one of the others does.
+spec fn are_apart(places: Map<Int, Place>, others: [Place]) -> Bool {
+  every _, place in places {
+    every other in others { place.column != other.column or place.row != other.row }
+  }
+}
+
 // Adds a chain's panels in the order of their numbers.
 fn add_chain(places: Map<Int, Place>, letter: Str, edit panels: List<Place>) {
+  claim if succeeds {
+    panels.size == old panels.size + places.size
+      and (old panels).is_prefix_of(panels)
+      and every at in old panels.size..panels.size {
+        places.get(at - old panels.size + 1) == panels[at]
+      }
+  }
+
   for panel in 1..=places.size {
+    invariant panels.size == old panels.size + panel - 1 and (old panels).is_prefix_of(panels)
+    invariant every at in old panels.size..panels.size {
+      places.get(at - old panels.size + 1) == panels[at]
+    }
+
     panels.push(places.get(panel)
       else fail BadWiring { message: "the chain has no panel {letter}{panel}" })
   }
@@ -263,9 +333,12 @@ fn Draft.letter(self, chain: ChainIndex) -> Str {
 }
 
 // A load lasts as long as the longest chain needs.
-fn load_ticks(chains: [Chain], words_in_a_panel: Int) -> u32 {
+fn load_ticks(chains: [Chain], panel_words: Int) -> u32 {
+  require panel_words >= 0
+  claim is_longest(result, chains, panel_words)
+
   longest = chains.map(chain => chain.length).max() else panic("there's a chain")
-  u32(longest * words_in_a_panel)
+  u32(longest * panel_words)
 }
 
 fn number(name: Str, value: Str, low: Int, high: Int) -> Int {

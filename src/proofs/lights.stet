@@ -161,3 +161,22 @@ proof fn all_lines_make_the_map(positions: [u32], wiring: Wiring) {
     light_has_its_pixel(wiring, panel, x, y, line)
   }
 }
+
+// A word's place among all the words is its place in its panel, after those of the farther panels.
+proof fn word_in_its_panel(wiring: Wiring, column: Int, in_half: Int, panel: Int) {
+  require 0 <= column < wiring.panel_width, 0 <= in_half < wiring.panel_height / 2
+
+  spec (groups, zigzag) = (wiring.hardware.groups, wiring.zigzag)
+  spec folds = wiring.panel_height / 2 / groups
+  spec passed = wiring.panels.size - 1 - panel
+  spec in_panel = (column / zigzag * folds + in_half / groups) * zigzag + column % zigzag
+  claim 0 <= in_panel < wiring.panel_words()
+  claim ((passed * (wiring.panel_width / zigzag) + column / zigzag) * folds + in_half / groups)
+        * zigzag
+      + column % zigzag
+    == passed * wiring.panel_words() + in_panel
+
+  prove wiring.panel_words() == runs_of(wiring) * folds_of(wiring) * zigzag
+  prove column / zigzag < runs_of(wiring) and in_half / groups < folds_of(wiring)
+  prove column / zigzag * folds + in_half / groups < runs_of(wiring) * folds
+}
