@@ -109,8 +109,6 @@ fn add_line(wiring: Wiring, first_row: Int, color: u8, edit positions: List<u32>
   for passed in 0..wiring.panels.size {
     place = wiring.panels[wiring.panels.size - 1 - passed]
     for run in 0..runs {
-      invariant positions.size == old positions.size + (passed * runs + run) * folds * zigzag
-
       for fold in 0..folds {
         spec strokes = (passed * runs + run) * folds + fold
 

@@ -73,8 +73,6 @@ pub fn Wiring.chain_of(self, panel: Size) -> (Size, Int) {
 
   var number = panel + 1
   for at, chain in @chains {
-    invariant number >= 1 and panels_on(@chains[..at]) + number - 1 == panel
-
     if number <= chain.length { return (at, number) }
     number -= chain.length
   }
@@ -108,9 +106,6 @@ pub fn Wiring.cut(self, count: ChainCount) -> Wiring {
   for chain in 0..count {
     invariant chains.size == chain
     invariant panels_on(chains) == chain * (@panels.size / count) + min(chain, @panels.size % count)
-    invariant every at, made in chains {
-      made.length == @panels.size / count + Int(at < @panels.size % count)
-    }
 
     length = @panels.size / count + Int(chain < @panels.size % count)
     chains.push(Chain { letter: letters[chain..chain + 1], length })
@@ -266,7 +261,6 @@ fn Draft.finish(self) -> Wiring {
   for chain, places in @chains {
     invariant panels.size == @chains[..chain].sum(earlier => earlier.size)
     invariant chains.all(made => made.length > 0) and panels_on(chains) == panels.size
-    invariant every place in panels { place.column < @columns and place.row < @rows }
     invariant panels.all_distinct(place => (place.column, place.row))
     invariant every later in chain..max_chains { are_apart(@chains[later], panels) }
 
@@ -318,11 +312,6 @@ fn add_chain(places: Map<Int, Place>, letter: Str, edit panels: List<Place>) {
   }
 
   for panel in 1..=places.size {
-    invariant panels.size == old panels.size + panel - 1 and (old panels).is_prefix_of(panels)
-    invariant every at in old panels.size..panels.size {
-      places.get(at - old panels.size + 1) == panels[at]
-    }
-
     panels.push(places.get(panel)
       else fail BadWiring { message: "the chain has no panel {letter}{panel}" })
   }

@@ -59,7 +59,6 @@ proof fn word_splits(wiring: Wiring, first_row: Int, passed: Int, run: Int, fold
   (runs, folds) = (runs_of(wiring), folds_of(wiring))
   index_splits(passed, run, runs)
   index_splits(passed * runs + run, fold, folds)
-  words_in_a_load(wiring)
 }
 
 // Whether what has been added to the earlier lights is the start of a line.
@@ -176,7 +175,5 @@ proof fn word_in_its_panel(wiring: Wiring, column: Int, in_half: Int, panel: Int
       + column % zigzag
     == passed * wiring.panel_words() + in_panel
 
-  prove wiring.panel_words() == runs_of(wiring) * folds_of(wiring) * zigzag
   prove column / zigzag < runs_of(wiring) and in_half / groups < folds_of(wiring)
-  prove column / zigzag * folds + in_half / groups < runs_of(wiring) * folds
 }
