@@ -2,6 +2,7 @@
 # Runs the built program, $PROGRAM, and reads its PNG files back with zlib.
 import os
 import random
+import shutil
 import struct
 import subprocess
 import zlib
@@ -45,16 +46,17 @@ def the_example_has_bands_only_if_it_is_not_sliced():
     assert black_rows("whole/camera-0002.png") > 0
 
 
-def a_huge_banner_shows_its_pictures_exactly():
+def a_huge_banner_shows_its_pictures_exactly(names, *options):
     # 1,024 panels make 2048 by 1024 pixels, which no real clock could refresh.
     lines = ["panel 64x32", "groups 16", "zigzag 8", "colors gbr", "clock 4000000000", "settle 9"]
     for row in range(32):
-        lines.append("chain " + " ".join(f"{32 * row + n + 1}{'u' * (row % 2)}" for n in range(32)))
+        lines.append("chain " + " ".join(f"{names[32 * row + n]}{'u' * (row % 2)}" for n in range(32)))
 
     Path("huge.wiring").write_text("\n".join(lines))
     rasters = [random.Random(seed).randbytes(2048 * 1024 * 3) for seed in range(3)]
     Path("huge.ppm").write_bytes(b"".join(b"P6 2048 1024 255\n" + raster for raster in rasters))
-    assert "16 bits" in banner("huge.wiring", "huge.ppm", "--out", "huge", "--refresh", 100)
+    shutil.rmtree("huge", ignore_errors=True)
+    assert "16 bits" in banner("huge.wiring", "huge.ppm", "--out", "huge", "--refresh", 100, *options)
     for number, raster in enumerate(rasters, 1):
         assert b"".join(png_rows(f"huge/eye-{number:04}.png")) == raster
 
@@ -68,5 +70,9 @@ def a_row_can_span_several_deflate_blocks():
 
 
 the_example_has_bands_only_if_it_is_not_sliced()
-a_huge_banner_shows_its_pictures_exactly()
+a_huge_banner_shows_its_pictures_exactly(range(1, 1025))
+a_huge_banner_shows_its_pictures_exactly(range(1, 1025), "--chains", 15)
+a_huge_banner_shows_its_pictures_exactly(
+    [f"{letter}1" for letter in "abcdefgijklmnop"] + [f"h{n}" for n in range(1, 1010)]
+)
 a_row_can_span_several_deflate_blocks()
