@@ -40,6 +40,8 @@ pictures, it only prints the report.
 | `--fps N` | 25 | How many pictures to show in a second |
 | `--shutter N` | 1000 | The camera's speed, as in 1/1000 s |
 | `--zoom N` | 1 | Draws each pixel as a lamp of this width, up to 64 |
+| `--chains N` | | Tries a one-chain wiring as N chains, up to 16, and prints their lines |
+| `--find X,Y` | | Says where a pixel's bits go, counting from 0,0 at the top left |
 
 It exits with 1 if no depth is fast enough, 2 for bad input or options, and 3 if it can't write.
 
@@ -54,6 +56,46 @@ A tick is one pulse of the shift clock. `zigzag` and `colors` may be left out.
     colors rbg         # the colors that a half's three data lines really drive
     chain 4  3  2  1   # a line for each row of panels, as seen from the front
     chain 5u 6u 7u 8u  # panel 1 is next to the controller, and u means upside down
+
+For several chains, put a letter from `a` to `p` before every panel's number, as in
+`chain a2 a1 b1u b2u`. Each chain is numbered from 1, next to the controller. Chains may differ in
+length and run anywhere in the banner, and letters may be skipped.
+
+## From one chain to several
+On one chain, twenty-four panels take so long to load that they get 2 bits, and black bands:
+
+    $ tmp/main examples/terrace.wiring
+    banner    512x96, 24 panels, 16 row groups, 1,536 ticks a load
+    depth     2 bits, with the top plane in 2 slices
+    refresh   271.09 Hz, 73,776 ticks a frame
+    light     1,527 ticks a step, and 4,581 ticks a frame at full value
+    camera    at 1/1000 s, every row of a white picture gets at least 0% of its light
+
+Chains all shift at once, so a load only lasts as long as the longest needs. `--chains` cuts the
+cable into even runs, and leaves the panels where they hang:
+
+    $ tmp/main examples/terrace.wiring --chains 12
+    banner    512x96, 24 panels, 16 row groups, 128 ticks a load
+    chains    a has 2 panels, b has 2 panels, c has 2 panels, d has 2 panels, e has 2 panels, f has 2 panels, g has 2 panels, h has 2 panels, i has 2 panels, j has 2 panels, k has 2 panels, l has 2 panels
+    depth     12 bits, with the top plane in 16 slices
+    refresh   241.26 Hz, 82,896 ticks a frame
+    light     1 tick a step, and 4,095 ticks a frame at full value
+    camera    at 1/1000 s, every row of a white picture gets at least 90% of its light
+
+    chain d2 d1 c2 c1 b2 b1 a2 a1
+    chain e1u e2u f1u f2u g1u g2u h1u h2u
+    chain l2 l1 k2 k1 j2 j1 i2 i1
+
+To keep that wiring, paste those lines in place of the file's own. More chains aren't always deeper:
+a shorter load makes more slices, and each has to settle. So try a few numbers.
+
+To trace a bad cable, add `--find 300,40`, which ends that report with:
+
+    pixel     300,40 is on panel g1, group 7, lower half, word 84 of 128
+
+The group, from 0, and the half are the panel's own, so an upside-down panel's upper half hangs
+below. Words count from 1 in the order of shifting. That includes the filler that a shorter chain
+gets first, which falls off its far end.
 
 ## How sure it is
 **Proved,** for every wiring, picture and option, against the description of the panels in
@@ -82,10 +124,22 @@ cover the joins between frames too.
 - **Wiring.** A wiring that's accepted covers the banner with no gap or overlap, and has a line for
   each color. Each color of each pixel goes to the light at its place, as src/lights.stet describes
   the panels. That the wiring is the one that the file describes is only tested.
+- **Chains.** Each panel is on one chain, and a load lasts just as long as the longest chain needs.
+  All the chains' words come from one load of one picture, so the rules above hold for all alike.
+  Once all of a load's ticks have been shifted, each chain's registers hold its own words in their
+  places, and no filler. That the simulator shifts one word for each tick is only tested.
+- **`--chains`.** A cut gives as many chains as you asked for. Their lengths differ by one at most,
+  the longer come first, and the panels keep their order and places. It's refused just when there are
+  several chains already or too few panels. The letters, the printed lines, and that pasting them
+  gives the same report and views, are only tested.
+- **`--find`.** The panel that's found is the one at the pixel. The word isn't filler, and with its
+  group and half it comes to rest at that pixel's lights, as src/lights.stet describes the chains.
+  Just the pixels outside the banner are refused. Reading X,Y and wording the line are only tested.
 - No file can crash or hang the picture reader. Reading a picture's header rightly is only tested.
 
-The proofs stop at the signals and loads that the simulated panels are given. Apart from the picture
-reader's, they don't say that a run finishes, or that good input is accepted.
+Apart from the shift registers, the proofs stop at the signals and loads that the simulated panels
+are given. Apart from the picture reader's, they don't say that a run finishes, or that good input
+is accepted.
 
 **Only tested,** besides those:
 - The simulator, including which picture it takes each load from, and the adding up of light,
@@ -95,12 +149,14 @@ reader's, they don't say that a run finishes, or that good input is accepted.
 - The search for the darkest band, against a photo taken at every tick.
 - When each view is taken, how it's developed and zoomed, the PNG files, the command line, and the
   text of the report and of a refusal. The eye's view is compared with the picture itself, on
-  generated banners and on one of 1,024 panels.
+  generated banners and on one of 1,024 panels, with one chain and with many.
 
 The order of the sweeps is tested for every depth and length of slice, and the bands on generated
 hardware. The curve is checked against the standard at every depth, for every sample of every
 one-byte range and of five wider ones. A test that lays out its own panels checks where the latched
-words land. Indexes and sums that the compiler couldn't prove safe are checked at run time.
+words land, and each word that `--find` names. Indexes and sums that the compiler couldn't prove
+safe are checked at run time.
 
 On one core, a minute of the example's size at 25 pictures a second takes about half a second, and
-a picture of 2048x1024 about 75 ms. All the pictures are held in memory.
+a picture of 2048x1024 about 75 ms. More chains make more flashes, so they take longer to simulate:
+that minute takes about 3 s on eight. All the pictures are held in memory, and filler takes none.

@@ -46,6 +46,13 @@ def the_example_has_bands_only_if_it_is_not_sliced():
     assert black_rows("whole/camera-0002.png") > 0
 
 
+def the_large_example_needs_several_chains():
+    assert "depth     2 bits" in banner(examples / "terrace.wiring")
+    report = banner(examples / "terrace.wiring", "--chains", 12, "--find", "300,40")
+    assert "depth     12 bits" in report and "at least 90%" in report
+    assert "300,40 is on panel g1, group 7, lower half, word 84 of 128\n\nchain d2 d1 " in report
+
+
 def a_huge_banner_shows_its_pictures_exactly(names, *options):
     # 1,024 panels make 2048 by 1024 pixels, which no real clock could refresh.
     lines = ["panel 64x32", "groups 16", "zigzag 8", "colors gbr", "clock 4000000000", "settle 9"]
@@ -70,6 +77,7 @@ def a_row_can_span_several_deflate_blocks():
 
 
 the_example_has_bands_only_if_it_is_not_sliced()
+the_large_example_needs_several_chains()
 a_huge_banner_shows_its_pictures_exactly(range(1, 1025))
 a_huge_banner_shows_its_pictures_exactly(range(1, 1025), "--chains", 15)
 a_huge_banner_shows_its_pictures_exactly(
