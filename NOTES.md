@@ -1,7 +1,9 @@
 # Notes
 
 ## Open questions about the spec
-None.
+- Is it right that `shortest` lengthens the long flashes too? The ticket asks to lengthen those that
+  are too short, by no more than is needed. Lengthening only those would make dim values too bright,
+  and break rule 1. So every plane grows by the same factor, the least that will do.
 
 ## Rules that must always hold
 1. In each frame, each light is lit for a number of ticks that's exactly proportional to its
@@ -18,6 +20,9 @@ None.
 8. In every frame all the chains show the same picture, and equal values get equal light on every
    chain.
 9. Pasting the lines from `--chains` in place of the old ones gives the same report and views.
+10. The output never comes on for fewer ticks than `shortest`, on any chain and with any options.
+11. A `shortest` that every flash would meet without it changes neither the report nor the views,
+    and doesn't slow the command.
 
 ## Other rules
 - The panels are like the common HUB75 kind. Each chain has its own six data lines. All the chains
@@ -31,14 +36,19 @@ None.
 - `--find` gives the panel's own group and half, and counts words from 1, filler included. It takes
   two plain numbers with a comma between, and refuses a pixel outside the banner.
 - A bad wiring, `--chains` or `--find` is refused with 2, even if the rate couldn't be met either.
+- `shortest` is from 1 to 65,535, and 1 if it's left out. Anything else, or a second such line, is a
+  bad wiring, and the refusal names `shortest`.
 - Samples are sRGB. A light's value is the nearest to its amount of light, with no dithering.
 - Unless `--slices` is given, a slice is the shortest plane that lasts as long as a load, but the top
   plane is cut into at least four. No plane is cut finer than plane 0, so a low depth may get fewer.
+  A plane is measured as `shortest` lengthens it, so that line can make more slices.
 - Depths are compared by their sliced schedules, so one that would only be fast enough unsliced
   isn't kept. Slices buy light as well, and `--slices` is there for whoever prefers depth.
 - A rate that no depth meets is refused, and the refusal names the rate that 1 bit reaches.
 - If every flash would be shorter than a load, all are lengthened by the whole factor that fills it.
   `--refresh` chooses the depth, and never dims one. A rate that's met exactly is met.
+- A step, which is plane 0's flash, lasts that many ticks or `shortest`, whichever is more. The depth,
+  the report, the views and the refusal of a rate all go by the flashes as they're played.
 - A frame begins as its first flash lights, and lasts until the next frame's first flash lights.
   From any flash's start to the next one's is max(load, flash + 1 + settle) + 1 ticks.
 - A frame's first plane is loaded while the last flash of the frame before shines, whether or not
