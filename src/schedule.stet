@@ -80,11 +80,30 @@ pub fn deepest(hardware: Hardware, refresh: Hertz, slices: Slices?) -> Schedule?
   claim if result is none { is_too_slow_above(0, hardware, refresh, slices) }
 
   for depth in reverse 1..=max_depth {
-    plan = Schedule.new(hardware, depth, slices)
-    if plan.frame_ticks <= hardware.clock / refresh { return plan }
+    if frame_length(hardware, depth, slices) <= hardware.clock / refresh {
+      return Schedule.new(hardware, depth, slices)
+    }
   }
 
   none
+}
+
+// The ticks that a frame would take. One that's far too slow can have millions of flashes, so this
+// doesn't make them.
+fn frame_length(hardware: Hardware, depth: Depth, slices: Slices?) -> Int {
+  claim result == least_ticks(hardware, depth, slices)
+
+  timing = hardware.timing
+  longest = longest_unsliced(depth, slices, timing)
+  var ticks = 0
+  for plane in 0..=longest {
+    // Filling the loads takes no time, so it's left out. All the slices are as long as `longest`.
+    flash = 1 << plane
+    sweeps = if plane < longest { 1 } else { (1 << (depth - longest)) - 1 }
+    ticks += sweeps * (max(Int(timing.load), flash + 1 + timing.settle) + 1)
+  }
+
+  hardware.groups * ticks
 }
 
 // Whether this many of the schedule's frames fit in a second, and those of no greater depth would.

@@ -24,6 +24,18 @@ test "a schedule's length on other hardware, worked by hand" {
   expect Schedule.new(slow_rows, 6, none).frame_ticks == 2 * (63 + (15 + 2) * (1 + 50 + 1))
 }
 
+type Few = Int where 1 <= it <= 3
+type Modest = Int where 1 <= it <= 10
+
+test "a frame's length is known before its flashes are made" (
+  groups: Few,
+  timing: Timing,
+  depth: Modest,
+) {
+  (hardware, slices) = (Hardware { groups, clock: 1, timing }, each(none, some(1), some(8)))
+  expect frame_length(hardware, depth, slices) == Schedule.new(hardware, depth, slices).frame_ticks
+}
+
 test "the slowest and the fastest rates" {
   expect deepest(club, 1, none)?.depth == 16
   expect deepest(club, 8_600, none)?.depth == 1
