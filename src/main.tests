@@ -596,3 +596,111 @@ test "--find is refused before the rate is" with scenarios {
     expect read_file_bytes("views/eye-0001.png") is none
   })
 }
+
+test "a shortest flash that's already met changes nothing" with scenarios {
+  twelve = "panel 64x32\ngroups 16\nclock 20000000\nsettle 8\n"
+  chains = "chain 1 2 3 4 5 6\nchain 7 8 9 10 11 12\n"
+  stdout = """
+    banner    384x64, 12 panels, 16 row groups, 768 ticks a load
+    depth     4 bits, with the top plane in 4 slices
+    refresh   203.18 Hz, 98,432 ticks a frame
+    light     379 ticks a step, and 5,685 ticks a frame at full value
+    camera    at 1/1000 s, every row of a white picture gets at least 32% of its light
+
+    """
+  with_tool(() => {
+    write_file("one", "{club_panels}shortest 1\nchain 1 2 3 4\nchain 5 6 7 8\n")
+    expect run_command("one") == run_command("club")
+    for line in ["", "shortest 379\n"] {
+      write_file("twelve", "{twelve}{line}{chains}")
+      expect run_command("twelve") == CommandResult { stdout }
+    }
+  })
+}
+
+const small_panels = "panel 8x4\ngroups 2\nclock 100000\nsettle 2\n"
+
+test "the report and the views go by the lengthened flashes" with scenarios {
+  pixels = """
+    001 011 110 010 111 100 101 110 111 111 110 011 110 010 011 010
+    010 100 000 100 110 100 100 010 111 110 000 010 010 110 010 010
+    001 110 011 101 100 001 110 011 101 100 110 010 100 000 000 110
+    100 110 001 010 000 000 110 000 000 000 001 000 111 000 101 000
+    """
+  stdout = """
+    banner    16x4, 2 panels, 2 row groups, 16 ticks a load
+    depth     3 bits, with the top plane in 4 slices
+    refresh   297.61 Hz, 336 ticks a frame
+    light     20 ticks a step, and 140 ticks a frame at full value
+    camera    at 1/500 s, every row of a white picture gets at least 96% of its light
+
+    """
+  bits = pixels.bytes.filter_map(digit => digit.to_digit(2))
+  with_tool(() => {
+    write_file("cheap", "{small_panels}shortest 20\nchain 1 2\n")
+    write_file("show", concat(["P6\n16 4\n126\n", bits.map(bit => u8(126 * bit))]))
+    expect run_command("cheap show --out views --refresh 290 --shutter 500")
+      == CommandResult { stdout }
+    expect read_file_bytes("views/eye-0001.png")
+      == tiny_png(bits.map(bit => u8(255 * bit)), width: 16)
+  })
+}
+
+test "longer flashes can cost depth, and then the rate" with scenarios {
+  stdout = """
+    banner    16x4, 2 panels, 2 row groups, 16 ticks a load
+    depth     1 bit, with the top plane in 1 slice
+    refresh   1000.00 Hz, 100 ticks a frame
+    light     46 ticks a step, and 46 ticks a frame at full value
+    camera    at 1/1000 s, every row of a white picture gets at least 100% of its light
+
+    """
+  with_tool(() => {
+    write_file("just", "{small_panels}shortest 46\nchain 1 2\n")
+    write_file("over", "{small_panels}shortest 47\nchain 1 2\n")
+    for rate in [400, 1000] {
+      expect run_command("just --refresh {rate}") == CommandResult { stdout }
+    }
+
+    expect run_command("over --refresh 1000")
+      == refusal(1, "can't refresh at 1000 Hz: even 1 bit only reaches 980.39 Hz")
+  })
+}
+
+test "the shortest flash applies with --chains and --slices" with scenarios {
+  stdout = """
+    banner    32x4, 4 panels, 2 row groups, 16 ticks a load
+    chains    a has 2 panels, b has 2 panels
+    depth     5 bits, with the top plane in 16 slices
+    refresh   64.51 Hz, 1,550 ticks a frame
+    light     21 ticks a step, and 651 ticks a frame at full value
+    camera    at 1/250 s, every row of a white picture gets at least 100% of its light
+
+    chain a1 a2 b1 b2
+
+    """
+  with_tool(() => {
+    write_file("cheap", "{small_panels}shortest 21\nchain 1 2 3 4\n")
+    expect run_command("cheap --chains 2 --slices 16 --refresh 64 --shutter 250")
+      == CommandResult { stdout }
+  })
+}
+
+test "a bad shortest line is refused before the rate is" with scenarios {
+  out_of_range = "line 6: shortest needs a number from 1 to 65535"
+  with_tool(() => {
+    write_file("show", concat(["P6 16 4 1\n", [u8(1); 192]]))
+    for (lines, message) in [
+      ("shortest 0", out_of_range),
+      ("shortest 65536", out_of_range),
+      ("shortest 3\nshortest 3", "line 7: shortest is given twice"),
+    ] {
+      write_file("bad", "{small_panels}chain 1 2\n{lines}\n")
+      for options in ["", " --refresh 99999", " show --out views"] {
+        expect run_command("bad{options}") == refusal(2, "bad: {message}")
+      }
+    }
+
+    expect read_file_bytes("views/eye-0001.png") is none
+  })
+}

@@ -63,15 +63,18 @@ spec fn will_do(plane: Int, depth: Depth, slices: Slices?, timing: Timing) -> Bo
   if slices is some(asked) { count <= asked } else { 1 << plane >= timing.load or count <= 4 }
 }
 
-// The greatest unit at which a slice, the select and the settling still fit in a load, or else 1.
+// The greatest unit at which a slice, the select and the settling still fit in a load, or else
+// the least that the panels can show.
 spec fn filling_unit(depth: Depth, slices: Slices?, timing: Timing) -> Int {
-  max((Int(timing.load) - 1 - timing.settle) / (1 << slice_plane(depth, slices, timing)), 1)
+  room = Int(timing.load) - 1 - timing.settle
+  max(room / (1 << slice_plane(depth, slices, timing)), timing.shortest)
 }
 
-// The ticks that a frame of this depth needs if its flashes aren't stretched at all.
+// The ticks that a frame of this depth needs if its flashes are as short as the panels allow.
 pub spec fn least_ticks(hardware: Hardware, depth: Depth, slices: Slices?) -> Int {
   timing = hardware.timing
-  budget.frame_ticks(hardware.groups, depth, slice_plane(depth, slices, timing), 1, timing)
+  longest = slice_plane(depth, slices, timing)
+  budget.frame_ticks(hardware.groups, depth, longest, timing.shortest, timing)
 }
 
 // Returns the schedule of greatest depth that refreshes at least this often, if there is one.
@@ -98,7 +101,7 @@ fn frame_length(hardware: Hardware, depth: Depth, slices: Slices?) -> Int {
   var ticks = 0
   for plane in 0..=longest {
     // Filling the loads takes no time, so it's left out. All the slices are as long as `longest`.
-    flash = 1 << plane
+    flash = (1 << plane) * timing.shortest
     sweeps = if plane < longest { 1 } else { (1 << (depth - longest)) - 1 }
     ticks += sweeps * (max(Int(timing.load), flash + 1 + timing.settle) + 1)
   }
@@ -203,10 +206,11 @@ fn longest_unsliced(depth: Depth, slices: Slices?, timing: Timing) -> Plane {
 }
 
 // If even the longest flash would end before the next load does, the banner would wait in the
-// dark. Lengthening all the flashes by one factor turns that wait into light.
+// dark. Lengthening all the flashes by one factor turns that wait into light. Nor may plane 0
+// be too short for the panels. The other planes grow with it, or dim values would be too bright.
 fn stretched_unit(longest: Plane, timing: Timing) -> u32 {
   room = Int(timing.load) - 1 - timing.settle
-  u32(max(room / (1 << longest), 1))
+  u32(max(room / (1 << longest), timing.shortest))
 }
 
 // Filling the loads with light doesn't slow the banner.
@@ -217,9 +221,10 @@ proof fn stretching_takes_no_time(hardware: Hardware, depth: Depth, slices: Slic
   claim budget.frame_ticks(hardware.groups, depth, longest, unit, timing)
     == least_ticks(hardware, depth, slices)
 
-  if unit > 1 {
+  if unit > timing.shortest {
     prove every planes in 0..longest + 1 {
-      budget.whole_turns(planes, unit, timing) == budget.whole_turns(planes, 1, timing)
+      budget.whole_turns(planes, unit, timing)
+        == budget.whole_turns(planes, timing.shortest, timing)
     }
   }
 }

@@ -86,3 +86,14 @@ test "the user's number of slices is kept, as far as the top plane can be cut" {
   expect Schedule.new(club, 13, 64).slices == 64
   expect Schedule.new(club, 3, 1 << 62).slices == 4
 }
+
+fn club_with(shortest: Int) -> Hardware {
+  Hardware { ..club, timing: Timing { ..club.timing, shortest } }
+}
+
+test "a step is lengthened to the shortest flash, and no further" {
+  // Six bits fill their loads with steps of 30 ticks.
+  for (shortest, unit) in [(1, 30), (7, 30), (30, 30), (31, 31), (65_535, 65_535)] {
+    expect Schedule.new(club_with(shortest), 6, 4).unit == u32(unit)
+  }
+}

@@ -14,9 +14,12 @@ import ./pins {
 }
 import ./slicing { Flash, Group, Plane, Ticks, flash_ticks, turns }
 
+pub type Shortest = Int where 1 <= it <= 65_535
+
 pub data Timing {
-  load: u32,    // the ticks that it takes to fill the longest chain's shift registers
-  settle: u16,  // how many ticks a group stays powered after another is selected
+  load: u32,               // the ticks that it takes to fill the longest chain's shift registers
+  settle: u16,             // how many ticks a group stays powered after another is selected
+  shortest: Shortest = 1,  // the fewest ticks that a flash may last, since less gives no light
 }
 
 pub type Signal =

@@ -1,6 +1,6 @@
 // Reads a wiring file, which describes the panels and the order in which they're chained.
 import ./schedule { Hardware, Hertz }
-import ./signals { Timing }
+import ./signals { Shortest, Timing }
 import ./slicing { GroupCount, max_groups }
 
 const byte_order_mark = "\u{feff}"  // Some editors begin a file with this.
@@ -143,6 +143,7 @@ type Draft {
   groups: GroupCount? = none,
   clock: Hertz? = none,
   settle: u16? = none,
+  shortest: Shortest = 1,
   zigzag: Side? = none,
   colors: [u8; 3] = [0, 1, 2],
   columns: Size = 0,
@@ -206,11 +207,12 @@ fn Draft.read(edit self, name: Str, values: [Str]) {
     "groups" => @groups = number(name, value, 1, max_groups)
     "clock" => @clock = number(name, value, 1, schedule.max_hertz)
     "settle" => @settle = u16(number(name, value, 0, 65_535))
+    "shortest" => @shortest = number(name, value, 1, 65_535)
     "zigzag" => @zigzag = number(name, value, 1, 65_535)
     "colors" => @colors = parse_colors(value) else fail needs(name, "r, g and b, such as rbg")
     "chain" => @read_chain(values)
     else => fail BadWiring {
-      message: "expected panel, groups, clock, settle, zigzag, colors or chain",
+      message: "expected panel, groups, clock, settle, shortest, zigzag, colors or chain",
     }
   }
 }
@@ -279,7 +281,7 @@ fn Draft.finish(self) -> Wiring {
   proof quotient_bound(width * height, 2 * groups, width * @rows * (panel_height / (2 * groups)))
   words = u32(width * height / (2 * groups))
   panel_words = panel_width * (panel_height / (2 * groups))
-  timing = Timing { load: load_ticks(chains, panel_words), settle }
+  timing = Timing { load: load_ticks(chains, panel_words), settle, shortest: @shortest }
   Wiring {
     width,
     height,

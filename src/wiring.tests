@@ -51,7 +51,7 @@ test "a byte-order mark is ignored" { expect complaint("\u{feff}{panels}chain 1"
 
 test "a bad line is named" {
   expect complaint("\nsize 3")
-    == "line 2: expected panel, groups, clock, settle, zigzag, colors or chain"
+    == "line 2: expected panel, groups, clock, settle, shortest, zigzag, colors or chain"
   expect complaint("panel {each("32", "0x16", "32x", "32x16 4", "65536x2")}")
     == "line 1: panel needs a size, such as 32x16"
 }
@@ -63,6 +63,22 @@ test "a setting is checked where it's read" {
   expect complaint("zigzag 99999999999999999999") == "line 1: zigzag needs a number from 1 to 65535"
   expect complaint("colors rgr") == "line 1: colors needs r, g and b, such as rbg"
   expect complaint("settle 1\nsettle 1") == "line 2: settle is given twice"
+}
+
+test "the shortest flash can be given anywhere, and is 1 if it's left out" {
+  expect parse("{panels}chain 1").hardware.timing.shortest == 1
+  ticks = each(1, 3, 65_535)
+  var lines: List<Text> = "{panels}chain 1\nchain 2".lines().map(line => "{line}")
+  lines.insert(each(0..=lines.size), "shortest {ticks} # from the data sheet")
+  wiring = parse(lines.join("\n"))
+  expect wiring.hardware.timing.shortest == ticks
+  expect wiring.cut(2).hardware.timing.shortest == ticks
+}
+
+test "the shortest flash is one number, given once" {
+  bad = each("", "0", "65536", "-1", "+3", "3 4", "2.5", "1,000", "x", "99999999999999999999")
+  expect complaint("shortest {bad}") == "line 1: shortest needs a number from 1 to 65535"
+  expect complaint("shortest 1\nshortest {each(1, 2)}") == "line 2: shortest is given twice"
 }
 
 test "a chain has each panel once, in a rectangle" {
@@ -118,7 +134,7 @@ test "the settings have to be there, and fit each other" {
 
 test "a damaged file is read or refused, without a panic" (at: u8, byte: u8) {
   chains = each("chain 2 1\nchain 3u 4u", "chain a2 a1\nchain b1u p1u")
-  var text = copy "{panels}zigzag 8\ncolors rbg\n{chains}\n".bytes
+  var text = copy "{panels}shortest 3\nzigzag 8\ncolors rbg\n{chains}\n".bytes
   text[Int(at) % text.size] = byte
   _ = complaint(text.utf8_lossy())
 }
