@@ -2,7 +2,7 @@ import ./lights
 import ./ppm
 import ./schedule { Hardware }
 import ./show { View }
-import ./signals { Timing }
+import ./signals { Shortest, Timing }
 import ./slicing { Depth, GroupCount }
 import ./wiring
 
@@ -85,6 +85,30 @@ test "on any hardware, the automatic slices leave no dark band" (
   if depth >= 3 {
     expect darkest(plan, u32(plan.frame_ticks / 4)).percent >= 40
   }
+}
+
+test "lengthened flashes leave no dark band either" (
+  groups: GroupCount,
+  load: Load,
+  settle: u16,
+  shortest: Shortest,
+  deepest: Depth,
+) {
+  depth = min(deepest, (Int(load) / shortest).bit_width() + 6)
+  timing = Timing { load, settle, shortest }
+  plan = Schedule.new(Hardware { groups, clock: 1, timing }, depth, none)
+  slice = max(2 * Int(load), shortest)
+  expect darkest(plan, u32(8 * groups * (slice + settle + 2))).percent >= 60
+  if depth >= 3 {
+    expect darkest(plan, u32(plan.frame_ticks / 4)).percent >= 40
+  }
+}
+
+test "at 1/1000 s, a shortest flash of 16 ticks leaves no row black" {
+  // Slices of plane 8 would last for sixteen loads, and a sweep of them for over 1/1000 s.
+  cheap = Hardware { ..club, timing: Timing { ..club.timing, shortest: 16 } }
+  expect darkest(Schedule.new(cheap, 11, 4), 20_000).percent == 0
+  expect darkest(Schedule.new(cheap, 11, none), 20_000).percent >= 80
 }
 
 test "slow rows can cost a photo one slice in three" {

@@ -60,7 +60,8 @@ spec fn slice_plane(depth: Depth, slices: Slices?, timing: Timing) -> Int {
 spec fn will_do(plane: Int, depth: Depth, slices: Slices?, timing: Timing) -> Bool {
   if not (0 <= plane < depth) { return false }
   count = 1 << (depth - 1 - plane)
-  if slices is some(asked) { count <= asked } else { 1 << plane >= timing.load or count <= 4 }
+  lasts = (1 << plane) * timing.shortest
+  if slices is some(asked) { count <= asked } else { lasts >= timing.load or count <= 4 }
 }
 
 // The greatest unit at which a slice, the select and the settling still fit in a load, or else
@@ -157,11 +158,12 @@ spec fn Schedule.is_made_to_order(self, slices: Slices?) -> Bool {
 pub fn Schedule.new(hardware: Hardware, depth: Depth, slices: Slices?) -> Schedule {
   claim result.hardware == hardware and result.depth == depth and result.is_made_to_order(slices)
 
-  // Left to itself, it makes no flash as long as two loads.
+  // Left to itself, it makes no flash as long as two loads, unless the panels need that.
   claim if slices is none and hardware.timing.load > 0 {
     every number: Int {
       start = pins_at(number, result.lead_in, result.signals, hardware.timing)
-      longest_flash(start, result.signals, hardware.timing) < 2 * hardware.timing.load
+      ticks = longest_flash(start, result.signals, hardware.timing)
+      ticks < 2 * hardware.timing.load or ticks <= hardware.timing.shortest
     }
   }
 
@@ -179,7 +181,10 @@ pub fn Schedule.new(hardware: Hardware, depth: Depth, slices: Slices?) -> Schedu
   spec slice = (1 << longest) * unit
   prove longest_flash(ready, frame, timing) <= slice
   prove slice * (1 << (depth - 1 - longest)) == (1 << (depth - 1)) * unit
-  prove if slices is none and timing.load > 0 { slice < 2 * timing.load }
+  prove if slices is none and timing.load > 0 {
+    slice < 2 * timing.load or slice == timing.shortest
+  }
+
   Schedule {
     hardware,
     depth,
@@ -201,7 +206,8 @@ fn longest_unsliced(depth: Depth, slices: Slices?, timing: Timing) -> Plane {
 
   top = depth - 1
   if slices is some(count) { return max(top - count.trailing_zeros(), 0) }
-  as_long_as_a_load = max(Int(timing.load) - 1, 0).bit_width()
+  steps_in_a_load = Int(timing.load).ceil_div(timing.shortest)
+  as_long_as_a_load = max(steps_in_a_load - 1, 0).bit_width()
   min(as_long_as_a_load, max(top - 2, 0))
 }
 

@@ -97,3 +97,19 @@ test "a step is lengthened to the shortest flash, and no further" {
     expect Schedule.new(club_with(shortest), 6, 4).unit == u32(unit)
   }
 }
+
+test "a slice is the shortest plane that lasts as long as a load, once it's lengthened" {
+  // A load is 256 ticks, and the top plane is 512 steps.
+  for (shortest, slices) in [(1, 4), (3, 4), (4, 8), (7, 8), (8, 16), (255, 256), (256, 512)] {
+    expect Schedule.new(club_with(shortest), 10, none).slices == slices
+  }
+}
+
+test "the club's schedule with flashes of three ticks, worked by hand" {
+  // Plane 7 is the first to outlast a load, at 384 ticks. Twelve bits make 31 sweeps of that, and 7
+  // shorter ones. Thirteen would make 63, and take 212,968 ticks.
+  twelve_bits = 8 * (31 * (384 + 1 + 8 + 1) + 7 * (256 + 1))
+  kept = deepest(club_with(3), 20_000_000 / twelve_bits, none) else panic("one bit fits")
+  expect (kept.depth, kept.slices, kept.unit, kept.frame_ticks) == (12, 16, 3, twelve_bits)
+  expect deepest(club_with(3), 20_000_000 / twelve_bits + 1, none)?.depth == 11
+}
