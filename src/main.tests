@@ -704,3 +704,15 @@ test "a bad shortest line is refused before the rate is" with scenarios {
     expect read_file_bytes("views/eye-0001.png") is none
   })
 }
+
+test "dim values keep their share of the light when flashes are lengthened" with scenarios {
+  // With two bits, these are 0, 1, 2 and 3 thirds of the light. Plane 0 would last for one tick.
+  with_tool(() => {
+    write_file("cheap", "panel 1x2\ngroups 1\nclock 4000\nsettle 2\nshortest 3\nchain 1")
+    grays: List<u8> = [0, 156, 156, 213, 213, 255]
+    write_file("show", concat(["P6 1 2 255\n", grays]))
+    report = run_command("cheap show -o views --slices 1").stdout
+    expect report.contains("2 bits") and report.contains("3 ticks a step, and 9 ticks a frame")
+    expect read_file_bytes("views/eye-0001.png") == tiny_png(grays)
+  })
+}

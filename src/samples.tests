@@ -3,6 +3,7 @@ import random
 import ./wiring { Chain, Wiring }
 
 type Few = Int where 1 <= it <= 3
+type Brief = Int where 1 <= it <= 100
 
 pub data Shape {
   zigzag: Few,
@@ -12,6 +13,7 @@ pub data Shape {
   columns: Few,
   rows: Few,
   settle: u8,
+  shortest: Brief?,
   cuts: List<u8>,  // where the cable is cut into chains, if anywhere
   seed: u8,  // decides the letters, the order of the panels and colors, and what's upside down
 }
@@ -58,6 +60,7 @@ pub fn wiring_text(shape: Shape) -> Text {
     settle {shape.settle}
     clock 1000000
     """
+  if shape.shortest is some(ticks) { text.add("\nshortest {ticks}") }
   for at, (number, is_upside_down) in drawn.panels {
     if at % shape.columns == 0 { text.add("\nchain") }
     text.add(" {drawn.names()[number - 1]}")

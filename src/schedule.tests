@@ -113,3 +113,56 @@ test "the club's schedule with flashes of three ticks, worked by hand" {
   expect (kept.depth, kept.slices, kept.unit, kept.frame_ticks) == (12, 16, 3, twelve_bits)
   expect deepest(club_with(3), 20_000_000 / twelve_bits + 1, none)?.depth == 11
 }
+
+type Load = u32 where 1 <= it <= 300
+type Brief = Int where 1 <= it <= 40
+type Frame = Int where 1 <= it <= 8000
+
+// A plain model. It returns the slices, the unit and the ticks of one group's frame.
+fn plain_frame(depth: Depth, asked: Slices?, timing: Timing) -> (Int, Int, Int) {
+  load = Int(timing.load)
+  var slices = 1 << (depth - 1), steps = 1, unit = Int(timing.shortest)
+  while if asked is some(most) { slices > most } else { slices > 4 and steps * unit < load } {
+    (slices, steps) = (slices / 2, steps * 2)
+  }
+
+  while steps * (unit + 1) + 1 + timing.settle <= load { unit += 1 }
+
+  var ticks = 0
+  for plane in 0..depth {
+    flash = min(1 << plane, steps)
+    ticks += (1 << plane) / flash * (max(load, flash * unit + 1 + timing.settle) + 1)
+  }
+
+  (slices, unit, ticks)
+}
+
+test "the schedule that's kept is a plain model's" (
+  load: Load,
+  settle: Brief,
+  shortest: Brief,
+  clock: Frame,
+) {
+  (timing, asked) =
+    (Timing { load, settle: u16(settle - 1), shortest }, each(none, some(1), some(8)))
+  frames = List.filled_by(max_depth, at => (at + 1, plain_frame(at + 1, asked, timing)))
+  kept = deepest(Hardware { groups: 1, clock, timing }, 1, asked)
+  expect kept.map(plan => (Int(plan.depth), (plan.slices, Int(plan.unit), plan.frame_ticks)))
+    == frames.filter(((_, frame)) => frame.2 <= clock).last()
+}
+
+test "a shortest flash that's already met changes no signal" (
+  groups: Few,
+  load: Load,
+  settle: Brief,
+  clock: Frame,
+) {
+  (timing, asked) = (Timing { load, settle: u16(settle - 1) }, each(none, some(1), some(8)))
+  plain = deepest(Hardware { groups, clock, timing }, 1, asked) else return
+  for shortest in 1..=Int(plain.unit) {
+    cheap = Hardware { groups, clock, timing: Timing { ..timing, shortest } }
+    kept = deepest(cheap, 1, asked) else panic("the same depth fits")
+    expect (kept.depth, kept.slices, kept.unit) == (plain.depth, plain.slices, plain.unit)
+    expect kept.lead_in == plain.lead_in and kept.signals == plain.signals
+  }
+}

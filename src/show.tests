@@ -57,6 +57,7 @@ test "each flash lights on time with its own bits, from tick 0 and across the jo
   // There's a view of each flash, and one of the dark that follows it.
   var views = List<View>(), now = 0
   for flash in flashes {
+    expect flash.ticks >= (shape.shortest else 1)
     turn = max(Int(timing.load), flash.ticks + 1 + timing.settle) + 1
     views.push(View { name: "", delay: now, length: u32(flash.ticks) })
     views.push(View { name: "", delay: now + flash.ticks, length: u32(turn - flash.ticks) })

@@ -25,6 +25,7 @@ test "a banner is read as it was written" (shape: Shape) {
   expect wiring.width == shape.columns * wiring.panel_width
   expect (wiring.zigzag, wiring.hardware.groups) == (shape.zigzag, shape.groups)
   expect wiring.hardware.timing.settle == shape.settle
+  expect wiring.hardware.timing.shortest == (shape.shortest else 1)
   expect wiring.colors.map(color => "rgb"[color]) == written.colors.bytes
   expect wiring.chains == written.chains
   panel_words = wiring.panel_width * shape.rows_in_a_group
