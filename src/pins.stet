@@ -131,6 +131,15 @@ pub spec fn longest_flash(start: Pins, signals: [Signal], timing: Timing) -> Int
   max(longest_flash(start, earlier, timing), unbroken_ticks(start, signals, timing))
 }
 
+// Whether the output, each time that it goes off, has been on for as long as the panels need.
+pub spec fn has_no_short_flash(start: Pins, signals: [Signal], timing: Timing) -> Bool {
+  signal = signals.last() else return true
+  earlier = signals[..signals.size - 1]
+  ends_a_flash = signal is :blank and not pins_after(start, earlier, timing).is_blanked
+  has_no_short_flash(start, earlier, timing)
+    and (not ends_a_flash or unbroken_ticks(start, earlier, timing) >= timing.shortest)
+}
+
 pub spec fn duration(signal: Signal) -> Int {
   match signal {
     :wait(ticks) => ticks

@@ -1,6 +1,8 @@
 // Chooses the color depth, and with it the schedule that every frame follows.
 import ./budget
-import ./pins { duration, has_no_ghosts, idle, is_at_rest, lit_ticks, longest_flash, pins_at }
+import ./pins {
+  duration, has_no_ghosts, has_no_short_flash, idle, is_at_rest, lit_ticks, longest_flash, pins_at,
+}
 import ./signals { Signal, Timing }
 import ./slicing { Depth, GroupCount, Plane, max_depth }
 
@@ -41,6 +43,13 @@ pub type Schedule {
         lit_ticks(start, @signals, @hardware.timing, group, value) == value * @unit
       }
     }
+  }
+
+  // The output never comes on for less time than the panels need. It's off where two frames meet.
+  claim has_no_short_flash(idle(), @lead_in, @hardware.timing)
+  claim every number: Int {
+    start = pins_at(number, @lead_in, @signals, @hardware.timing)
+    has_no_short_flash(start, @signals, @hardware.timing)
   }
 
   // The top plane really is cut into this many slices, and no other flash is longer than one.

@@ -10,7 +10,8 @@
 // A frame begins as its first flash lights. Its last flash hides the next frame's first load, which
 // may be of another picture. Before a show's first frame, a lead-in makes that load in the dark.
 import ./pins {
-  Bits, Pins, duration, handed_on, has_no_ghosts, idle, lit_ticks, longest_flash, pins_after,
+  Bits, Pins, duration, handed_on, has_no_ghosts, has_no_short_flash, idle, lit_ticks,
+  longest_flash, pins_after,
 }
 import ./slicing { Flash, Group, Plane, Ticks, flash_ticks, turns }
 
@@ -55,6 +56,7 @@ pub spec fn ready_for(flash: Flash) -> Pins {
 // Returns the signals that get the panels ready for a show's first flash.
 pub fn lead_in(first: Flash, timing: Timing) -> List<Signal> {
   claim has_no_ghosts(idle(), result, timing) and longest_flash(idle(), result, timing) == 0
+  claim has_no_short_flash(idle(), result, timing)
   claim handed_on(idle(), result, timing) == ready_for(first)
 
   var signals: List<Signal> = [:load_next(first.plane, first.group)]
@@ -78,6 +80,10 @@ pub fn drive(flashes: [Flash], timing: Timing) -> List<Signal> {
     if flashes.all(flash => flash.ticks <= limit) { longest_flash(start, result, timing) <= limit }
   }
 
+  claim if flashes.all(flash => flash.ticks >= timing.shortest) {
+    has_no_short_flash(start, result, timing)
+  }
+
   // Each flash takes its turn and no more.
   claim result.sum(signal => duration(signal)) == turns(flashes, timing)
 
@@ -95,6 +101,10 @@ pub fn drive(flashes: [Flash], timing: Timing) -> List<Signal> {
       if flashes.all(flash => flash.ticks <= limit) {
         longest_flash(start, signals, timing) <= limit
       }
+    }
+
+    invariant if flashes.all(flash => flash.ticks >= timing.shortest) {
+      has_no_short_flash(start, signals, timing)
     }
 
     invariant every group: Int {

@@ -52,7 +52,7 @@ spec fn sweep_turns(frame: [Sweep], unit: Int, timing: Timing) -> Int {
 pub fn flashes(depth: Depth, longest: Plane, groups: GroupCount, unit: u32) -> List<Flash> {
   require longest < depth
   claim every flash in result { flash.plane < depth and flash.group < groups }
-  claim every flash in result { flash.ticks <= (1 << longest) * unit }
+  claim every flash in result { unit <= flash.ticks <= (1 << longest) * unit }
   claim every lit in 0..groups {
     every value in 0..1 << depth { flash_ticks(result, lit, value) == value * unit }
   }
@@ -106,7 +106,7 @@ pub fn flashes(depth: Depth, longest: Plane, groups: GroupCount, unit: u32) -> L
 
 fn sweeps(depth: Depth, longest: Plane) -> List<Sweep> {
   require longest < depth
-  claim every sweep in result { sweep.plane < depth and sweep.units <= 1 << longest }
+  claim every sweep in result { sweep.plane < depth and 1 <= sweep.units <= 1 << longest }
   claim every value in 0..1 << depth { sweep_units(result, value) == value }
   claim result.last() is some(last) and last.units == 1
   claim every unit: u32 {
