@@ -25,3 +25,20 @@ pub spec fn group_turns(depth: Int, longest: Int, unit: Int, timing: Timing) -> 
 pub spec fn frame_ticks(groups: Int, depth: Int, longest: Int, unit: Int, timing: Timing) -> Int {
   groups * group_turns(depth, longest, unit, timing)
 }
+
+// Neither longer steps nor finer slices make a frame shorter.
+pub proof fn more_takes_longer(depth: Int, finer: Int, coarser: Int, slow: Timing, quick: Timing) {
+  require 0 <= finer <= coarser < depth <= 16
+  require slow.load == quick.load and slow.settle == quick.settle
+  claim group_turns(depth, finer, slow.shortest, slow) >= group_turns(depth, coarser, 1, quick)
+
+  if finer < coarser {
+    more_takes_longer(depth, finer + 1, coarser, slow, quick)
+    prove group_turns(depth, finer, slow.shortest, slow)
+      >= group_turns(depth, finer + 1, slow.shortest, slow)
+  } else {
+    prove every planes in 0..finer + 1 {
+      whole_turns(planes, slow.shortest, slow) >= whole_turns(planes, 1, quick)
+    }
+  }
+}

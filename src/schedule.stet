@@ -157,6 +157,45 @@ pub proof fn the_rate_never_dims(
   }
 }
 
+// If the panels can show the flashes that they'd get with no `shortest`, they get those.
+pub proof fn a_shortest_thats_met_changes_nothing(
+  hardware: Hardware,
+  refresh: Hertz,
+  slices: Slices?,
+) {
+  spec instant = Hardware { ..hardware, timing: Timing { ..hardware.timing, shortest: 1 } }
+  claim if deepest(instant, refresh, slices) is some(plain)
+      and plain.unit >= hardware.timing.shortest {
+    deepest(hardware, refresh, slices) is some(kept)
+      and (kept.depth, kept.slices) == (plain.depth, plain.slices)
+      and (kept.unit, kept.frame_ticks) == (plain.unit, plain.frame_ticks)
+  }
+
+  prove every depth in 1..=max_depth {
+    least_ticks(hardware, depth, slices) >= least_ticks(instant, depth, slices)
+  } by {
+    lengthening_saves_no_time(hardware, depth, slices)
+  }
+
+  if deepest(instant, refresh, slices) is some(plain) and plain.unit >= hardware.timing.shortest {
+    prove slice_plane(plain.depth, slices, hardware.timing)
+      == slice_plane(plain.depth, slices, instant.timing)
+    stretching_takes_no_time(hardware, plain.depth, slices)
+    stretching_takes_no_time(instant, plain.depth, slices)
+    prove least_ticks(hardware, plain.depth, slices) == least_ticks(instant, plain.depth, slices)
+  }
+}
+
+proof fn lengthening_saves_no_time(hardware: Hardware, depth: Depth, slices: Slices?) {
+  spec instant = Hardware { ..hardware, timing: Timing { ..hardware.timing, shortest: 1 } }
+  claim least_ticks(hardware, depth, slices) >= least_ticks(instant, depth, slices)
+
+  spec finer = slice_plane(depth, slices, hardware.timing)
+  spec coarser = slice_plane(depth, slices, instant.timing)
+  prove finer <= coarser
+  budget.more_takes_longer(depth, finer, coarser, hardware.timing, instant.timing)
+}
+
 // Whether it's sliced by the rules above, fills its loads, and takes just the time that it needs.
 spec fn Schedule.is_made_to_order(self, slices: Slices?) -> Bool {
   @slices == 1 << (@depth - 1 - slice_plane(@depth, slices, @hardware.timing))
