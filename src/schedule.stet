@@ -181,7 +181,6 @@ pub proof fn a_shortest_thats_met_changes_nothing(
     prove slice_plane(plain.depth, slices, hardware.timing)
       == slice_plane(plain.depth, slices, instant.timing)
     stretching_takes_no_time(hardware, plain.depth, slices)
-    stretching_takes_no_time(instant, plain.depth, slices)
     prove least_ticks(hardware, plain.depth, slices) == least_ticks(instant, plain.depth, slices)
   }
 }
@@ -192,7 +191,6 @@ proof fn lengthening_saves_no_time(hardware: Hardware, depth: Depth, slices: Sli
 
   spec finer = slice_plane(depth, slices, hardware.timing)
   spec coarser = slice_plane(depth, slices, instant.timing)
-  prove finer <= coarser
   budget.more_takes_longer(depth, finer, coarser, hardware.timing, instant.timing)
 }
 
