@@ -53,6 +53,23 @@ def the_large_example_needs_several_chains():
     assert "300,40 is on panel g1, group 7, lower half, word 84 of 128\n\nchain d2 d1 " in report
 
 
+def the_example_has_no_black_bands_on_cheap_panels():
+    Path("cheap.wiring").write_text((examples / "club.wiring").read_text() + "shortest 3\n")
+    report = banner("cheap.wiring", examples / "club.ppm", "--out", "cheap")
+    assert "11 bits" in report and "324.29 Hz" in report and "3 ticks a step" in report
+    assert black_rows("cheap/camera-0001.png") == black_rows("cheap/camera-0002.png") == 0
+
+
+def the_longest_shortest_flash_keeps_every_sample():
+    # A frame takes over half of the fastest clock's second.
+    Path("slow.wiring").write_text("panel 43x2\ngroups 1\nclock 4000000000\nsettle 0\nchain 1\nshortest 65535")
+    raster = bytes(at % 256 for at in range(258))
+    Path("slow.ppm").write_bytes(b"P6 43 2 255\n" + raster)
+    report = banner("slow.wiring", "slow.ppm", "--out", "slow", "--refresh", 1)
+    assert "15 bits" in report and "65,535 ticks a step, and 2,147,385,345 ticks a frame" in report
+    assert b"".join(png_rows("slow/eye-0001.png")) == raster
+
+
 def a_huge_banner_shows_its_pictures_exactly(names, *options):
     # 1,024 panels make 2048 by 1024 pixels, which no real clock could refresh.
     lines = ["panel 64x32", "groups 16", "zigzag 8", "colors gbr", "clock 4000000000", "settle 9"]
@@ -78,6 +95,8 @@ def a_row_can_span_several_deflate_blocks():
 
 the_example_has_bands_only_if_it_is_not_sliced()
 the_large_example_needs_several_chains()
+the_example_has_no_black_bands_on_cheap_panels()
+the_longest_shortest_flash_keeps_every_sample()
 a_huge_banner_shows_its_pictures_exactly(range(1, 1025))
 a_huge_banner_shows_its_pictures_exactly(range(1, 1025), "--chains", 15)
 a_huge_banner_shows_its_pictures_exactly(
