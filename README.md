@@ -46,12 +46,13 @@ pictures, it only prints the report.
 It exits with 1 if no depth is fast enough, 2 for bad input or options, and 3 if it can't write.
 
 ## The wiring file
-A tick is one pulse of the shift clock. `zigzag` and `colors` may be left out.
+A tick is one pulse of the shift clock. `shortest`, `zigzag` and `colors` may be left out.
 
     panel 32x16        # each panel's pixels, across and down
     groups 4           # row groups, up to 32. Group g lights rows g, g + 4, g + 8 and so on
     clock 20000000     # ticks a second, up to 4000000000
     settle 8           # ticks that a group stays powered after another is selected
+    shortest 3         # the fewest ticks that a flash may last, from 1 to 65535, or 1 if left out
     zigzag 8           # if a group has several rows in each half, the data changes row this often
     colors rbg         # the colors that a half's three data lines really drive
     chain 4  3  2  1   # a line for each row of panels, as seen from the front
@@ -60,6 +61,15 @@ A tick is one pulse of the shift clock. `zigzag` and `colors` may be left out.
 For several chains, put a letter from `a` to `p` before every panel's number, as in
 `chain a2 a1 b1u b2u`. Each chain is numbered from 1, next to the controller. Chains may differ in
 length and run anywhere in the banner, and letters may be skipped.
+
+Cheap panels give no light for too short a flash, so take `shortest` from their data sheet. If the
+dimmest plane's flash would be shorter, it's lengthened to just that. The other planes grow by the
+same factor, so that colors stay true, and the longer frame may cost depth. With `shortest 3`, the
+club's banner gets:
+
+    depth     11 bits, with the top plane in 8 slices
+    refresh   324.29 Hz, 61,672 ticks a frame
+    light     3 ticks a step, and 6,141 ticks a frame at full value
 
 ## From one chain to several
 On one chain, twenty-four panels take so long to load that they get 2 bits, and black bands:
@@ -106,6 +116,10 @@ cover the joins between frames too.
   number of ticks, which isn't 0. The sRGB curve that gives the amount of light is only tested.
 - **No dimming.** Short flashes are always lengthened by the whole factor that fills a load. At a
   given depth and number of slices, every `--refresh` gives the same light in the same time.
+- **Shortest flash.** The output never comes on for fewer ticks than `shortest`. A step lasts just
+  that long, unless filling a load makes it longer. If the flashes would be long enough without the
+  line, it changes neither the depth, the slices, the step nor the frame's length. That the signals
+  are then the same too, and reading the line, are only tested.
 - **No ghost rows.** The row group and the latch change only while the output is blanked, and only a
   finished load is latched. The output comes on only once the last group has lost power, and only
   with the selected group's own bits. Nothing is lit before the first frame.
@@ -114,13 +128,13 @@ cover the joins between frames too.
   That's the latest picture that's due at your `--fps` when the frame begins, unless one would be
   skipped. That all the pictures of your files are played, and in their order, is only tested.
 - **Depth.** The schedule that's played and reported meets your `--refresh`, and no greater depth's
-  would, however dim it was made. A rate is refused as too fast only if no depth meets it. Each
-  depth's schedule takes exactly the ticks that src/budget.stet works out from the hardware. That
-  isn't the least that any driver could take: the latch has a tick of its own, for one, and a lone
-  group is still selected and settles. Fewer `--slices` can allow more depth.
+  would, even with steps of just `shortest`. A rate is refused as too fast only if no depth meets it.
+  Each depth's schedule takes exactly the ticks that src/budget.stet works out from the hardware.
+  That isn't the least that any driver could take: the latch has a tick of its own, for one, and a
+  lone group is still selected and settles. Fewer `--slices` can allow more depth.
 - **Slices.** Their number follows the rule in NOTES.md, and the output never stays on for longer
-  than one slice. Unless you give `--slices`, that's less than two loads. How they're spread through
-  the frame, and how dark a band can get, are only tested.
+  than one slice. Unless you give `--slices`, that's less than two loads, or else just `shortest`.
+  How they're spread through the frame, and how dark a band can get, are only tested.
 - **Wiring.** A wiring that's accepted covers the banner with no gap or overlap, and has a line for
   each color. Each color of each pixel goes to the light at its place, as src/lights.stet describes
   the panels. That the wiring is the one that the file describes is only tested.

@@ -127,7 +127,7 @@ pub spec fn is_deepest(kept: Schedule, hardware: Hardware, refresh: Int, slices:
     and is_too_slow_above(kept.depth, hardware, refresh, slices)
 }
 
-// Whether every greater depth would miss the rate, however dim it was made.
+// Whether every greater depth would miss the rate, even with the shortest flashes allowed.
 pub spec fn is_too_slow_above(
   depth: Int,
   hardware: Hardware,
