@@ -108,62 +108,65 @@ below. Words count from 1 in the order of shifting. That includes the filler tha
 gets first, which falls off its far end.
 
 ## How sure it is
-**Proved,** for every wiring, picture and option, against the description of the panels in
-src/pins.stet. The proofs follow the panels from the start of a show through every frame, so they
-cover the joins between frames too.
-- **Brightness.** Each load holds the bits of its lights' values, and a value is its pixel's amount
-  of light, rounded to the depth. In a frame, a light is lit for exactly its value times one fixed
-  number of ticks, which isn't 0. The sRGB curve that gives the amount of light is only tested.
-- **No dimming.** Short flashes are always lengthened by the whole factor that fills a load. At a
-  given depth and number of slices, every `--refresh` gives the same light in the same time.
+**Proved,** for every wiring, picture and option, from the start of a show through every frame and
+the joins between frames. The panels are taken to work as src/pins.stet and src/lights.stet say.
+A *load* shifts one plane of one row group into the panels. A *step* is the dimmest plane's flash.
+- **Brightness.** A light's value is its pixel's amount of light, rounded to the depth, and each
+  load holds those values' bits. In a frame, a light is lit for exactly its value times the step,
+  which isn't 0. The sRGB curve that gives the amount of light is only tested.
+- **No dimming.** If even the longest flash leaves time to spare in a load, all are lengthened by
+  the greatest whole factor that fits. At a given depth and number of slices, every `--refresh`
+  gives the same light in the same time.
 - **Shortest flash.** The output never comes on for fewer ticks than `shortest`. A step lasts just
-  that long, unless filling a load makes it longer. If the flashes would be long enough without the
-  line, it changes neither the depth, the slices, the step nor the frame's length. That the signals
-  are then the same too, and reading the line, are only tested.
+  that long, unless the rule above makes it longer. If the flashes would be long enough without the
+  line, it changes neither the depth, the slices, the step nor the frame's length. That the views
+  are then the same too is only tested.
 - **No ghost rows.** The row group and the latch change only while the output is blanked, and only a
   finished load is latched. The output comes on only once the last group has lost power, and only
   with the selected group's own bits. Nothing is lit before the first frame.
-- **No torn pictures.** After the show's first load, the panels get whole frames, back to back. All
-  of a frame's light is of one picture, including the plane that was loaded during the frame before.
-  That's the latest picture that's due at your `--fps` when the frame begins, unless one would be
-  skipped. That all the pictures of your files are played, and in their order, is only tested.
-- **Depth.** The schedule that's played and reported meets your `--refresh`, and no greater depth's
-  would, even with steps of just `shortest`. A rate is refused as too fast only if no depth meets it.
-  Each depth's schedule takes exactly the ticks that src/budget.stet works out from the hardware.
-  That isn't the least that any driver could take: the latch has a tick of its own, for one, and a
-  lone group is still selected and settles. Fewer `--slices` can allow more depth.
+- **No torn pictures.** The panels get whole frames, back to back, and all of a frame's light is of
+  one picture. A picture appears with the first frame that begins once it's due at your `--fps`, but
+  waits until the one before it has had a frame.
+- **Depth.** The schedule meets your `--refresh`, and no greater depth's would, up to 16 bits. A
+  rate is refused as too fast only if no depth meets it. That compares this command's own schedules,
+  as they're sliced, whose lengths src/budget.stet gives. Fewer `--slices` can allow more depth, and
+  another driver could save ticks, such as the one that the latch has to itself.
 - **Slices.** Their number follows the rule in NOTES.md, and the output never stays on for longer
   than one slice. Unless you give `--slices`, that's less than two loads, or else just `shortest`.
-  How they're spread through the frame, and how dark a band can get, are only tested.
-- **Wiring.** A wiring that's accepted covers the banner with no gap or overlap, and has a line for
-  each color. Each color of each pixel goes to the light at its place, as src/lights.stet describes
-  the panels. That the wiring is the one that the file describes is only tested.
+  It isn't proved that this prevents dark bands, and it doesn't always. How the slices are spread
+  through the frame is only tested.
+- **Wiring.** In a wiring that's accepted, the panels cover the banner with no gap or overlap. Each
+  color of each pixel goes to the light of that color at its place.
 - **Chains.** Each panel is on one chain, and a load lasts just as long as the longest chain needs.
-  All the chains' words come from one load of one picture, so the rules above hold for all alike.
-  Once all of a load's ticks have been shifted, each chain's registers hold its own words in their
-  places, and no filler. That the simulator shifts one word for each tick is only tested.
+  The rules above hold for all the chains alike. Once all of a load has been shifted in, each
+  simulated chain holds its own words in their places, and no filler.
 - **`--chains`.** A cut gives as many chains as you asked for. Their lengths differ by one at most,
-  the longer come first, and the panels keep their order and places. It's refused just when there are
-  several chains already or too few panels. The letters, the printed lines, and that pasting them
-  gives the same report and views, are only tested.
-- **`--find`.** The panel that's found is the one at the pixel. The word isn't filler, and with its
-  group and half it comes to rest at that pixel's lights, as src/lights.stet describes the chains.
-  Just the pixels outside the banner are refused. Reading X,Y and wording the line are only tested.
-- No file can crash or hang the picture reader. Reading a picture's header rightly is only tested.
+  the longer come first, and the panels keep their order and places. A number from 1 to 16 is
+  refused just when there are several chains already, or too few panels. The letters, and that
+  pasting the printed lines gives the same report and views, are only tested.
+- **`--find`.** It finds the panel at the pixel, and the group, half and word that light that pixel.
+  The word is never filler. Just the pixels outside the banner are refused.
+- **Picture files.** Once a file is in memory, nothing in it can crash or hang the picture reader.
 
-Apart from the shift registers, the proofs stop at the signals and loads that the simulated panels
-are given. Apart from the picture reader's, they don't say that a run finishes, or that good input
-is accepted.
+The proofs cover what the simulated panels are given, and how their chains shift it in. They don't
+cover the printed report or the views. Nor do they say that good input is accepted, even by the
+picture reader, or that the rest of a run finishes without a crash.
+
+The simulated panels are built from your wiring file, so the views can't tell you whether that file
+matches your real banner.
 
 **Only tested,** besides those:
-- The simulator, including which picture it takes each load from, and the adding up of light,
-  against versions that go one tick at a time.
+- That the wiring file, the pictures' headers and the options are read rightly, that `--chains` and
+  `--find` are acted on, and that all the pictures of your files are played, in their order.
+- The simulator, including which picture it takes each load from and that it shifts one word a tick,
+  and the adding up of light, against versions that go one tick at a time.
 - When each flash lights within its frame, and that the first does so as the frame begins, against a
   timetable made from the rule in NOTES.md.
-- The search for the darkest band, against a photo taken at every tick.
-- When each view is taken, how it's developed and zoomed, the PNG files, the command line, and the
-  text of the report and of a refusal. The eye's view is compared with the picture itself, on
-  generated banners and on one of 1,024 panels, with one chain and with many.
+- The search for a white picture's darkest band, against a photo taken at every tick. Other colors
+  can have darker bands than the report or their photo shows (see REVIEWS.md).
+- When each view is taken, how it's developed and zoomed, the PNG files, and the text of the report
+  and of a refusal. The eye's view is compared with the picture itself, on generated banners and on
+  one of 1,024 panels, with one chain and with many.
 
 The order of the sweeps is tested for every depth and length of slice, and the bands on generated
 hardware. The curve is checked against the standard at every depth, for every sample of every
