@@ -1,9 +1,7 @@
 # Notes
 
 ## Open questions about the spec
-- Is it right that `shortest` lengthens the long flashes too? The ticket asks to lengthen those that
-  are too short, by no more than is needed. Lengthening only those would make dim values too bright,
-  and break rule 1. So every plane grows by the same factor, the least that will do.
+None.
 
 ## Rules that must always hold
 1. In each frame, each light is lit for a number of ticks that's exactly proportional to its
