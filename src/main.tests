@@ -198,6 +198,16 @@ test "the camera's view has the darkest band that the shutter can catch" with sc
   })
 }
 
+test "a gray that can get black bands has them in its photo" with scenarios {
+  with_tool(() => {
+    write_file("gray", concat(["P6 128 32 255\n", List.filled(3 * 128 * 32, u8(100))]))
+    expect run_command("club gray --out views") == run_command("club")
+    rows =
+      List.filled_by(32, y => List.filled(3 * 128, u8(if y is 0 | 8 | 23 | 31 { 0 } else { 101 })))
+    expect read_file_bytes("views/camera-0001.png") == tiny_png(rows.join([]), width: 128)
+  })
+}
+
 test "a fast shutter's photo is of its own picture, even a brief one" with scenarios {
   with_tool(() => {
     (black, white) = (List.filled(3 * 128 * 32, u8(0)), List.filled(3 * 128 * 32, u8(255)))
