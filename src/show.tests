@@ -1,3 +1,4 @@
+import random
 import ./lights
 import ./samples { Shape }
 import ./slicing { Depth }
@@ -114,6 +115,74 @@ test "a photo has the darkest band that fits in its picture's stay" {
     views = [camera(bands.darkest(plan, u32(length)), u32(length))]
     opens = shots_of(banner, file, plan, 1, views)[0].exposure.opens
     expect opens == bands.darkest(plan, u32(length), stay - length).delay
+  }
+}
+
+// A picture in which each group is black, one gray or noise.
+fn striped(banner: Wiring, edit rng: random.Rng) -> List<u8> {
+  positions = lights.sample_positions(banner)
+  var raster = List.filled(positions.size, u8(0))
+  for group in positions.chunks(6 * Int(banner.words)) {
+    (kind, gray) = (rng.below(4), rng.below(256))
+    for at in group { raster[at] = u8([0, gray, gray, rng.below(256)][kind]) }
+  }
+
+  concat(["P6 {banner.width} {banner.height} 255\n", raster])
+}
+
+// The light from all of each group's lights together.
+fn Shot.group_totals(self, banner: Wiring) -> List<Int> {
+  @exposure.lit_ticks.chunks(6 * Int(banner.words)).map(group => group.sum(ticks => Int(ticks)))
+}
+
+type Few = Int where 1 <= it <= 4
+type Eighths = Int where 1 <= it <= 24
+
+test "each photo is the first of the darkest that could be taken of its own picture" (
+  groups: Few,
+  depth: Few,
+  slice_bits: Few,
+  settle: Few,
+  shortest: Few,
+  stay: Eighths,
+  seed: u16,
+) {
+  timing = "settle {settle - 1}\nshortest {shortest}"
+  banner = wiring.parse("panel 1x{2 * groups}\ngroups {groups}\nclock 1\n{timing}\nchain a1 b1u b2")
+  frame = Schedule.new(banner.hardware, depth, 1 << (slice_bits - 1)).frame_ticks
+
+  // A picture is due every `stay` eighths of a frame.
+  hardware = schedule.Hardware { ..banner.hardware, clock: stay * frame }
+  plan = Schedule.new(hardware, depth, 1 << (slice_bits - 1))
+  var rng = random.new(seed)
+  length = u32(1 + rng.below([frame / 4, frame, 3 * frame][rng.below(3)] + 1))
+  file = striped(banner, edit rng) + striped(banner, edit rng) + striped(banner, edit rng)
+
+  // Beside the eye and the camera, the simulator takes a view from every tick of the first frame.
+  trials = List.filled_by(frame, delay => View { name: "", delay, length })
+  views = [eye(plan), camera(bands.darkest(plan, length), length)]
+  shots =
+    shots_of(banner, file, plan, 8, views + trials).sorted_by(shot => (shot.picture, shot.view))
+  by_picture = shots.chunks(2 + frame).list()
+  for picture, taken in by_picture {
+    (average, photo) = (taken[0], taken[1])
+    allowed = taken[2..].filter(shot => {
+      next = by_picture.get(picture + 1) else return true
+      shot.exposure.closes() <= next[0].exposure.opens
+    })
+
+    // A share is what's caught over a frame's light, times a factor that all the groups have.
+    var least: (Int, Int)? = none, darkest = taken[2].exposure
+    for shot in allowed {
+      for group, caught in shot.group_totals(banner) {
+        whole = average.group_totals(banner)[group]
+        if whole > 0 and (least.map(share => caught * share.1 < share.0 * whole) else true) {
+          (least, darkest) = ((caught, whole), shot.exposure)
+        }
+      }
+    }
+
+    expect photo.exposure == darkest
   }
 }
 
