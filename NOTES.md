@@ -21,6 +21,8 @@ None.
 10. The output never comes on for fewer ticks than `shortest`, on any chain and with any options.
 11. A `shortest` that every flash would meet without it changes neither the report nor the views,
     and doesn't slow the command.
+12. No moment at which the shutter may open gives any row group a smaller share than the least in
+    that picture's photo.
 
 ## Other rules
 - The panels are like the common HUB75 kind. Each chain has its own six data lines. All the chains
@@ -64,6 +66,8 @@ None.
   picture's first frame, early enough to close before the next picture appears. If it's too slow for
   that, it opens as the picture appears, and also catches those that follow.
 - The shutter opens for all rows at once.
+- A group is black if all its lights' values are 0 at the depth that's kept. If every group is, the
+  photo opens as the picture appears.
 - A dark band is reported, and never refused, even if it's black.
 - In both views, white is the average light of a light at full value, however dim the banner is.
 - The refresh rate and the camera's percentage are rounded down.

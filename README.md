@@ -17,11 +17,17 @@ Build it with `stet build`, which writes tmp/main.
     light     1 tick a step, and 8,191 ticks a frame at full value
     camera    at 1/1000 s, every row of a white picture gets at least 90% of its light
 
-That writes eye-0001.png and camera-0001.png for the first picture, and so on. The camera's photo
-is taken at the worst moment for bands while its picture is up. To see the black bands that slicing
-prevents, turn it off:
+That writes eye-0001.png and camera-0001.png for the first picture, and so on. To see the black
+bands that slicing prevents, turn it off:
 
     $ tmp/main examples/club.wiring examples/club.ppm --out tmp/whole --zoom 7 --slices 1
+
+Each photo is taken at the worst moment for its own picture. A row group's *share* is the light that
+the shutter catches from all its lights together, over their average for that time in this picture.
+The shutter opens at the earliest tick at which some group's share is least, leaving out groups that
+are wholly black. So a color that gives little of its group's light can be darker at another moment.
+The report's percentage is that of white, and other pictures can do worse: a plain gray of 100 gets
+four black rows on this banner.
 
 Give each show an empty folder. A run removes no file, so a short show that's written over a longer
 one would look as if it ended with the old show's pictures.
@@ -162,8 +168,7 @@ matches your real banner.
   and the adding up of light, against versions that go one tick at a time.
 - When each flash lights within its frame, and that the first does so as the frame begins, against a
   timetable made from the rule in NOTES.md.
-- The search for a white picture's darkest band, against a photo taken at every tick. Other colors
-  can have darker bands than the report or their photo shows (see REVIEWS.md).
+- The search for the darkest band, of white and of each picture, against a photo taken at every tick.
 - When each view is taken, how it's developed and zoomed, the PNG files, and the text of the report
   and of a refusal. The eye's view is compared with the picture itself, on generated banners and on
   one of 1,024 panels, with one chain and with many.

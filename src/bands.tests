@@ -21,14 +21,16 @@ fn compare_with_every_photo(groups: Int, depth: Depth, slices: Int, settle: Int,
     darkest_at[shot.view] = shot.exposure.lit_ticks.min() else panic("there are lights")
   })
 
-  band = darkest(plan, u32(length))
-  expect darkest_at.min() == darkest_at[band.delay]
-  expect band.percent
-    == 100 * darkest_at[band.delay] * plan.frame_ticks / (length * plan.full_ticks())
+  least = darkest_at.min() else panic("a frame has ticks")
+  expect white_percent(plan, u32(length))
+    == 100 * least * plan.frame_ticks / (length * plan.full_ticks())
 
+  timetable = Timetable.new(plan)
+  lit_counts = List.filled(groups, List.filled(depth, u32(1)))
+  expect timetable.darkest(lit_counts, u32(length))?.delay == darkest_at.find(least)
   for latest in 0..plan.frame_ticks {
-    early = darkest(plan, u32(length), latest)
-    expect early.delay <= latest and darkest_at[..latest + 1].min() == darkest_at[early.delay]
+    expect timetable.darkest(lit_counts, u32(length), latest)?.delay
+      == darkest_at[..latest + 1].find_min_by(ticks => ticks)
   }
 }
 
@@ -52,18 +54,18 @@ test "the darkest group can be the last of many" { compare_with_every_photo(8, 4
 const club = Hardware { groups: 8, clock: 20_000_000, timing: Timing { load: 256, settle: 8 } }
 
 test "at 1/1000 s, whole flashes leave rows black, and sliced ones don't" {
-  expect darkest(Schedule.new(club, 13, 1), 20_000).percent == 0
-  expect darkest(Schedule.new(club, 13, none), 20_000).percent >= 80
+  expect white_percent(Schedule.new(club, 13, 1), 20_000) == 0
+  expect white_percent(Schedule.new(club, 13, none), 20_000) >= 80
 }
 
 test "a shutter that's open for a quarter of a frame always finds every row lit" {
   plan = Schedule.new(club, each(6..=16), none)
-  expect darkest(plan, u32(plan.frame_ticks / 4)).percent >= 40
+  expect white_percent(plan, u32(plan.frame_ticks / 4)) >= 40
 }
 
 test "a shutter that's open for whole frames sees no band" {
   plan = Schedule.new(club, 11, none)
-  expect darkest(plan, u32(each(1, 3) * plan.frame_ticks)).percent == 100
+  expect white_percent(plan, u32(each(1, 3) * plan.frame_ticks)) == 100
 }
 
 type Load = u32 where 1 <= it <= 100_000
@@ -81,10 +83,8 @@ test "on any hardware, the automatic slices leave no dark band" (
   plan = Schedule.new(Hardware { groups, clock: 1, timing: Timing { load, settle } }, depth, none)
 
   // Bands don't get worse with depth: eight sweeps of two loads a group are always enough.
-  expect darkest(plan, u32(8 * groups * (2 * Int(load) + settle + 2))).percent >= 60
-  if depth >= 3 {
-    expect darkest(plan, u32(plan.frame_ticks / 4)).percent >= 40
-  }
+  expect white_percent(plan, u32(8 * groups * (2 * Int(load) + settle + 2))) >= 60
+  if depth >= 3 { expect white_percent(plan, u32(plan.frame_ticks / 4)) >= 40 }
 }
 
 test "lengthened flashes leave no dark band either" (
@@ -98,22 +98,20 @@ test "lengthened flashes leave no dark band either" (
   timing = Timing { load, settle, shortest }
   plan = Schedule.new(Hardware { groups, clock: 1, timing }, depth, none)
   slice = max(2 * Int(load), shortest)
-  expect darkest(plan, u32(8 * groups * (slice + settle + 2))).percent >= 60
-  if depth >= 3 {
-    expect darkest(plan, u32(plan.frame_ticks / 4)).percent >= 40
-  }
+  expect white_percent(plan, u32(8 * groups * (slice + settle + 2))) >= 60
+  if depth >= 3 { expect white_percent(plan, u32(plan.frame_ticks / 4)) >= 40 }
 }
 
 test "at 1/1000 s, a shortest flash of 16 ticks leaves no row black" {
   // Slices of plane 8 would last for sixteen loads, and a sweep of them for over 1/1000 s.
   cheap = Hardware { ..club, timing: Timing { ..club.timing, shortest: 16 } }
-  expect darkest(Schedule.new(cheap, 11, 4), 20_000).percent == 0
-  expect darkest(Schedule.new(cheap, 11, none), 20_000).percent >= 80
+  expect white_percent(Schedule.new(cheap, 11, 4), 20_000) == 0
+  expect white_percent(Schedule.new(cheap, 11, none), 20_000) >= 80
 }
 
 test "slow rows can cost a photo one slice in three" {
   slow_rows = Hardware { groups: 2, clock: 1, timing: Timing { load: 7101, settle: 28_271 } }
-  expect darkest(Schedule.new(slow_rows, 16, none), 679_600).percent == 69
+  expect white_percent(Schedule.new(slow_rows, 16, none), 679_600) == 69
 }
 
 test "a long chain's bands, at each depth" {
@@ -124,5 +122,5 @@ test "a long chain's bands, at each depth" {
   }
 
   plan = Schedule.new(long_chain, each(10..=16), none)
-  expect darkest(plan, 8 * 16 * 1024).percent >= 70
+  expect white_percent(plan, 8 * 16 * 1024) >= 70
 }

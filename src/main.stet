@@ -109,13 +109,13 @@ fn run(options: Options) {
     pictures.append(parse_pictures(options.pictures[at].text(), bytes, banner))
   }
 
-  band = bands.darkest(plan, shutter_ticks)
-  var text = report.describe(banner, plan, options.shutter, band)
+  percent = bands.white_percent(plan, shutter_ticks)
+  var text = report.describe(banner, plan, options.shutter, percent)
   if route is some(found) { text.add(report.pixel_line(banner, found)) }
   if options.chains is not none { text.add("\n{banner.chain_lines()}") }
   print(text)
   if options.out is some(folder) and not pictures.is_empty() {
-    views = [show.eye(plan), show.camera(band, shutter_ticks)]
+    views = [show.eye(plan), show.camera(shutter_ticks)]
     write_views(folder.path(), pictures, banner, plan, views, options) catch io.Error(e) {
       fail Failure.write_failed(e.unquoted())
     }

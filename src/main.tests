@@ -193,8 +193,10 @@ test "the camera's view has the darkest band that the shutter can catch" with sc
     expect result.stdout.ends_with("gets at least 0% of its light\n")
     (black, white) = ([u8(0); 3], [u8(255); 3])
     expect read_file_bytes("views/eye-0001.png") == tiny_png(concat([white, white, white, white]))
+
+    // Either group can be caught black, and the second is so first, as the frame begins.
     expect read_file_bytes("views/camera-0001.png")
-      == tiny_png(concat([black, white, black, white]))
+      == tiny_png(concat([white, black, white, black]))
   })
 }
 

@@ -120,6 +120,18 @@ pub fn Planes.load(self, plane: Plane, group: Group) -> [u8] {
   @words[start..start + @load_size]
 }
 
+// For each group and plane, how many lights are on.
+pub fn Planes.lit_counts(self) -> List<List<u32>> {
+  groups = @words.size / (@depth * @load_size)
+  List.filled_by(groups, group => List.filled_by(@depth, plane => count_bits(@load(plane, group))))
+}
+
+simd fn count_bits(words: [u8]) -> u32 {
+  var count = 0
+  for word in words { count += word.count_ones() }
+  u32(count)
+}
+
 // Returns the nearest value for each sample. A value counts light, and a sample doesn't.
 pub fn quantized_values(max_sample: MaxSample, depth: Depth) -> List<u16> {
   claim result.size == max_sample + 1

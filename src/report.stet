@@ -1,10 +1,9 @@
 // Words what the command prints.
-import ./bands { Band }
 import ./lights { Route }
 import ./schedule { Hertz, Schedule }
 import ./wiring { Wiring }
 
-pub fn describe(wiring: Wiring, plan: Schedule, shutter: Hertz, band: Band) -> Text {
+pub fn describe(wiring: Wiring, plan: Schedule, shutter: Hertz, percent: Size) -> Text {
   hardware = wiring.hardware
   panels = wiring.panels.size.with_noun("panel")
   groups = hardware.groups.with_noun("row group")
@@ -13,7 +12,7 @@ pub fn describe(wiring: Wiring, plan: Schedule, shutter: Hertz, band: Band) -> T
     {chains_line(wiring)}depth     {plan.depth.with_noun("bit")}, with the top plane in {plan.slices.with_noun("slice")}
     refresh   {refresh_rate(plan)}, {ticks(plan.frame_ticks)} a frame
     light     {ticks(plan.unit)} a step, and {ticks(plan.full_ticks())} a frame at full value
-    camera    at 1/{shutter} s, every row of a white picture gets at least {band.percent}% of its light
+    camera    at 1/{shutter} s, every row of a white picture gets at least {percent}% of its light
 
     """
 }

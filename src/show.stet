@@ -1,5 +1,5 @@
 // Plays a series of pictures on the simulated banner, and takes views of each.
-import ./bands { Band }
+import ./bands { Timetable }
 import ./exposure { Exposure }
 import ./panels { Panels }
 import ./planes { Planes }
@@ -7,8 +7,8 @@ import ./ppm { Picture }
 import ./schedule { Hertz, Schedule }
 
 // An exposure to take of each picture. It opens `delay` ticks after that picture's first frame
-// does. A photo opens earlier if it would run into the next picture.
-pub data View { name: Text, delay: Size, length: u32, is_photo: Bool = false }
+// does, or with no delay, at the worst moment for that picture's bands.
+pub data View { name: Text, delay: Size?, length: u32 }
 
 // `picture` and `view` are positions in their lists.
 pub data Shot { picture: Size, view: Size, exposure: Exposure }
@@ -18,16 +18,17 @@ pub fn eye(plan: Schedule) -> View {
   View { name: "eye", delay: 0, length: u32(plan.frame_ticks) }
 }
 
-pub fn camera(band: Band, shutter_ticks: u32) -> View {
-  View { name: "camera", delay: band.delay, length: shutter_ticks, is_photo: true }
+pub fn camera(shutter_ticks: u32) -> View {
+  View { name: "camera", delay: none, length: shutter_ticks }
 }
 
-// When the view opens, if its picture is replaced after `stay` ticks. A photo takes the darkest
-// band that it can catch in that time, and one that's too slow for that opens as the picture
-// appears.
-fn View.delay_within(self, stay: Int, plan: Schedule) -> Size {
-  if not @is_photo or @delay + @length <= stay { return @delay }
-  bands.darkest(plan, @length, latest: max(stay - @length, 0)).delay
+// When the view opens, if its picture is replaced after `stay` ticks, or with none, never. A photo
+// takes the darkest band that it can catch in that time. If it's too slow for that, or the picture
+// is black, it opens as the picture appears.
+fn View.delay_for(self, picture: Planes, stay: Int?, timetable: Timetable) -> Size {
+  if @delay is some(delay) { return delay }
+  latest = if stay is some(ticks) { max(ticks - @length, 0) } else { Int.max_value() }
+  timetable.darkest(picture.lit_counts(), @length, latest)?.delay else 0
 }
 
 // Which picture belongs in the frame that begins at this tick, if they never run out. It's the
@@ -92,6 +93,7 @@ pub fn play<E>(
     Panels.new(hardware.timing, chain_sizes, now: -plan.lead_in.sum(signal => signal.ticks()))
   banner.play(plan.lead_in, bits, bits, (_, _) => {})
 
+  timetable = Timetable.new(plan)
   var shots = List<Shot>()
   for index in 0..pictures.size {
     invariant banner.now == (Panels.play.calls.size - 1) * plan.frame_ticks
@@ -106,7 +108,7 @@ pub fn play<E>(
     next_due = ((index + 1) * hardware.clock).ceil_div(fps)
     stay = max(next_due - banner.now, 1).round_up(plan.frame_ticks)
     for at, view in views {
-      delay = if is_last { view.delay } else { view.delay_within(stay, plan) }
+      delay = view.delay_for(bits, if is_last { none } else { stay }, timetable)
       exposure = Exposure.new(positions.size, banner.now + delay, view.length)
       shots.push(Shot { picture: index, view: at, exposure })
     }

@@ -73,7 +73,8 @@ test "each flash lights on time with its own bits, from tick 0 and across the jo
 
   for shot in shots {
     flash = flashes[shot.view / 2]
-    expect shot.exposure.opens == shot.picture * now + views[shot.view].delay
+    expect shot.exposure.opens
+      == shot.picture * now + (views[shot.view].delay else panic("it has one"))
     expect shot.exposure.lit_ticks == List.filled_by(3 * banner.width * banner.height, light => {
       value = fair[shot.picture][light] / plan.unit
       is_shining = shot.view % 2 == 0 and light / (6 * Int(banner.words)) == flash.group
@@ -111,10 +112,11 @@ test "a photo has the darkest band that fits in its picture's stay" {
 
   stay = if banner.hardware.clock <= 90 { 90 } else { 180 }
   file = samples.noise(banner, 1) + samples.noise(banner, 2)
+  first = planes.split(ppm.parse(file)[0], lights.sample_positions(banner), banner.hardware, 4)
   for length in 1..=stay {
-    views = [camera(bands.darkest(plan, u32(length)), u32(length))]
-    opens = shots_of(banner, file, plan, 1, views)[0].exposure.opens
-    expect opens == bands.darkest(plan, u32(length), stay - length).delay
+    opens = shots_of(banner, file, plan, 1, [camera(u32(length))])[0].exposure.opens
+    expect opens
+      == Timetable.new(plan).darkest(first.lit_counts(), u32(length), stay - length)?.delay
   }
 }
 
@@ -160,7 +162,7 @@ test "each photo is the first of the darkest that could be taken of its own pict
 
   // Beside the eye and the camera, the simulator takes a view from every tick of the first frame.
   trials = List.filled_by(frame, delay => View { name: "", delay, length })
-  views = [eye(plan), camera(bands.darkest(plan, length), length)]
+  views = [eye(plan), camera(length)]
   shots =
     shots_of(banner, file, plan, 8, views + trials).sorted_by(shot => (shot.picture, shot.view))
   by_picture = shots.chunks(2 + frame).list()
