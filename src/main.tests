@@ -4,6 +4,7 @@ import ./samples { Shape }
 import ./srgb
 
 const club_wiring: [u8] = embed "../examples/club.wiring"
+const terrace_wiring: [u8] = embed "../examples/terrace.wiring"
 
 const tiny_wiring = "panel 1x2\ngroups 1\nclock 20000000\nsettle 2\nchain 1"
 
@@ -114,6 +115,30 @@ test "fewer slices can buy depth" with scenarios {
     """
   with_tool(() => {
     expect run_command("club --refresh 1000 --slices 2") == CommandResult { stdout }
+  })
+}
+
+test "--slices is halved until a depth meets the rate with all of them" with scenarios {
+  three_bits = """
+    banner    512x96, 24 panels, 16 row groups, 1,536 ticks a load
+    depth     3 bits, with the top plane in 2 slices
+    refresh   203.31 Hz, 98,368 ticks a frame
+    light     763 ticks a step, and 5,341 ticks a frame at full value
+    camera    at 1/1000 s, every row of a white picture gets at least 0% of its light
+
+    """
+  with_tool(() => {
+    write_file("terrace", terrace_wiring)
+    for slices in [16, 32, 1 << 62] {
+      expect run_command("club --slices {slices}") == run_command("club")
+    }
+
+    twelve_chains = run_command("terrace --chains 12 --slices 1024")
+    expect twelve_chains.stdout.contains("12 bits, with the top plane in 16 slices")
+    expect twelve_chains == run_command("terrace --chains 12")
+    expect run_command("terrace --slices 8") == CommandResult { stdout: three_bits }
+    expect run_command("club --refresh 9728 --slices 32")
+      == refusal(1, "can't refresh at 9728 Hz: even 1 bit only reaches 9727.62 Hz")
   })
 }
 
