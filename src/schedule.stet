@@ -157,6 +157,19 @@ pub proof fn the_rate_never_dims(
   }
 }
 
+// Asking for more slices never costs depth, unless it gets more slices.
+pub proof fn depth_is_only_spent_on_slices(
+  hardware: Hardware,
+  refresh: Hertz,
+  fewer: Slices,
+  more: Slices,
+) {
+  claim if fewer <= more and deepest(hardware, refresh, fewer) is some(before) {
+    deepest(hardware, refresh, more) is some(after)
+      and (after.depth >= before.depth or after.slices > before.slices)
+  }
+}
+
 // If the panels can show the flashes that they'd get with no `shortest`, they get those.
 pub proof fn a_shortest_thats_met_changes_nothing(
   hardware: Hardware,
