@@ -49,6 +49,9 @@ pictures, it only prints the report.
 | `--chains N` | | Tries a one-chain wiring as N chains, up to 16, and prints their lines |
 | `--find X,Y` | | Says where a pixel's bits go, counting from 0,0 at the top left |
 
+If no depth meets the rate with all the `--slices` that you ask for, their number is halved until one
+does. The report and the views are then those of asking for that number.
+
 It exits with 1 if no depth is fast enough, 2 for bad input or options, and 3 if it can't write.
 
 ## The wiring file
@@ -137,8 +140,9 @@ A *load* shifts one plane of one row group into the panels. A *step* is the dimm
   rate is refused as too fast only if no depth meets it. That compares this command's own schedules,
   as they're sliced, whose lengths src/budget.stet gives. Fewer `--slices` can allow more depth, and
   another driver could save ticks, such as the one that the latch has to itself.
-- **Slices.** Their number follows the rule in NOTES.md, and the output never stays on for longer
-  than one slice. Unless you give `--slices`, that's less than two loads, or else just `shortest`.
+- **Slices.** Their number follows the rule in NOTES.md, or is your `--slices`, halved as above.
+  Raising `--slices` never costs depth unless you get more slices. The output never stays on for
+  longer than one slice. Without `--slices`, that's less than two loads, or else just `shortest`.
   It isn't proved that this prevents dark bands, and it doesn't always. How the slices are spread
   through the frame is only tested.
 - **Wiring.** In a wiring that's accepted, the panels cover the banner with no gap or overlap. Each

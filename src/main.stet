@@ -65,18 +65,21 @@ fn run(options: Options) {
       and fps == options.fps
       and lights.is_map_of(positions, banner)
       and chain_sizes == banner.chain_sizes()
-      and schedule.is_deepest(plan, banner.hardware, options.refresh, options.slices)
+      and follows_the_options(plan, banner, options)
       and pictures.all(picture => fits(picture, banner))
   }
 
   // The report is of that schedule too, and a rate is refused only if no depth meets it.
-  claim before report.describe(banner, plan, _, _) {
-    schedule.is_deepest(plan, banner.hardware, options.refresh, options.slices)
-  }
+  claim before report.describe(banner, plan, _, _) { follows_the_options(plan, banner, options) }
 
   claim if fails Failure.too_slow(_) {
     last read_wiring returned banner
-      and schedule.is_too_slow_above(0, banner.hardware, options.refresh, options.slices)
+      and schedule.is_too_slow_above(
+        0,
+        banner.hardware,
+        options.refresh,
+        schedule.slices_to_make(banner.hardware, options.refresh, options.slices),
+      )
   }
 
   // Nor is the rate blamed while the pixel to find is outside the banner.
@@ -153,6 +156,11 @@ fn write_views(
 
 fn too_large_for_png() -> Failure {
   :bad_input("at this zoom, the banner is too large for a PNG")
+}
+
+spec fn follows_the_options(plan: Schedule, banner: Wiring, options: Options) -> Bool {
+  slices = schedule.slices_to_make(banner.hardware, options.refresh, options.slices)
+  schedule.is_deepest(plan, banner.hardware, options.refresh, slices)
 }
 
 spec fn fits(picture: Picture, banner: Wiring) -> Bool {

@@ -88,17 +88,56 @@ pub spec fn least_ticks(hardware: Hardware, depth: Depth, slices: Slices?) -> In
 }
 
 // Returns the schedule of greatest depth that refreshes at least this often, if there is one.
-pub fn deepest(hardware: Hardware, refresh: Hertz, slices: Slices?) -> Schedule? {
-  claim if result is some(kept) { is_deepest(kept, hardware, refresh, slices) }
-  claim if result is none { is_too_slow_above(0, hardware, refresh, slices) }
+pub fn deepest(hardware: Hardware, refresh: Hertz, asked: Slices?) -> Schedule? {
+  spec planned = slices_to_make(hardware, refresh, asked)
+  claim if result is some(kept) { is_deepest(kept, hardware, refresh, planned) }
+  claim if result is none { is_too_slow_above(0, hardware, refresh, planned) }
 
+  slices = slices_to_make(hardware, refresh, asked)
   for depth in reverse 1..=max_depth {
-    if frame_length(hardware, depth, slices) <= hardware.clock / refresh {
-      return Schedule.new(hardware, depth, slices)
-    }
+    if meets(hardware, refresh, depth, slices) { return Schedule.new(hardware, depth, slices) }
   }
 
   none
+}
+
+// Halves the slices that are asked for until a depth meets the rate with all of them, or only one
+// is left.
+pub fn slices_to_make(hardware: Hardware, refresh: Hertz, asked: Slices?) -> Slices? {
+  claim (result is none) == (asked is none)
+  claim if result is some(made) and asked is some(most) {
+    made <= most and (made == 1 or can_make(hardware, refresh, made)) and every more: Slices {
+      if made < more <= most { not can_make(hardware, refresh, more) }
+    }
+  }
+
+  var slices = try asked
+  while slices > 1 and not any_depth_makes(hardware, refresh, slices) {
+    invariant slices <= (asked else 1)
+    invariant every more: Slices {
+      if slices < more <= (asked else 1) { not can_make(hardware, refresh, more) }
+    }
+
+    slices /= 2
+  }
+
+  slices
+}
+
+fn any_depth_makes(hardware: Hardware, refresh: Hertz, slices: Slices) -> Bool {
+  claim result == can_make(hardware, refresh, slices)
+
+  for depth in 1..=max_depth {
+    if slices <= 1 << (depth - 1) and meets(hardware, refresh, depth, slices) { return true }
+  }
+
+  false
+}
+
+fn meets(hardware: Hardware, refresh: Hertz, depth: Depth, slices: Slices?) -> Bool {
+  claim result == (refresh * least_ticks(hardware, depth, slices) <= hardware.clock)
+
+  frame_length(hardware, depth, slices) <= hardware.clock / refresh
 }
 
 // The ticks that a frame would take. One that's far too slow can have millions of flashes, so this
@@ -125,6 +164,13 @@ pub spec fn is_deepest(kept: Schedule, hardware: Hardware, refresh: Int, slices:
     and kept.is_made_to_order(slices)
     and refresh * kept.frame_ticks <= hardware.clock
     and is_too_slow_above(kept.depth, hardware, refresh, slices)
+}
+
+// Whether some depth meets the rate with all of these slices.
+spec fn can_make(hardware: Hardware, refresh: Int, slices: Slices) -> Bool {
+  any depth in 1..=max_depth {
+    slices <= 1 << (depth - 1) and refresh * least_ticks(hardware, depth, slices) <= hardware.clock
+  }
 }
 
 // Whether every greater depth would miss the rate, even with the shortest flashes allowed.
@@ -168,6 +214,34 @@ pub proof fn depth_is_only_spent_on_slices(
     deepest(hardware, refresh, more) is some(after)
       and (after.depth >= before.depth or after.slices > before.slices)
   }
+
+  all_are_made(hardware, refresh, fewer)
+  all_are_made(hardware, refresh, more)
+  if fewer <= more
+      and slices_to_make(hardware, refresh, fewer) is some(few)
+      and slices_to_make(hardware, refresh, more) is some(many) {
+    prove few <= many
+  }
+}
+
+// The depth that's kept has all the slices that are left after halving.
+proof fn all_are_made(hardware: Hardware, refresh: Hertz, asked: Slices) {
+  claim if deepest(hardware, refresh, asked) is some(kept) {
+    slices_to_make(hardware, refresh, asked) == kept.slices
+  }
+
+  if deepest(hardware, refresh, asked) is some(kept)
+      and slices_to_make(hardware, refresh, asked) is some(made) {
+    prove made <= 1 << (kept.depth - 1)
+    cut_in_full(kept.depth, made, hardware.timing)
+  }
+}
+
+proof fn cut_in_full(depth: Depth, slices: Slices, timing: Timing) {
+  require slices <= 1 << (depth - 1)
+  claim 1 << (depth - 1 - slice_plane(depth, slices, timing)) == slices
+
+  prove longest_unsliced(depth, slices, timing) == depth - 1 - slices.trailing_zeros()
 }
 
 // If the panels can show the flashes that they'd get with no `shortest`, they get those.
@@ -184,18 +258,38 @@ pub proof fn a_shortest_thats_met_changes_nothing(
       and (kept.unit, kept.frame_ticks) == (plain.unit, plain.frame_ticks)
   }
 
+  spec planned = slices_to_make(instant, refresh, slices)
   prove every depth in 1..=max_depth {
-    least_ticks(hardware, depth, slices) >= least_ticks(instant, depth, slices)
+    least_ticks(hardware, depth, planned) >= least_ticks(instant, depth, planned)
   } by {
-    lengthening_saves_no_time(hardware, depth, slices)
+    lengthening_saves_no_time(hardware, depth, planned)
   }
 
   if deepest(instant, refresh, slices) is some(plain) and plain.unit >= hardware.timing.shortest {
-    prove slice_plane(plain.depth, slices, hardware.timing)
-      == slice_plane(plain.depth, slices, instant.timing)
-    stretching_takes_no_time(hardware, plain.depth, slices)
-    prove least_ticks(hardware, plain.depth, slices) == least_ticks(instant, plain.depth, slices)
+    a_shortest_thats_met_keeps_the_slice(hardware, plain.depth, planned)
+    stretching_takes_no_time(hardware, plain.depth, planned)
+    prove least_ticks(hardware, plain.depth, planned) == least_ticks(instant, plain.depth, planned)
+    if planned is some(made) and slices_to_make(hardware, refresh, slices) is some(other) {
+      prove every depth in 1..=max_depth {
+        least_ticks(hardware, depth, other) >= least_ticks(instant, depth, other)
+      } by {
+        lengthening_saves_no_time(hardware, depth, other)
+      }
+
+      prove other == 1 or can_make(instant, refresh, other)
+      prove made <= 1 << (plain.depth - 1)
+      prove can_make(hardware, refresh, made)
+      prove other == made
+    }
   }
+}
+
+proof fn a_shortest_thats_met_keeps_the_slice(hardware: Hardware, depth: Depth, slices: Slices?) {
+  spec instant = Timing { ..hardware.timing, shortest: 1 }
+
+  require filling_unit(depth, slices, instant) >= hardware.timing.shortest
+
+  claim slice_plane(depth, slices, hardware.timing) == slice_plane(depth, slices, instant)
 }
 
 proof fn lengthening_saves_no_time(hardware: Hardware, depth: Depth, slices: Slices?) {

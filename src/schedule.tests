@@ -137,18 +137,30 @@ fn plain_frame(depth: Depth, asked: Slices?, timing: Timing) -> (Int, Int, Int) 
   (slices, unit, ticks)
 }
 
+// Each depth whose frame fits in these ticks, with that frame.
+fn plain_fits(asked: Slices?, timing: Timing, ticks: Int) -> List<(Int, (Int, Int, Int))> {
+  frames = List.filled_by(max_depth, at => (at + 1, plain_frame(at + 1, asked, timing)))
+  frames.filter(((_, frame)) => frame.2 <= ticks)
+}
+
 test "the schedule that's kept is a plain model's" (
   load: Load,
   settle: Brief,
   shortest: Brief,
   clock: Frame,
 ) {
-  (timing, asked) =
-    (Timing { load, settle: u16(settle - 1), shortest }, each(none, some(1), some(8)))
-  frames = List.filled_by(max_depth, at => (at + 1, plain_frame(at + 1, asked, timing)))
+  timing = Timing { load, settle: u16(settle - 1), shortest }
+  asked = each(none, some(1), some(8), some(1 << 17))
+  var slices = asked
+  while slices is some(count)
+      and count > 1
+      and not plain_fits(slices, timing, clock).any(((_, frame)) => frame.0 == count) {
+    slices = count / 2
+  }
+
   kept = deepest(Hardware { groups: 1, clock, timing }, 1, asked)
   expect kept.map(plan => (Int(plan.depth), (plan.slices, Int(plan.unit), plan.frame_ticks)))
-    == frames.filter(((_, frame)) => frame.2 <= clock).last()
+    == plain_fits(slices, timing, clock).last()
 }
 
 test "a shortest flash that's already met changes no signal" (
