@@ -142,6 +142,36 @@ test "--slices is halved until a depth meets the rate with all of them" with sce
   })
 }
 
+const wide_panels = "panel 64x32\ngroups 16\nclock 20000000\nsettle 8\n"
+
+test "a black band that more slices would cure gets a hint" with scenarios {
+  six = """
+    banner    384x32, 6 panels, 16 row groups, 384 ticks a load
+    depth     12 bits, with the top plane in 4 slices
+    refresh   175.58 Hz, 113,904 ticks a frame
+    light     1 tick a step, and 4,095 ticks a frame at full value
+    camera    at 1/1000 s, every row of a white picture gets at least 0% of its light
+    hint      --slices 8 keeps this depth, and gets 66% on camera
+    pixel     70,20 is on panel 2, group 4, lower half, word 263 of 384
+
+    """
+  one = """
+    banner    64x32, 1 panel, 16 row groups, 64 ticks a load
+    depth     12 bits, with the top plane in 1 slice
+    refresh   278.89 Hz, 71,712 ticks a frame
+    light     1 tick a step, and 4,095 ticks a frame at full value
+    camera    at 1/1000 s, every row of a white picture gets at least 0% of its light
+    hint      --slices 16 keeps this depth, and gets 95% on camera
+
+    """
+  with_tool(() => {
+    write_file("six", "{wide_panels}chain 1 2 3 4 5 6\n")
+    write_file("one", "{wide_panels}chain 1\n")
+    expect run_command("six --refresh 120 --find 70,20") == CommandResult { stdout: six }
+    expect run_command("one --slices 1") == CommandResult { stdout: one }
+  })
+}
+
 test "a frame's last flash waits for the next group to settle, like any other" with scenarios {
   // Each of the 14 flashes takes a tick, a select, 30 ticks of settling and a latch.
   stdout = """
