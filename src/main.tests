@@ -172,6 +172,47 @@ test "a black band that more slices would cure gets a hint" with scenarios {
   })
 }
 
+// The number that comes just before these words in a report.
+fn number_before(words: Str, report: Str) -> Int {
+  report.cut_text(words).0.words().last()?.to_int() else panic("the report has it")
+}
+
+type Several = Int where 1 <= it <= 8
+type Frame = Int where 200 <= it <= 1500
+
+test "a hint is given just when it would help, and is the best that can be followed" (
+  groups: Few,
+  load: Several,
+  settle: Few,
+  shortest: Few,
+  frame: Frame,
+  shutter: Rate,
+) with scenarios {
+  timing = "clock {frame}\nsettle {settle - 1}\nshortest {shortest}"
+  command = "drawn --refresh 1 --shutter {shutter}"
+  with_tool(() => {
+    write_file("drawn", "panel {load * load}x{2 * groups}\ngroups {groups}\n{timing}\nchain 1")
+
+    // What the command says when it's asked for each number of slices that could fit.
+    tried = List.filled_by(10, cuts => run_command("{command} --slices {1 << cuts}").stdout)
+    for report in tried + [run_command(command).stdout] {
+      var hint = "", best = 9
+      for cuts, other in tried {
+        if number_before("%", report) < 10
+            and 1 << cuts > number_before(" slice", report)
+            and 1 << cuts == number_before(" slice", other)
+            and number_before(" bit", other) == number_before(" bit", report)
+            and number_before("%", other) > best {
+          best = number_before("%", other)
+          hint = "hint      --slices {1 << cuts} keeps this depth, and gets {best}% on camera\n"
+        }
+      }
+
+      expect report.cut_text("of its light\n").1 == hint
+    }
+  })
+}
+
 test "a frame's last flash waits for the next group to settle, like any other" with scenarios {
   // Each of the 14 flashes takes a tick, a select, 30 ticks of settling and a latch.
   stdout = """
