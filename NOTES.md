@@ -24,6 +24,7 @@ None.
 12. No moment at which the shutter may open gives any row group a smaller share than the least in
     that picture's photo.
 13. Raising `--slices` never costs me depth unless I get more slices.
+14. Following a hint keeps my depth and meets my rate, with the percentage that it promised.
 
 ## Other rules
 - The panels are like the common HUB75 kind. Each chain has its own six data lines. All the chains

@@ -22,6 +22,12 @@ bands that slicing prevents, turn it off:
 
     $ tmp/main examples/club.wiring examples/club.ppm --out tmp/whole --zoom 7 --slices 1
 
+If the camera's line says less than 10%, and more slices at the same depth would meet your rate and
+get 10% or more, the report says so. It names the number with the highest percentage, and the fewest
+on a tie. A hint changes neither the schedule nor the views. The run above gets:
+
+    hint      --slices 16 keeps this depth, and gets 90% on camera
+
 Each photo is taken at the worst moment for its own picture. A row group's *share* is the light that
 the shutter catches from all its lights together, over their average for that time in this picture.
 The shutter opens at the earliest tick at which some group's share is least, leaving out groups that

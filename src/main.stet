@@ -4,6 +4,7 @@ import io
 import system
 import ./bands
 import ./dots { Dot, Zoom }
+import ./hints
 import ./lights { Pixel, Route }
 import ./panels { Panels }
 import ./photo
@@ -114,6 +115,10 @@ fn run(options: Options) {
 
   percent = bands.white_percent(plan, shutter_ticks)
   var text = report.describe(banner, plan, options.shutter, percent)
+  if hints.suggest(plan, percent, options.refresh, shutter_ticks) is some(hint) {
+    text.add(report.hint_line(hint))
+  }
+
   if route is some(found) { text.add(report.pixel_line(banner, found)) }
   if options.chains is not none { text.add("\n{banner.chain_lines()}") }
   print(text)

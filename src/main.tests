@@ -172,6 +172,24 @@ test "a black band that more slices would cure gets a hint" with scenarios {
   })
 }
 
+test "a hint takes the camera from under 10% to 10% or more" with scenarios {
+  with_tool(() => {
+    for (chain, options, ending) in [
+      ("1 2 3 4", "-r 10 --shutter 74 --slices 2", "128 keeps this depth, and gets 98% on camera"),
+      ("1", "-r 60 --shutter 292 --slices 2", "at least 10% of its light"),
+      (
+        "1 2 3 4",
+        "-r 10 --shutter 2450 --slices 4",
+        "128 keeps this depth, and gets 10% on camera",
+      ),
+      ("1 2 3", "-r 60 --shutter 2807 --slices 4", "at least 0% of its light"),  // 32 get 9%.
+    ] {
+      write_file("wide", "{wide_panels}chain {chain}\n")
+      expect run_command("wide {options}").stdout.ends_with(" {ending}\n")
+    }
+  })
+}
+
 // The number that comes just before these words in a report.
 fn number_before(words: Str, report: Str) -> Int {
   report.cut_text(words).0.words().last()?.to_int() else panic("the report has it")
@@ -286,7 +304,9 @@ test "the camera's view has the darkest band that the shutter can catch" with sc
     write_file("two_groups", "panel 1x4\ngroups 2\nclock 20000000\nsettle 2\nchain 1")
     write_file("white", concat(["P6 1 4 1\n", List.filled(12, u8(1))]))
     result = run_command("two_groups white -o views --slices 1 --shutter 100000")
-    expect result.stdout.ends_with("gets at least 0% of its light\n")
+    expect result.stdout.ends_with(
+      "gets at least 0% of its light\nhint      --slices 2048 keeps this depth, and gets 90% on camera\n"
+    )
     (black, white) = ([u8(0); 3], [u8(255); 3])
     expect read_file_bytes("views/eye-0001.png") == tiny_png(concat([white, white, white, white]))
 

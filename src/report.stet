@@ -1,4 +1,5 @@
 // Words what the command prints.
+import ./hints { Hint }
 import ./lights { Route }
 import ./schedule { Hertz, Schedule }
 import ./wiring { Wiring }
@@ -21,6 +22,10 @@ fn chains_line(wiring: Wiring) -> Text {
   if wiring.chains.size == 1 { return "" }
   lengths = wiring.chains.map(chain => "{chain.letter} has {chain.length.with_noun("panel")}")
   "chains    {lengths.join(", ")}\n"
+}
+
+pub fn hint_line(hint: Hint) -> Text {
+  "hint      --slices {hint.slices} keeps this depth, and gets {hint.percent}% on camera\n"
 }
 
 pub fn pixel_line(wiring: Wiring, route: Route) -> Text {

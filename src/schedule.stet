@@ -134,7 +134,8 @@ fn any_depth_makes(hardware: Hardware, refresh: Hertz, slices: Slices) -> Bool {
   false
 }
 
-fn meets(hardware: Hardware, refresh: Hertz, depth: Depth, slices: Slices?) -> Bool {
+// Whether the schedule of this depth and these slices refreshes at least this often.
+pub fn meets(hardware: Hardware, refresh: Hertz, depth: Depth, slices: Slices?) -> Bool {
   claim result == (refresh * least_ticks(hardware, depth, slices) <= hardware.clock)
 
   frame_length(hardware, depth, slices) <= hardware.clock / refresh
