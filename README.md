@@ -151,6 +151,9 @@ A *load* shifts one plane of one row group into the panels. A *step* is the dimm
   longer than one slice. Without `--slices`, that's less than two loads, or else just `shortest`.
   It isn't proved that this prevents dark bands, and it doesn't always. How the slices are spread
   through the frame is only tested.
+- **Hints.** Asking for a hint's slices gets the same depth, meets your rate, and gets the percentage
+  that the hint gave. That a hint appears whenever it should, and names the best number, is only
+  tested.
 - **Wiring.** In a wiring that's accepted, the panels cover the banner with no gap or overlap. Each
   color of each pixel goes to the light of that color at its place.
 - **Chains.** Each panel is on one chain, and a load lasts just as long as the longest chain needs.

@@ -29,8 +29,11 @@ pub spec fn frame_ticks(groups: Int, depth: Int, longest: Int, unit: Int, timing
 // Neither longer steps nor finer slices make a frame shorter.
 pub proof fn more_takes_longer(depth: Int, finer: Int, coarser: Int, slow: Timing, quick: Timing) {
   require 0 <= finer <= coarser < depth <= 16
-  require slow.load == quick.load and slow.settle == quick.settle
-  claim group_turns(depth, finer, slow.shortest, slow) >= group_turns(depth, coarser, 1, quick)
+  require slow.load == quick.load
+    and slow.settle == quick.settle
+    and slow.shortest >= quick.shortest
+  claim group_turns(depth, finer, slow.shortest, slow)
+    >= group_turns(depth, coarser, quick.shortest, quick)
 
   if finer < coarser {
     more_takes_longer(depth, finer + 1, coarser, slow, quick)
@@ -38,7 +41,22 @@ pub proof fn more_takes_longer(depth: Int, finer: Int, coarser: Int, slow: Timin
       >= group_turns(depth, finer + 1, slow.shortest, slow)
   } else {
     prove every planes in 0..finer + 1 {
-      whole_turns(planes, slow.shortest, slow) >= whole_turns(planes, 1, quick)
+      whole_turns(planes, slow.shortest, slow) >= whole_turns(planes, quick.shortest, quick)
     }
+  }
+}
+
+// Nor does more depth, with the top plane in as many slices.
+pub proof fn deeper_takes_longer(depth: Int, longest: Int, extra: Int, timing: Timing) {
+  require 0 <= longest < depth, extra >= 0, depth + extra <= 16
+  claim group_turns(depth + extra, longest + extra, timing.shortest, timing)
+    >= group_turns(depth, longest, timing.shortest, timing)
+
+  if extra > 0 {
+    deeper_takes_longer(depth, longest, extra - 1, timing)
+    prove turn((1 << (longest + extra)) * timing.shortest, timing)
+      >= turn((1 << (longest + extra - 1)) * timing.shortest, timing)
+    prove group_turns(depth + extra, longest + extra, timing.shortest, timing)
+      >= group_turns(depth + extra - 1, longest + extra - 1, timing.shortest, timing)
   }
 }

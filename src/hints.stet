@@ -1,6 +1,6 @@
 // Looks for a number of slices that would cure a dark band at no cost in depth.
 import ./bands
-import ./schedule { Hertz, Schedule, Slices }
+import ./schedule { Hardware, Hertz, Schedule, Slices }
 
 // A band is dark if the camera gets less than this percentage of white's light.
 const enough = 10
@@ -11,10 +11,15 @@ pub data Hint { slices: Slices, percent: Size }
 // slices that gets most, and the fewest on a tie, unless that's dark too.
 pub fn suggest(plan: Schedule, percent: Size, refresh: Hertz, shutter_ticks: u32) -> Hint? {
   require shutter_ticks > 0
+  claim if result is some(hint) {
+    percent < enough and is_sound(hint, plan, refresh, shutter_ticks)
+  }
 
   if percent >= enough { return none }
   var best: Hint? = none
   for cuts in 1..plan.depth {
+    invariant if best is some(hint) { is_sound(hint, plan, refresh, shutter_ticks) }
+
     slices = 1 << cuts
     if slices <= plan.slices or not schedule.meets(plan.hardware, refresh, plan.depth, slices) {
       continue
@@ -26,4 +31,40 @@ pub fn suggest(plan: Schedule, percent: Size, refresh: Hertz, shutter_ticks: u32
   }
 
   best
+}
+
+spec fn is_sound(hint: Hint, plan: Schedule, refresh: Hertz, shutter_ticks: u32) -> Bool {
+  shutter_ticks > 0
+    and plan.slices < hint.slices <= 1 << (plan.depth - 1)
+    and refresh * schedule.least_ticks(plan.hardware, plan.depth, hint.slices)
+      <= plan.hardware.clock
+    and hint.percent >= enough
+    and hint.percent
+      == bands.white_percent(Schedule.new(plan.hardware, plan.depth, hint.slices), shutter_ticks)
+}
+
+// Following a hint keeps the depth and meets the rate, with the percentage that it promised.
+pub proof fn a_hint_keeps_its_word(
+  hardware: Hardware,
+  refresh: Hertz,
+  asked: Slices?,
+  percent: Size,
+  shutter_ticks: u32,
+) {
+  require shutter_ticks > 0
+  claim if schedule.deepest(hardware, refresh, asked) is some(plan)
+      and suggest(plan, percent, refresh, shutter_ticks) is some(hint)
+      and schedule.deepest(hardware, refresh, hint.slices) returns kept {
+    kept is some(followed)
+      and followed.depth == plan.depth
+      and refresh * followed.frame_ticks <= hardware.clock
+      and bands.white_percent(followed, shutter_ticks) == hint.percent
+  }
+
+  if schedule.deepest(hardware, refresh, asked) is some(plan)
+      and suggest(plan, percent, refresh, shutter_ticks) is some(hint) {
+    spec planned = schedule.slices_to_make(hardware, refresh, asked)
+    schedule.more_slices_gain_no_depth(plan, refresh, planned, hint.slices)
+    prove schedule.slices_to_make(hardware, refresh, hint.slices) == hint.slices
+  }
 }

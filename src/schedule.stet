@@ -91,6 +91,7 @@ pub spec fn least_ticks(hardware: Hardware, depth: Depth, slices: Slices?) -> In
 pub fn deepest(hardware: Hardware, refresh: Hertz, asked: Slices?) -> Schedule? {
   spec planned = slices_to_make(hardware, refresh, asked)
   claim if result is some(kept) { is_deepest(kept, hardware, refresh, planned) }
+  claim if result is some(kept) { kept == Schedule.new(hardware, kept.depth, planned) }
   claim if result is none { is_too_slow_above(0, hardware, refresh, planned) }
 
   slices = slices_to_make(hardware, refresh, asked)
@@ -223,6 +224,52 @@ pub proof fn depth_is_only_spent_on_slices(
       and slices_to_make(hardware, refresh, more) is some(many) {
     prove few <= many
   }
+}
+
+// With more slices than the kept schedule has, every greater depth is still too slow.
+pub proof fn more_slices_gain_no_depth(
+  kept: Schedule,
+  refresh: Hertz,
+  slices: Slices?,
+  more: Slices,
+) {
+  spec hardware = kept.hardware
+
+  require is_deepest(kept, hardware, refresh, slices), kept.slices < more <= 1 << (kept.depth - 1)
+
+  claim is_too_slow_above(kept.depth, hardware, refresh, more)
+
+  prove every deeper in kept.depth + 1..=max_depth {
+    least_ticks(hardware, deeper, more) >= least_ticks(hardware, kept.depth + 1, slices)
+  } by {
+    deeper_and_finer_takes_longer(hardware, kept.depth, deeper, slices, more)
+  }
+}
+
+// One more bit at most doubles the slices, so it takes no longer than any depth with more than now.
+proof fn deeper_and_finer_takes_longer(
+  hardware: Hardware,
+  depth: Depth,
+  deeper: Depth,
+  slices: Slices?,
+  more: Slices,
+) {
+  spec timing = hardware.timing
+
+  require depth < deeper
+  require 1 << (depth - 1 - slice_plane(depth, slices, timing)) < more <= 1 << (depth - 1)
+
+  claim least_ticks(hardware, deeper, more) >= least_ticks(hardware, depth + 1, slices)
+
+  spec (finer, coarser) =
+    (slice_plane(depth + 1, more, timing), slice_plane(depth + 1, slices, timing))
+  prove coarser >= slice_plane(depth, slices, timing)
+  prove finer == longest_unsliced(depth + 1, more, timing)
+  prove slice_plane(deeper, more, timing) == longest_unsliced(deeper, more, timing)
+  prove finer <= coarser
+  prove slice_plane(deeper, more, timing) == finer + deeper - depth - 1
+  budget.more_takes_longer(depth + 1, finer, coarser, timing, timing)
+  budget.deeper_takes_longer(depth + 1, finer, deeper - depth - 1, timing)
 }
 
 // The depth that's kept has all the slices that are left after halving.
