@@ -485,6 +485,28 @@ test "it writes nothing if any picture is bad" with scenarios {
   })
 }
 
+test "a header that ends in CR LF is refused, but may have CR LF earlier" with scenarios {
+  stdout = """
+    banner    4x4, 1 panel, 2 row groups, 4 ticks a load
+    depth     10 bits, with the top plane in 128 slices
+    refresh   243.78 Hz, 4,102 ticks a frame
+    light     1 tick a step, and 1,023 ticks a frame at full value
+    camera    at 1/1000 s, every row of a white picture gets at least 98% of its light
+
+    """
+  red = List.filled_by(48, at => u8(if at % 3 == 0 { 126 } else { 0 }))
+  with_tool(() => {
+    write_file("small", "panel 4x4\ngroups 2\nclock 1000000\nsettle 2\nchain 1\n")
+    write_file("ends", concat(["P6\n4 4\n126\n", red, "P6\r\n4 4\r\n126\r\n", red[..47], " "]))
+    expect run_command("small ends --out views")
+      == refusal(2, "ends: a picture's header ends in CR LF, which would shift its colors")
+    expect read_file_bytes("views/eye-0001.png") is none
+
+    write_file("earlier", concat(["P6\r\n4 4\r\n126\n\n", red[1..], "\r\n"]))
+    expect run_command("small earlier --out views") == CommandResult { stdout }
+  })
+}
+
 test "it says when it can't write a view" with scenarios {
   with_tool(() => {
     write_file("good", "P6 1 2 255\nabcdef")
