@@ -19,6 +19,52 @@ test "a file can hold several pictures" {
     == [(1, 1, [97, 98, 99]), (1, 2, [100, 101, 102, 103, 104, 105])]
 }
 
+table Ending    | text: Str {
+  lf            | "\n"
+  cr            | "\r"
+  cr_lf         | "\r\n"
+  space         | " "
+  comment_lf    | "# note\n"
+  comment_cr    | "# note\r"
+  comment_cr_lf | "# note\r\n"
+}
+
+// These are the bytes that a reader could take for something other than a sample.
+table Edge | byte: u8 {
+  lf       | '\n'
+  cr       | '\r'
+  space    | ' '
+  hash     | '#'
+  letter   | 'P'
+}
+
+// A picture of one pixel, with an ending after each number of its header.
+data Written { inside: Ending, closing: Ending, is_wide: Bool, first: Edge, last: Edge }
+
+test "pictures are read just as they were written, unless a header closes with CR LF" (
+  first: Written,
+  others: List<Written>,
+) {
+  var file = List<u8>(), written = List<List<u8>>(), has_cr_lf = false
+  for picture in [first] + others.first_items(2) {
+    (gap, closing) = (picture.inside.text, picture.closing.text)
+    middle = List.filled(if picture.is_wide { 4 } else { 1 }, u8(7))
+    raster = concat([[picture.first.byte], middle, [picture.last.byte]])
+    max_sample = if picture.is_wide { 65_535 } else { 255 }
+    file.extend(concat(["P6{gap}1{gap}1{gap}{max_sample}{closing}", raster]))
+    has_cr_lf |= concat([closing, raster[..1]]).contains("\r\n")
+    written.push(raster)
+  }
+
+  read = parse(file) catch problem {
+    expect has_cr_lf and problem.message.contains("CR LF")
+    return
+  }
+
+  expect read.map(picture => copy picture.raster) == written
+  expect not has_cr_lf
+}
+
 test "each mistake is refused" {
   for file in ["", "P3 1 1 255 0 0 0", "P6 1 1 255\nabcd"] { expect parse(file) fails :not_ppm }
   for header in [
