@@ -1,7 +1,10 @@
 # Notes
 
 ## Open questions about the spec
-None.
+- Should a header that ends in a space and then LF, or in two LFs, be refused like one with CR LF?
+  Its LF is read as the first sample too, so if the picture's last byte looks like a space, it's
+  accepted with its colors shifted. But the same bytes are a sound picture that begins with a sample
+  of 10, and the ticket's own cases accept one. So only CR LF is refused.
 
 ## Rules that must always hold
 1. In each frame, each light is lit for a number of ticks that's exactly proportional to its
@@ -38,6 +41,7 @@ None.
 - `--find` gives the panel's own group and half, and counts words from 1, filler included. It takes
   two plain numbers with a comma between, and refuses a pixel outside the banner.
 - A bad wiring, `--chains` or `--find` is refused with 2, even if the rate couldn't be met either.
+  Pictures are only read once the rate is met.
 - `shortest` is from 1 to 65,535, and 1 if it's left out. Anything else, or a second such line, is a
   bad wiring, and the refusal names `shortest`.
 - Samples are sRGB. A light's value is the nearest to its amount of light, with no dithering.

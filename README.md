@@ -42,7 +42,9 @@ Dim colors are made of a few short flashes, which a fast shutter can miss, so th
 even when it has no bands. A higher refresh rate helps, and costs depth.
 
 Pictures are binary PPM files (P6) of the banner's size, and a file can hold several. With no
-pictures, it only prints the report.
+pictures, it only prints the report. A picture is refused if its header ends in CR LF, since the LF
+would be its first sample and shift all its colors. That also refuses a sound picture whose header
+ends in CR and whose samples begin with byte 10. CR LF earlier in a header is accepted.
 
 | Option | Default | Meaning |
 |-|-|-|

@@ -15,6 +15,7 @@ pub type MaxSample = Int where 1 <= it <= 65_535
 pub table BadPicture | message: Str {
   not_ppm            | "it isn't a binary PPM picture (P6)"
   bad_header         | "a picture's width, height or greatest sample is wrong"
+  cr_lf              | "a picture's header ends in CR LF, which would shift its colors"
   truncated          | "a picture is cut short"
   sample_too_large   | "a sample is above its picture's greatest"
 }
@@ -63,8 +64,10 @@ fn read_picture(file: [u8], edit at: Size) -> Picture {
   height = read_number(file, edit at)
   max_sample = MaxSample.of(read_number(file, edit at)) else fail BadPicture.bad_header
 
-  // Exactly one space ends the header, since the first sample may look like another.
+  // Exactly one space ends the header, since the first sample may look like another. There's no
+  // telling whether the LF of a CR LF was meant as a sample.
   skip_comment(file, edit at)
+  if file[at..].starts_with("\r\n") { fail BadPicture.cr_lf }
   if not spaces.has(file.get(at) else fail BadPicture.truncated) { fail BadPicture.bad_header }
   at += 1
 
