@@ -93,6 +93,18 @@ def a_row_can_span_several_deflate_blocks():
     assert b"".join(png_rows("wide/eye-0001.png")) == raster
 
 
+def a_long_shows_views_sort_in_order(count, digits):
+    Path("long.wiring").write_text("panel 1x2\ngroups 1\nclock 1000\nsettle 2\nchain 1")
+
+    # Neither file has enough pictures to need a fifth digit by itself.
+    picture = b"P6 1 2 255\nabcdef"
+    Path("first.ppm").write_bytes(picture * 5000)
+    Path("rest.ppm").write_bytes(picture * (count - 5000))
+    banner("long.wiring", "first.ppm", "rest.ppm", "--out", f"long{count}")
+    names = [f"{view}-{n:0{digits}}.png" for view in ["camera", "eye"] for n in range(1, count + 1)]
+    assert sorted(os.listdir(f"long{count}")) == names
+
+
 the_example_has_bands_only_if_it_is_not_sliced()
 the_large_example_needs_several_chains()
 the_example_has_no_black_bands_on_cheap_panels()
@@ -103,3 +115,5 @@ a_huge_banner_shows_its_pictures_exactly(
     [f"{letter}1" for letter in "abcdefgijklmnop"] + [f"h{n}" for n in range(1, 1010)]
 )
 a_row_can_span_several_deflate_blocks()
+a_long_shows_views_sort_in_order(9_999, 4)
+a_long_shows_views_sort_in_order(10_000, 5)
