@@ -147,7 +147,7 @@ fn write_views(
   io.make_folders(folder)
   show.play(pictures, positions, banner.chain_sizes(), plan, options.fps, views, shot => {
     samples = photo.develop(shot.exposure, positions, plan)
-    name = "{views[shot.view].name}-{(shot.picture + 1).zero_pad(4)}.png"
+    name = file_name(views[shot.view], shot.picture + 1, pictures.size)
     io.save_with("{folder}/{name}", durable: false, add => {
       png.write(
         width,
@@ -158,6 +158,8 @@ fn write_views(
     })
   })
 }
+
+fn file_name(view: View, number: Int, _last: Int) -> Text { "{view.name}-{number.zero_pad(4)}.png" }
 
 fn too_large_for_png() -> Failure {
   :bad_input("at this zoom, the banner is too large for a PNG")

@@ -460,6 +460,25 @@ test "--zoom enlarges each pixel in its own place" with scenarios {
   })
 }
 
+test "a show's views sort in order, with no more digits than that needs" (a: u32, b: u32) {
+  for (last, digits) in [
+    (1, 4),
+    (9_999, 4),
+    (10_000, 5),
+    (99_999, 5),
+    (100_000, 6),
+    (1 << 32, 10),
+  ] {
+    numbers = [1, 1 + Int(a) % last, 1 + Int(b) % last, last].sorted()
+    names = numbers.map(number => file_name(show.camera(1), number, last))
+    expect names.is_sorted()
+    for at, name in names {
+      expect name.size == "camera-.png".size + digits
+      expect name.trim_prefix("camera-").trim_suffix(".png").to_int() == numbers[at]
+    }
+  }
+}
+
 test "a run removes none of an earlier run's views" with scenarios {
   with_tool(() => {
     write_file("two", "P6 1 2 255\nabcdefP6 1 2 255\nghijkl")
