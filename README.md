@@ -17,8 +17,9 @@ Build it with `stet build`, which writes tmp/main.
     light     1 tick a step, and 8,191 ticks a frame at full value
     camera    at 1/1000 s, every row of a white picture gets at least 90% of its light
 
-That writes eye-0001.png and camera-0001.png for the first picture, and so on. To see the black
-bands that slicing prevents, turn it off:
+That writes eye-0001.png and camera-0001.png for the first picture, and so on. From 10,000 pictures
+on, all the numbers get as many digits as the last needs, so that the names sort in order. To see
+the black bands that slicing prevents, turn it off:
 
     $ tmp/main examples/club.wiring examples/club.ppm --out tmp/whole --zoom 7 --slices 1
 

@@ -159,7 +159,11 @@ fn write_views(
   })
 }
 
-fn file_name(view: View, number: Int, _last: Int) -> Text { "{view.name}-{number.zero_pad(4)}.png" }
+// All of a run's numbers have as many digits, so that the names sort in order.
+fn file_name(view: View, number: Int, last: Int) -> Text {
+  digits = max("{last}".size, 4)
+  "{view.name}-{number.zero_pad(digits)}.png"
+}
 
 fn too_large_for_png() -> Failure {
   :bad_input("at this zoom, the banner is too large for a PNG")
