@@ -2,8 +2,11 @@
 //
 // A group's share is the light that a shutter catches from all its lights together, over their
 // average for that time. The darkest band is the least share. A black group has no share.
+import ./pins
 import ./schedule { Schedule }
 import ./slicing { Plane }
+
+part proofs/bands
 
 // What a shutter catches from one group. Its share is in proportion to `caught / values`.
 pub data Band {
@@ -15,8 +18,44 @@ pub data Band {
 // Ticks in which a group shows one plane, or is dark. They begin where the stretch before ends.
 data Stretch { end: Size, plane: Plane? }
 
+spec fn length_of(stretches: [Stretch]) -> Int { stretches.last()?.end else 0 }
+
+spec fn is_in_order(stretches: [Stretch]) -> Bool {
+  every at, stretch in stretches {
+    every before in 0..at { stretches[before].end <= stretch.end }
+  }
+}
+
+spec fn is_frame(stretches: [Stretch]) -> Bool {
+  length_of(stretches) > 0 and is_in_order(stretches)
+}
+
+spec fn lit_in(stretch: Stretch, lit: [u32]) -> Int {
+  if stretch.plane is some(plane) and plane < lit.size { lit[plane] } else { 0 }
+}
+
+// How many of a group's lights are on at this tick, if its frame is repeated.
+spec fn lit_at(tick: Int, stretches: [Stretch], lit: [u32]) -> Int {
+  if 0 < length_of(stretches) <= tick { return lit_at(tick - length_of(stretches), stretches, lit) }
+  at = stretches.find_where(stretch => tick < stretch.end) else return 0
+  lit_in(stretches[at], lit)
+}
+
+spec fn given_by(time: Int, stretches: [Stretch], lit: [u32]) -> Int {
+  if time <= 0 {
+    0
+  } else {
+    given_by(time - 1, stretches, lit) + lit_at(time - 1, stretches, lit)
+  }
+}
+
+spec fn caught_from(opens: Int, length: Int, stretches: [Stretch], lit: [u32]) -> Int {
+  given_by(opens + length, stretches, lit) - given_by(opens, stretches, lit)
+}
+
 // Each group's stretches, from the start of a frame to its end.
 pub type Timetable { groups: List<List<Stretch>>, frame_ticks: Int }
+  claim every stretches in @groups { is_frame(stretches) and length_of(stretches) == @frame_ticks }
 
 pub fn Timetable.new(plan: Schedule) -> Timetable {
   var groups = List.filled(plan.hardware.groups, List<Stretch>())
@@ -26,7 +65,12 @@ pub fn Timetable.new(plan: Schedule) -> Timetable {
     if signal is :load_next(plane, _) { latched = plane }
   }
 
-  for signal in plan.signals {
+  for done, signal in plan.signals {
+    invariant now == plan.signals[..done].sum(played => pins.duration(played))
+    invariant every stretches in groups {
+      is_in_order(stretches) and stretches.all(stretch => stretch.end <= now)
+    }
+
     match signal {
       :load(plane, _) | :load_next(plane, _) => shifted = plane
       :latch => latched = shifted
@@ -83,22 +127,66 @@ fn Band.beats(self, other: Band) -> Bool {
 // This slides the shutter through the frame. What it catches changes at a steady rate until it
 // opens or closes in another stretch, so only those ticks need a look.
 fn darkest_of_group(stretches: [Stretch], lit: [u32], shutter_ticks: u32, latest: Size) -> Band {
+  proved require is_frame(stretches), latest < length_of(stretches)
+  claim result.delay <= latest
+    and result.caught == caught_from(result.delay, shutter_ticks, stretches, lit)
+  claim every tick in 0..=latest {
+    (result.caught, result.delay) <= (caught_from(tick, shutter_ticks, stretches, lit), tick)
+  }
+
   frame_ticks = stretches[stretches.size - 1].end
   var opens = 0, closes = shutter_ticks % frame_ticks
   var caught = shutter_ticks / frame_ticks * light_by(frame_ticks, stretches, lit)
     + light_by(closes, stretches, lit)
   var opens_in = 0, closes_in = stretches.partition_point(stretch => stretch.end <= closes)
   var least = caught, delay = 0
+  spec var frames = shutter_ticks / frame_ticks
+  proof frames_on(frames, closes, stretches, lit)
   while opens < latest {
+    invariant 0 <= delay <= opens <= latest and closes < frame_ticks
+    invariant frames >= 0 and opens + shutter_ticks == frames * frame_ticks + closes
+    invariant is_within(opens, opens_in, stretches) and is_within(closes, closes_in, stretches)
+    invariant caught == caught_from(opens, shutter_ticks, stretches, lit)
+    invariant least == caught_from(delay, shutter_ticks, stretches, lit) and least <= caught
+    invariant every tick in 0..=opens {
+      found = caught_from(tick, shutter_ticks, stretches, lit)
+      least < found or (least == found and delay <= tick)
+    }
+
     (first, last) = (stretches[opens_in], stretches[closes_in])
     ticks = min(min(first.end - opens, last.end - closes), latest - opens)
+    spec rate = lit_in(last, lit) - lit_in(first, lit)
+    prove every tick in opens..=opens + ticks {
+      caught_from(tick, shutter_ticks, stretches, lit) == caught + (tick - opens) * rate
+    } by {
+      slides_steadily(
+        opens,
+        opens_in,
+        closes,
+        closes_in,
+        frames,
+        tick - opens,
+        shutter_ticks,
+        stretches,
+        lit,
+      )
+    }
+
+    prove every tick in opens..opens + ticks {
+      found = caught_from(tick, shutter_ticks, stretches, lit)
+      if rate >= 0 { found >= caught } else { found > caught + ticks * rate }
+    }
+
     caught += i128(ticks) * (last.lights_on(lit) - first.lights_on(lit))
     opens += ticks
     closes += ticks
     if caught < least { (least, delay) = (caught, opens) }
     if opens == first.end { opens_in += 1 }
     if closes == last.end { closes_in += 1 }
-    if closes == frame_ticks { (closes, closes_in) = (0, 0) }
+    if closes == frame_ticks {
+      (closes, closes_in) = (0, 0)
+      spec frames += 1
+    }
   }
 
   var values = 0
@@ -112,9 +200,16 @@ fn Stretch.lights_on(self, lit: [u32]) -> Int {
 
 // The light that a group has given by this tick of a frame.
 fn light_by(tick: Int, stretches: [Stretch], lit: [u32]) -> i128 {
+  proved require is_frame(stretches), 0 <= tick <= length_of(stretches)
+  claim result == given_by(tick, stretches, lit)
+
   var light = i128(0), start = 0
-  for stretch in stretches {
+  for at, stretch in stretches {
+    invariant start == start_of(at, stretches)
+      and light == given_by(min(start, tick), stretches, lit)
+
     if start >= tick { break }
+    proof steady_in_a_stretch(start, min(stretch.end, tick), at, stretches, lit)
     light += i128(min(stretch.end, tick) - start) * stretch.lights_on(lit)
     start = stretch.end
   }
