@@ -154,6 +154,9 @@ A *load* shifts one plane of one row group into the panels. A *step* is the dimm
   longer than one slice. Without `--slices`, that's less than two loads, or else just `shortest`.
   It isn't proved that this prevents dark bands, and it doesn't always. How the slices are spread
   through the frame is only tested.
+- **Worst moment.** Given when each group shows each plane, how many of its lights are on in each,
+  and how late the shutter may open, the search finds the earliest tick at which a group's share is
+  least. Working those three out, and opening the shutter at that tick, are only tested.
 - **Hints.** Asking for a hint's slices gets the same depth, meets your rate, and gets the percentage
   that the hint gave. That a hint appears whenever it should, and names the best number, is only
   tested.
@@ -184,7 +187,8 @@ matches your real banner.
   and the adding up of light, against versions that go one tick at a time.
 - When each flash lights within its frame, and that the first does so as the frame begins, against a
   timetable made from the rule in NOTES.md.
-- The search for the darkest band, of white and of each picture, against a photo taken at every tick.
+- That each photo is its picture's darkest, and the report's percentage that of white, against a
+  photo taken at every tick.
 - When each view is taken, how it's developed and zoomed, the PNG files, and the text of the report
   and of a refusal. The eye's view is compared with the picture itself, on generated banners and on
   one of 1,024 panels, with one chain and with many.

@@ -53,6 +53,31 @@ spec fn caught_from(opens: Int, length: Int, stretches: [Stretch], lit: [u32]) -
   given_by(opens + length, stretches, lit) - given_by(opens, stretches, lit)
 }
 
+spec fn values_of(lit: [u32]) -> Int {
+  range_list(0, lit.size).sum(plane => (lit.get(plane) else 0) * (1 << plane))
+}
+
+// Whether the band is what this group gives.
+spec fn Band.is_of(self, length: Int, stretches: [Stretch], lit: [u32]) -> Bool {
+  @caught == caught_from(@delay, length, stretches, lit) and @values == values_of(lit)
+}
+
+// Whether no tick up to `latest` gives this group a smaller share, and no earlier one the same.
+spec fn Band.is_unbeaten_by(
+  self,
+  latest: Int,
+  length: Int,
+  stretches: [Stretch],
+  lit: [u32],
+) -> Bool {
+  opaque
+
+  every tick in 0..=latest {
+    (@caught * values_of(lit), @delay)
+      <= (caught_from(tick, length, stretches, lit) * @values, tick)
+  }
+}
+
 // Each group's stretches, from the start of a frame to its end.
 pub type Timetable { groups: List<List<Stretch>>, frame_ticks: Int }
   claim every stretches in @groups { is_frame(stretches) and length_of(stretches) == @frame_ticks }
@@ -107,16 +132,45 @@ pub fn Timetable.darkest(
 ) -> Band? {
   require lit_counts.size == @groups.size, latest >= 0
 
+  spec until = min(latest, @frame_ticks - 1)
+  claim is_darkest(result, @groups.size, self, lit_counts, shutter_ticks, until)
+
   var darkest: Band? = none
   for group, stretches in @groups {
+    invariant is_darkest(darkest, group, self, lit_counts, shutter_ticks, until)
+
     band =
       darkest_of_group(stretches, lit_counts[group], shutter_ticks, min(latest, @frame_ticks - 1))
     if band.values == 0 { continue }
+    prove band.is_unbeaten_by(until, shutter_ticks, stretches, lit_counts[group])
     if darkest is some(other) and not band.beats(other) { continue }
     darkest = band
   }
 
   darkest
+}
+
+// Whether this is the first darkest band of so many groups, or none if they're all black.
+spec fn is_darkest(
+  found: Band?,
+  count: Int,
+  timetable: Timetable,
+  lit_counts: [List<u32>],
+  length: Int,
+  latest: Int,
+) -> Bool {
+  if count > timetable.groups.size or count > lit_counts.size { return false }
+  band = found else return every group in 0..count { values_of(lit_counts[group]) == 0 }
+  band.delay <= latest
+    and band.values > 0
+    and (any group in 0..count {
+      band.is_of(length, timetable.groups[group], lit_counts[group])
+    })
+    and every group in 0..count {
+      if values_of(lit_counts[group]) > 0 {
+        band.is_unbeaten_by(latest, length, timetable.groups[group], lit_counts[group])
+      }
+    }
 }
 
 // Whether it's darker, or as dark and earlier.
@@ -129,7 +183,8 @@ fn Band.beats(self, other: Band) -> Bool {
 fn darkest_of_group(stretches: [Stretch], lit: [u32], shutter_ticks: u32, latest: Size) -> Band {
   proved require is_frame(stretches), latest < length_of(stretches)
   claim result.delay <= latest
-    and result.caught == caught_from(result.delay, shutter_ticks, stretches, lit)
+    and result.is_of(shutter_ticks, stretches, lit)
+    and result.values >= 0
   claim every tick in 0..=latest {
     (result.caught, result.delay) <= (caught_from(tick, shutter_ticks, stretches, lit), tick)
   }
@@ -190,7 +245,12 @@ fn darkest_of_group(stretches: [Stretch], lit: [u32], shutter_ticks: u32, latest
   }
 
   var values = 0
-  for plane, count in lit { values += Int(count) << plane }
+  for plane, count in lit {
+    invariant values == range_list(0, plane).sum(low => (lit.get(low) else 0) * (1 << low))
+
+    values += Int(count) << plane
+  }
+
   Band { delay, caught: least, values }
 }
 

@@ -73,3 +73,43 @@ proof fn slides_steadily(
   frames_on(frames, closes, stretches, lit)
   frames_on(frames, closes + ticks, stretches, lit)
 }
+
+proof fn also_unbeaten(
+  darker: Band,
+  band: Band,
+  latest: Int,
+  length: Int,
+  stretches: [Stretch],
+  lit: [u32],
+) {
+  require darker.values > 0, band.values > 0, values_of(lit) > 0
+  require (darker.caught * band.values, darker.delay) <= (band.caught * darker.values, band.delay)
+  require band.is_unbeaten_by(latest, length, stretches, lit)
+
+  about band.is_unbeaten_by(latest, length, stretches, lit),
+    darker.is_unbeaten_by(latest, length, stretches, lit)
+  claim darker.is_unbeaten_by(latest, length, stretches, lit)
+
+  prove every tick in 0..=latest {
+    (darker.caught * values_of(lit), darker.delay)
+      <= (caught_from(tick, length, stretches, lit) * darker.values, tick)
+  } by {
+    shares_are_ordered(
+      darker.caught,
+      darker.values,
+      band.caught,
+      band.values,
+      caught_from(tick, length, stretches, lit),
+      values_of(lit),
+    )
+  }
+}
+
+// This compares the fractions a / x, b / y and c / z.
+proof fn shares_are_ordered(a: Int, x: Int, b: Int, y: Int, c: Int, z: Int) {
+  require x > 0, y > 0, z > 0, a * y <= b * x, b * z <= c * y
+  claim a * z <= c * x
+  claim if a * y < b * x or b * z < c * y { a * z < c * x }
+
+  prove a * y * z <= b * x * z and b * z * x <= c * y * x
+}
