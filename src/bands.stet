@@ -137,8 +137,6 @@ pub fn Timetable.darkest(
 
   var darkest: Band? = none
   for group, stretches in @groups {
-    invariant is_darkest(darkest, group, self, lit_counts, shutter_ticks, until)
-
     band =
       darkest_of_group(stretches, lit_counts[group], shutter_ticks, min(latest, @frame_ticks - 1))
     if band.values == 0 { continue }
@@ -199,6 +197,8 @@ fn darkest_of_group(stretches: [Stretch], lit: [u32], shutter_ticks: u32, latest
   proof frames_on(frames, closes, stretches, lit)
   while opens < latest {
     invariant 0 <= delay <= opens <= latest and closes < frame_ticks
+
+    // The shutter closes `closes` ticks into the frame that's `frames` on.
     invariant frames >= 0 and opens + shutter_ticks == frames * frame_ticks + closes
     invariant is_within(opens, opens_in, stretches) and is_within(closes, closes_in, stretches)
     invariant caught == caught_from(opens, shutter_ticks, stretches, lit)

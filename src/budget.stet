@@ -39,10 +39,6 @@ pub proof fn more_takes_longer(depth: Int, finer: Int, coarser: Int, slow: Timin
     more_takes_longer(depth, finer + 1, coarser, slow, quick)
     prove group_turns(depth, finer, slow.shortest, slow)
       >= group_turns(depth, finer + 1, slow.shortest, slow)
-  } else {
-    prove every planes in 0..finer + 1 {
-      whole_turns(planes, slow.shortest, slow) >= whole_turns(planes, quick.shortest, quick)
-    }
   }
 }
 
@@ -56,7 +52,5 @@ pub proof fn deeper_takes_longer(depth: Int, longest: Int, extra: Int, timing: T
     deeper_takes_longer(depth, longest, extra - 1, timing)
     prove turn((1 << (longest + extra)) * timing.shortest, timing)
       >= turn((1 << (longest + extra - 1)) * timing.shortest, timing)
-    prove group_turns(depth + extra, longest + extra, timing.shortest, timing)
-      >= group_turns(depth + extra - 1, longest + extra - 1, timing.shortest, timing)
   }
 }

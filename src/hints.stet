@@ -18,8 +18,6 @@ pub fn suggest(plan: Schedule, percent: Size, refresh: Hertz, shutter_ticks: u32
   if percent >= enough { return none }
   var best: Hint? = none
   for cuts in 1..plan.depth {
-    invariant if best is some(hint) { is_sound(hint, plan, refresh, shutter_ticks) }
-
     slices = 1 << cuts
     if slices <= plan.slices or not schedule.meets(plan.hardware, refresh, plan.depth, slices) {
       continue

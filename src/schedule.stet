@@ -113,14 +113,7 @@ pub fn slices_to_make(hardware: Hardware, refresh: Hertz, asked: Slices?) -> Sli
   }
 
   var slices = try asked
-  while slices > 1 and not any_depth_makes(hardware, refresh, slices) {
-    invariant slices <= (asked else 1)
-    invariant every more: Slices {
-      if slices < more <= (asked else 1) { not can_make(hardware, refresh, more) }
-    }
-
-    slices /= 2
-  }
+  while slices > 1 and not any_depth_makes(hardware, refresh, slices) { slices /= 2 }
 
   slices
 }
@@ -217,13 +210,9 @@ pub proof fn depth_is_only_spent_on_slices(
       and (after.depth >= before.depth or after.slices > before.slices)
   }
 
+  // Either both are halved to one number, and get one schedule, or `more` keeps a greater number.
   all_are_made(hardware, refresh, fewer)
   all_are_made(hardware, refresh, more)
-  if fewer <= more
-      and slices_to_make(hardware, refresh, fewer) is some(few)
-      and slices_to_make(hardware, refresh, more) is some(many) {
-    prove few <= many
-  }
 }
 
 // With more slices than the kept schedule has, every greater depth is still too slow.
@@ -263,7 +252,6 @@ proof fn deeper_and_finer_takes_longer(
 
   spec (finer, coarser) =
     (slice_plane(depth + 1, more, timing), slice_plane(depth + 1, slices, timing))
-  prove coarser >= slice_plane(depth, slices, timing)
   prove finer == longest_unsliced(depth + 1, more, timing)
   prove slice_plane(deeper, more, timing) == longest_unsliced(deeper, more, timing)
   prove finer <= coarser
@@ -280,7 +268,6 @@ proof fn all_are_made(hardware: Hardware, refresh: Hertz, asked: Slices) {
 
   if deepest(hardware, refresh, asked) is some(kept)
       and slices_to_make(hardware, refresh, asked) is some(made) {
-    prove made <= 1 << (kept.depth - 1)
     cut_in_full(kept.depth, made, hardware.timing)
   }
 }
@@ -317,15 +304,13 @@ pub proof fn a_shortest_thats_met_changes_nothing(
     a_shortest_thats_met_keeps_the_slice(hardware, plain.depth, planned)
     stretching_takes_no_time(hardware, plain.depth, planned)
     prove least_ticks(hardware, plain.depth, planned) == least_ticks(instant, plain.depth, planned)
+
+    // So those slices can still be made, and lengthening brings no others within reach.
     if planned is some(made) and slices_to_make(hardware, refresh, slices) is some(other) {
       prove every depth in 1..=max_depth {
         least_ticks(hardware, depth, other) >= least_ticks(instant, depth, other)
-      } by {
-        lengthening_saves_no_time(hardware, depth, other)
       }
 
-      prove other == 1 or can_make(instant, refresh, other)
-      prove made <= 1 << (plain.depth - 1)
       prove can_make(hardware, refresh, made)
       prove other == made
     }

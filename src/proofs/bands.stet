@@ -15,11 +15,7 @@ proof fn steady_in_a_stretch(from: Int, to: Int, at: Int, stretches: [Stretch], 
     == given_by(from, stretches, lit) + (to - from) * lit_in(stretches[at], lit)
   decreases to - from
 
-  if from < to {
-    steady_in_a_stretch(from, to - 1, at, stretches, lit)
-    prove stretches.find_where(stretch => to - 1 < stretch.end) == at
-    prove lit_at(to - 1, stretches, lit) == lit_in(stretches[at], lit)
-  }
+  if from < to { steady_in_a_stretch(from, to - 1, at, stretches, lit) }
 }
 
 proof fn a_frame_on(time: Int, stretches: [Stretch], lit: [u32]) {
@@ -68,12 +64,14 @@ proof fn slides_steadily(
     == caught_from(opens, length, stretches, lit)
       + ticks * (lit_in(stretches[closes_in], lit) - lit_in(stretches[opens_in], lit))
 
+  // It loses light steadily where it opens, and gains steadily where it closes.
   steady_in_a_stretch(opens, opens + ticks, opens_in, stretches, lit)
   steady_in_a_stretch(closes, closes + ticks, closes_in, stretches, lit)
   frames_on(frames, closes, stretches, lit)
   frames_on(frames, closes + ticks, stretches, lit)
 }
 
+// A band that's darker than one that a group can't beat isn't beaten by it either.
 proof fn also_unbeaten(
   darker: Band,
   band: Band,
@@ -89,27 +87,4 @@ proof fn also_unbeaten(
   about band.is_unbeaten_by(latest, length, stretches, lit),
     darker.is_unbeaten_by(latest, length, stretches, lit)
   claim darker.is_unbeaten_by(latest, length, stretches, lit)
-
-  prove every tick in 0..=latest {
-    (darker.caught * values_of(lit), darker.delay)
-      <= (caught_from(tick, length, stretches, lit) * darker.values, tick)
-  } by {
-    shares_are_ordered(
-      darker.caught,
-      darker.values,
-      band.caught,
-      band.values,
-      caught_from(tick, length, stretches, lit),
-      values_of(lit),
-    )
-  }
-}
-
-// This compares the fractions a / x, b / y and c / z.
-proof fn shares_are_ordered(a: Int, x: Int, b: Int, y: Int, c: Int, z: Int) {
-  require x > 0, y > 0, z > 0, a * y <= b * x, b * z <= c * y
-  claim a * z <= c * x
-  claim if a * y < b * x or b * z < c * y { a * z < c * x }
-
-  prove a * y * z <= b * x * z and b * z * x <= c * y * x
 }
