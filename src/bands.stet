@@ -18,66 +18,6 @@ pub data Band {
 // Ticks in which a group shows one plane, or is dark. They begin where the stretch before ends.
 data Stretch { end: Size, plane: Plane? }
 
-spec fn length_of(stretches: [Stretch]) -> Int { stretches.last()?.end else 0 }
-
-spec fn is_in_order(stretches: [Stretch]) -> Bool {
-  every at, stretch in stretches {
-    every before in 0..at { stretches[before].end <= stretch.end }
-  }
-}
-
-spec fn is_frame(stretches: [Stretch]) -> Bool {
-  length_of(stretches) > 0 and is_in_order(stretches)
-}
-
-spec fn lit_in(stretch: Stretch, lit: [u32]) -> Int {
-  if stretch.plane is some(plane) and plane < lit.size { lit[plane] } else { 0 }
-}
-
-// How many of a group's lights are on at this tick, if its frame is repeated.
-spec fn lit_at(tick: Int, stretches: [Stretch], lit: [u32]) -> Int {
-  if 0 < length_of(stretches) <= tick { return lit_at(tick - length_of(stretches), stretches, lit) }
-  at = stretches.find_where(stretch => tick < stretch.end) else return 0
-  lit_in(stretches[at], lit)
-}
-
-spec fn given_by(time: Int, stretches: [Stretch], lit: [u32]) -> Int {
-  if time <= 0 {
-    0
-  } else {
-    given_by(time - 1, stretches, lit) + lit_at(time - 1, stretches, lit)
-  }
-}
-
-spec fn caught_from(opens: Int, length: Int, stretches: [Stretch], lit: [u32]) -> Int {
-  given_by(opens + length, stretches, lit) - given_by(opens, stretches, lit)
-}
-
-spec fn values_of(lit: [u32]) -> Int {
-  range_list(0, lit.size).sum(plane => (lit.get(plane) else 0) * (1 << plane))
-}
-
-// Whether the band is what this group gives.
-spec fn Band.is_of(self, length: Int, stretches: [Stretch], lit: [u32]) -> Bool {
-  @caught == caught_from(@delay, length, stretches, lit) and @values == values_of(lit)
-}
-
-// Whether no tick up to `latest` gives this group a smaller share, and no earlier one the same.
-spec fn Band.is_unbeaten_by(
-  self,
-  latest: Int,
-  length: Int,
-  stretches: [Stretch],
-  lit: [u32],
-) -> Bool {
-  opaque
-
-  every tick in 0..=latest {
-    (@caught * values_of(lit), @delay)
-      <= (caught_from(tick, length, stretches, lit) * @values, tick)
-  }
-}
-
 // Each group's stretches, from the start of a frame to its end.
 pub type Timetable { groups: List<List<Stretch>>, frame_ticks: Int }
   claim every stretches in @groups { is_frame(stretches) and length_of(stretches) == @frame_ticks }
@@ -133,7 +73,20 @@ pub fn Timetable.darkest(
   require lit_counts.size == @groups.size, latest >= 0
 
   spec until = min(latest, @frame_ticks - 1)
-  claim is_darkest(result, @groups.size, self, lit_counts, shutter_ticks, until)
+  claim (result is none) == every group in 0..@groups.size { values_of(lit_counts[group]) == 0 }
+  claim if result is some(found) {
+    found.delay <= until and found.values > 0 and any group in 0..@groups.size {
+      found.is_of(shutter_ticks, @groups[group], lit_counts[group])
+    }
+  }
+
+  claim if result is some(found) {
+    every group in 0..@groups.size {
+      if values_of(lit_counts[group]) > 0 {
+        found.is_unbeaten_by(until, shutter_ticks, @groups[group], lit_counts[group])
+      }
+    }
+  }
 
   var darkest: Band? = none
   for group, stretches in @groups {
@@ -146,29 +99,6 @@ pub fn Timetable.darkest(
   }
 
   darkest
-}
-
-// Whether this is the first darkest band of so many groups, or none if they're all black.
-spec fn is_darkest(
-  found: Band?,
-  count: Int,
-  timetable: Timetable,
-  lit_counts: [List<u32>],
-  length: Int,
-  latest: Int,
-) -> Bool {
-  if count > timetable.groups.size or count > lit_counts.size { return false }
-  band = found else return every group in 0..count { values_of(lit_counts[group]) == 0 }
-  band.delay <= latest
-    and band.values > 0
-    and (any group in 0..count {
-      band.is_of(length, timetable.groups[group], lit_counts[group])
-    })
-    and every group in 0..count {
-      if values_of(lit_counts[group]) > 0 {
-        band.is_unbeaten_by(latest, length, timetable.groups[group], lit_counts[group])
-      }
-    }
 }
 
 // Whether it's darker, or as dark and earlier.
@@ -275,4 +205,66 @@ fn light_by(tick: Int, stretches: [Stretch], lit: [u32]) -> i128 {
   }
 
   light
+}
+
+// The claims' terms follow. They add a group's light up one tick at a time.
+
+spec fn length_of(stretches: [Stretch]) -> Int { stretches.last()?.end else 0 }
+
+spec fn is_in_order(stretches: [Stretch]) -> Bool {
+  every at, stretch in stretches {
+    every before in 0..at { stretches[before].end <= stretch.end }
+  }
+}
+
+spec fn is_frame(stretches: [Stretch]) -> Bool {
+  length_of(stretches) > 0 and is_in_order(stretches)
+}
+
+spec fn lit_in(stretch: Stretch, lit: [u32]) -> Int {
+  if stretch.plane is some(plane) and plane < lit.size { lit[plane] } else { 0 }
+}
+
+// How many of a group's lights are on at this tick, if its frame is repeated.
+spec fn lit_at(tick: Int, stretches: [Stretch], lit: [u32]) -> Int {
+  if 0 < length_of(stretches) <= tick { return lit_at(tick - length_of(stretches), stretches, lit) }
+  at = stretches.find_where(stretch => tick < stretch.end) else return 0
+  lit_in(stretches[at], lit)
+}
+
+spec fn given_by(time: Int, stretches: [Stretch], lit: [u32]) -> Int {
+  if time <= 0 {
+    0
+  } else {
+    given_by(time - 1, stretches, lit) + lit_at(time - 1, stretches, lit)
+  }
+}
+
+spec fn caught_from(opens: Int, length: Int, stretches: [Stretch], lit: [u32]) -> Int {
+  given_by(opens + length, stretches, lit) - given_by(opens, stretches, lit)
+}
+
+spec fn values_of(lit: [u32]) -> Int {
+  range_list(0, lit.size).sum(plane => (lit.get(plane) else 0) * (1 << plane))
+}
+
+// Whether the band is what this group gives.
+spec fn Band.is_of(self, length: Int, stretches: [Stretch], lit: [u32]) -> Bool {
+  @caught == caught_from(@delay, length, stretches, lit) and @values == values_of(lit)
+}
+
+// Whether no tick up to `latest` gives this group a smaller share, and no earlier one the same.
+spec fn Band.is_unbeaten_by(
+  self,
+  latest: Int,
+  length: Int,
+  stretches: [Stretch],
+  lit: [u32],
+) -> Bool {
+  opaque
+
+  every tick in 0..=latest {
+    (@caught * values_of(lit), @delay)
+      <= (caught_from(tick, length, stretches, lit) * @values, tick)
+  }
 }
