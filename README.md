@@ -33,8 +33,8 @@ Each photo is taken at the worst moment for its own picture. A row group's *shar
 the shutter catches from all its lights together, over their average for that time in this picture.
 The shutter opens at the earliest tick at which some group's share is least, leaving out groups that
 are wholly black. So a color that gives little of its group's light can be darker at another moment.
-The report's percentage is that of white, and other pictures can do worse: a plain gray of 100 gets
-four black rows on this banner.
+The report's percentage is that of white, and other pictures can do worse: the first run promises
+90%, yet a plain gray of 100 would get four black rows.
 
 Give each show an empty folder. A run removes no file, so a short show that's written over a longer
 one would look as if it ended with the old show's pictures.
@@ -188,7 +188,7 @@ matches your real banner.
 - When each flash lights within its frame, and that the first does so as the frame begins, against a
   timetable made from the rule in NOTES.md.
 - That each photo is its picture's darkest, and the report's percentage that of white, against a
-  photo taken at every tick.
+  photo taken at every tick. That a header which ends in CR LF is refused, and the views' names.
 - When each view is taken, how it's developed and zoomed, the PNG files, and the text of the report
   and of a refusal. The eye's view is compared with the picture itself, on generated banners and on
   one of 1,024 panels, with one chain and with many.
@@ -201,4 +201,6 @@ safe are checked at run time.
 
 On one core, a minute of the example's size at 25 pictures a second takes about half a second, and
 a picture of 2048x1024 about 75 ms. More chains make more flashes, so they take longer to simulate:
-that minute takes about 3 s on eight. All the pictures are held in memory, and filler takes none.
+that minute takes about 3 s on eight. Looking for a hint makes each finer schedule that meets the
+rate, which takes half a second for the largest, of two million flashes. All the pictures are held
+in memory, and filler takes none.

@@ -98,3 +98,8 @@ These follow the rules as they're written, but could hurt a user.
    numbers get a fifth digit, so `eye-*.png` puts eye-10000.png straight after eye-1000.png.
 6. **Should the views be compressed?** A minute on the club's banner, at README.md's `--zoom 7`,
    writes 1.8 GB in 3 s. README.md doesn't say to expect that.
+
+## What became of these
+The photo's bug is fixed. So are the black band that more slices would cure, CR LF, `--slices` that
+aren't made, and the order of a long show's views. The owner settled the other questions above as
+the program behaves.
