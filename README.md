@@ -45,7 +45,9 @@ even when it has no bands. A higher refresh rate helps, and costs depth.
 Pictures are binary PPM files (P6) of the banner's size, and a file can hold several. With no
 pictures, it only prints the report. A picture is refused if its header ends in CR LF, since the LF
 would be its first sample and shift all its colors. That also refuses a sound picture whose header
-ends in CR and whose samples begin with byte 10. CR LF earlier in a header is accepted.
+ends in CR and whose samples begin with byte 10. CR LF earlier in a header is accepted. So is a header
+that ends in a space and LF, or in two LFs, but that last LF is read as a sample, which can shift the
+picture's colors.
 
 | Option | Default | Meaning |
 |-|-|-|
