@@ -1,7 +1,7 @@
+import ./banners { Shape }
 import ./panels { Panels }
 import ./planes
 import ./ppm
-import ./samples { Shape }
 import ./schedule
 
 fn positions_for(text: Str) -> List<u32> {
@@ -51,7 +51,7 @@ fn plain_light(banner: Wiring, x: Int, y: Int, color: Int) -> Int {
 }
 
 test "each color of each pixel has its own light" (shape: Shape) {
-  banner = samples.wire(shape)
+  banner = banners.wire(shape)
   positions = sample_positions(banner)
   expect positions.size == 3 * banner.width * banner.height
   for at in 0..positions.size {
@@ -64,7 +64,7 @@ test "each color of each pixel has its own light" (shape: Shape) {
 // lights in the lower half. This is built from the shape, and doesn't use the wiring that was read.
 fn along_the_cable(shape: Shape, group: Int) -> List<[Int; 2]> {
   (width, half) = (shape.zigzag * shape.zigzags_across, shape.groups * shape.rows_in_a_group)
-  hung = samples.layout(shape).panels
+  hung = banners.layout(shape).panels
   var cells = List<[Int; 2]>()
   for number in 1..=hung.size {
     at = hung.find_where(panel => panel.0 == number) else panic("each panel hangs somewhere")
@@ -84,15 +84,15 @@ fn along_the_cable(shape: Shape, group: Int) -> List<[Int; 2]> {
 }
 
 test "the words that are latched paint the picture on the real panels" (shape: Shape) {
-  banner = samples.wire(shape)
-  raster = samples.noise(banner, shape.seed)
+  banner = banners.wire(shape)
+  raster = banners.noise(banner, shape.seed)
     .last_items(3 * banner.width * banner.height)
     .map(sample => sample % 2)
   file = concat(["P6 {banner.width} {banner.height} 1\n", raster])
   bits = planes.split(ppm.parse(file)[0], sample_positions(banner), banner.hardware, 1)
 
   colors =
-    samples.layout(shape).colors.bytes.map(letter => "rgb".find(letter) else panic("a color"))
+    banners.layout(shape).colors.bytes.map(letter => "rgb".find(letter) else panic("a color"))
   var painted = List.filled(raster.size, u8(0))
   var chain = Panels.new(banner.hardware.timing, banner.chain_sizes(), now: 0)
   plan = schedule.Schedule.new(banner.hardware, 1, 1)
@@ -109,8 +109,8 @@ test "the words that are latched paint the picture on the real panels" (shape: S
 }
 
 test "the word that a route names is the one that reaches its pixel" (shape: Shape) {
-  banner = samples.wire(shape)
-  written = samples.layout(shape)
+  banner = banners.wire(shape)
+  written = banners.layout(shape)
   panel_words = shape.zigzag * shape.zigzags_across * shape.rows_in_a_group
   load = panel_words * (written.chains.map(chain => chain.length).max() else panic("there's one"))
   for group in 0..shape.groups {

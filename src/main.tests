@@ -1,6 +1,6 @@
 // These tests run the real main on a simulated machine.
 import server/scenarios { CommandResult, read_file_bytes, run_command, start_command, write_file }
-import ./samples { Shape }
+import ./banners { Shape }
 import ./srgb
 
 const club_wiring: [u8] = embed "../examples/club.wiring"
@@ -626,10 +626,10 @@ test "pasting the lines from --chains gives the same report and views" (shape: S
     with scenarios {
   uncut = Shape { ..shape, cuts: [] }
   count = 1 + Int(drawn) % (shape.columns * shape.rows)
-  text = samples.wiring_text(uncut)
+  text = banners.wiring_text(uncut)
   with_tool(() => {
     write_file("old", text)
-    write_file("show", samples.noise(wiring.parse(text), 1) + samples.noise(wiring.parse(text), 2))
+    write_file("show", banners.noise(wiring.parse(text), 1) + banners.noise(wiring.parse(text), 2))
     tried = run_command("old show -o tried --refresh 50 --fps 50 --chains {count}")
     (stdout, some(lines)) = tried.stdout.cut_text("\n\n") else panic("there's an empty line")
 

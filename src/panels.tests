@@ -1,7 +1,7 @@
-import ./wiring
-import ./ppm
+import ./banners
 import ./lights
-import ./samples
+import ./ppm
+import ./wiring
 
 // Plays the signals on a panel that's three pixels wide, with two groups and a settling time of 4.
 // Group 0's load is [1, 2, 4], and group 1's is [8, 16, 32].
@@ -117,7 +117,7 @@ fn plain_glows(
 test "any signals light what they would one tick at a time" (steps: List<Step>, settle: Brief) {
   chains = each("3x6\nchain 1", "1x6\nchain a1 b1 b2 b3 c1 c2", "2x6\nchain a1 a2 d1")
   banner = wiring.parse("groups 3\nclock 1\nsettle {settle}\npanel {chains}")
-  file = samples.noise(banner, 1) + samples.noise(banner, 2)
+  file = banners.noise(banner, 1) + banners.noise(banner, 2)
   positions = lights.sample_positions(banner)
   loads = ppm.parse(file).map(picture => planes.split(picture, positions, banner.hardware, 1))
   frame = [Signal.unblank] + steps.map(step => step.signal())

@@ -1,6 +1,6 @@
+import ./banners { Shape }
 import ./lights
 import ./ppm
-import ./samples { Shape }
 import ./show
 import ./slicing { Depth }
 import ./wiring { Wiring }
@@ -18,8 +18,8 @@ fn seen_by_eye(banner: Wiring, file: [u8], depth: Depth) -> List<u8> {
 }
 
 test "an eye sees the picture itself, however the banner is wired" (shape: Shape) {
-  banner = samples.wire(shape)
-  file = samples.noise(banner, shape.seed)
+  banner = banners.wire(shape)
+  file = banners.noise(banner, shape.seed)
   expect seen_by_eye(banner, file, 12) == ppm.parse(file)[0].raster
 }
 

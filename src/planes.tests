@@ -1,5 +1,5 @@
 import random
-import ./samples { Shape }
+import ./banners { Shape }
 
 test "values count light, so half of sRGB's range is about a fifth" {
   values = quantized_values(255, 8)
@@ -42,7 +42,7 @@ test "each bit of each light's value is on its line of its word" (
   depth: Depth,
   max_sample: MaxSample,
 ) {
-  banner = samples.wire(shape)
+  banner = banners.wire(shape)
   var rng = random.new(shape.seed)
   written = List.filled_by(3 * banner.width * banner.height, _ => {
     u16((rng.below(max_sample + 65) - 32).clamp(0, max_sample))

@@ -1,6 +1,6 @@
 import random
+import ./banners { Shape }
 import ./lights
-import ./samples { Shape }
 import ./slicing { Depth }
 import ./wiring { Wiring }
 
@@ -26,9 +26,9 @@ test "each light is lit in exact proportion to its value" (
   depth: Depth,
   slice_bits: SliceBits,
 ) {
-  banner = samples.wire(shape)
+  banner = banners.wire(shape)
   plan = Schedule.new(banner.hardware, depth, 1 << slice_bits)
-  file = samples.noise(banner, 1) + samples.noise(banner, 2)
+  file = banners.noise(banner, 1) + banners.noise(banner, 2)
   shots = shots_of(banner, file, plan, 100, [eye(plan)])
   expect shots.map(shot => shot.exposure.lit_ticks)
     == ppm.parse(file).map(picture => fair_ticks(banner, picture, plan))
@@ -50,7 +50,7 @@ test "each flash lights on time with its own bits, from tick 0 and across the jo
   depth: Shallow,
   slice_bits: SliceBits,
 ) {
-  banner = samples.wire(shape)
+  banner = banners.wire(shape)
   timing = banner.hardware.timing
   plan = Schedule.new(banner.hardware, depth, 1 << slice_bits)
   flashes = slicing.flashes(depth, max(depth - 1 - slice_bits, 0), shape.groups, plan.unit)
@@ -66,7 +66,7 @@ test "each flash lights on time with its own bits, from tick 0 and across the jo
   }
 
   // Each picture gets one frame.
-  file = [1, 2, 3].map(seed => samples.noise(banner, u8(seed))).join([])
+  file = [1, 2, 3].map(seed => banners.noise(banner, u8(seed))).join([])
   fair = ppm.parse(file).map(picture => fair_ticks(banner, picture, plan))
   shots = shots_of(banner, file, plan, banner.hardware.clock, views)
   expect plan.frame_ticks == now and shots.size == 3 * views.size
@@ -84,9 +84,9 @@ test "each flash lights on time with its own bits, from tick 0 and across the jo
 }
 
 test "a picture that falls due in a frame waits for it to end" (shape: Shape, fps: Rate) {
-  banner = samples.wire(shape)
+  banner = banners.wire(shape)
   plan = Schedule.new(banner.hardware, 5, none)
-  file = [1, 2, 3, 4].map(seed => samples.noise(banner, u8(seed))).join([])
+  file = [1, 2, 3, 4].map(seed => banners.noise(banner, u8(seed))).join([])
   pictures = ppm.parse(file)
 
   // These watch each of the first 40 frames after each picture appears.
@@ -111,7 +111,7 @@ test "a photo has the darkest band that fits in its picture's stay" {
   expect plan.frame_ticks == 90
 
   stay = if banner.hardware.clock <= 90 { 90 } else { 180 }
-  file = samples.noise(banner, 1) + samples.noise(banner, 2)
+  file = banners.noise(banner, 1) + banners.noise(banner, 2)
   first = planes.split(ppm.parse(file)[0], lights.sample_positions(banner), banner.hardware, 4)
   for length in 1..=stay {
     opens = shots_of(banner, file, plan, 1, [camera(u32(length))])[0].exposure.opens

@@ -1,4 +1,4 @@
-import ./samples { Shape }
+import ./banners { Shape }
 
 const panels = "panel 32x16\ngroups 8\nclock 20000000\nsettle 8\n"
 
@@ -18,8 +18,8 @@ test "a chain that snakes back upside down" {
 }
 
 test "a banner is read as it was written" (shape: Shape) {
-  wiring = samples.wire(shape)
-  written = samples.layout(shape)
+  wiring = banners.wire(shape)
+  written = banners.layout(shape)
   expect wiring.panel_width == shape.zigzag * shape.zigzags_across
   expect wiring.panel_height == 2 * shape.groups * shape.rows_in_a_group
   expect wiring.width == shape.columns * wiring.panel_width
@@ -159,6 +159,6 @@ test "a cut deals the panels out evenly, and its lines read back as the same wir
 }
 
 test "a wiring's chain lines are those that it was read from" (shape: Shape) {
-  written = samples.wiring_text(shape).lines().filter(line => line.starts_with("chain")).join("\n")
-  expect samples.wire(shape).chain_lines() == "{written}\n"
+  written = banners.wiring_text(shape).lines().filter(line => line.starts_with("chain")).join("\n")
+  expect banners.wire(shape).chain_lines() == "{written}\n"
 }

@@ -1,4 +1,4 @@
-// Small banners of every kind, for the other modules' tests.
+// Draws small banners of every kind, for the other modules' tests.
 import random
 import ./wiring { Chain, Wiring }
 
