@@ -1,14 +1,13 @@
 import ./lights
 import ./ppm
+import ./ranges { OneTo4, OneTo6 }
 import ./schedule { Hardware }
 import ./show { View }
 import ./signals { Shortest, Timing }
 import ./slicing { Depth, GroupCount }
 import ./wiring
 
-type Small = Int where 1 <= it <= 4
-type Several = Int where 1 <= it <= 6
-type Shutter = Int where 1 <= it <= 400
+type ShutterTicks = Int where 1 <= it <= 400
 
 fn compare_with_every_photo(groups: Int, depth: Depth, slices: Int, settle: Int, length: Int) {
   banner = wiring.parse("panel 9x{2 * groups}\ngroups {groups}\nclock 1\nsettle {settle}\nchain 1")
@@ -35,11 +34,11 @@ fn compare_with_every_photo(groups: Int, depth: Depth, slices: Int, settle: Int,
 }
 
 test "it finds the worst of the photos taken at every tick" (
-  groups: Several,
-  depth: Small,
-  slice_bits: Small,
-  settle: Small,
-  length: Shutter,
+  groups: OneTo6,
+  depth: OneTo4,
+  slice_bits: OneTo4,
+  settle: OneTo4,
+  length: ShutterTicks,
 ) {
   compare_with_every_photo(groups, depth, 1 << (slice_bits - 1), settle, length)
 }
@@ -68,13 +67,13 @@ test "a shutter that's open for whole frames sees no band" {
   expect white_percent(plan, u32(each(1, 3) * plan.frame_ticks)) == 100
 }
 
-type Load = u32 where 1 <= it <= 100_000
+type LongLoad = u32 where 1 <= it <= 100_000
 
 // The spec gives no figure. A shutter can miss one slice of the three that it catches on average,
 // or in a quarter of a frame, one of two. These floors are a little under that.
 test "on any hardware, the automatic slices leave no dark band" (
   groups: GroupCount,
-  load: Load,
+  load: LongLoad,
   settle: u16,
   deepest: Depth,
 ) {
@@ -89,7 +88,7 @@ test "on any hardware, the automatic slices leave no dark band" (
 
 test "lengthened flashes leave no dark band either" (
   groups: GroupCount,
-  load: Load,
+  load: LongLoad,
   settle: u16,
   shortest: Shortest,
   deepest: Depth,

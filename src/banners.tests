@@ -1,19 +1,17 @@
 // Draws small banners of every kind, for the other modules' tests.
 import random
+import ./ranges { OneTo3, OneTo100 }
 import ./wiring { Chain, Wiring }
 
-type Few = Int where 1 <= it <= 3
-type Brief = Int where 1 <= it <= 100
-
 pub data Shape {
-  zigzag: Few,
-  zigzags_across: Few,
-  groups: Few,
-  rows_in_a_group: Few,
-  columns: Few,
-  rows: Few,
+  zigzag: OneTo3,
+  zigzags_across: OneTo3,
+  groups: OneTo3,
+  rows_in_a_group: OneTo3,
+  columns: OneTo3,
+  rows: OneTo3,
   settle: u8,
-  shortest: Brief?,
+  shortest: OneTo100?,
   cuts: List<u8>,  // where the cable is cut into chains, if anywhere
   seed: u8,  // decides the letters, the order of the panels and colors, and what's upside down
 }

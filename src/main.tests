@@ -1,6 +1,7 @@
 // These tests run the real main on a simulated machine.
 import server/scenarios { CommandResult, read_file_bytes, run_command, start_command, write_file }
 import ./banners { Shape }
+import ./ranges { OneTo3, OneTo8 }
 import ./srgb
 
 const club_wiring: [u8] = embed "../examples/club.wiring"
@@ -195,16 +196,15 @@ fn number_before(words: Str, report: Str) -> Int {
   report.cut_text(words).0.words().last()?.to_int() else panic("the report has it")
 }
 
-type Several = Int where 1 <= it <= 8
-type Frame = Int where 200 <= it <= 1500
+type SlowClock = Int where 200 <= it <= 1500
 
 test "a hint is given just when it would help, and is the best that can be followed" (
-  groups: Few,
-  load: Several,
-  settle: Few,
-  shortest: Few,
-  frame: Frame,
-  shutter: Rate,
+  groups: OneTo3,
+  load: OneTo8,
+  settle: OneTo3,
+  shortest: OneTo3,
+  frame: SlowClock,
+  shutter: CloseRate,
 ) with scenarios {
   timing = "clock {frame}\nsettle {settle - 1}\nshortest {shortest}"
   command = "drawn --refresh 1 --shutter {shutter}"
@@ -358,10 +358,8 @@ test "pictures that get one frame each lend each other no light" with scenarios 
   })
 }
 
-type Few = Int where 1 <= it <= 3
-
 // These keep a frame, a picture's stay and the shutter's time within a few times each other.
-type Rate = Int where 8 <= it <= 40
+type CloseRate = Int where 8 <= it <= 40
 
 // The samples of a view that's one pixel wide. Each row is in a chunk of its own.
 fn column_samples(path: Str, height: Int) -> List<u8> {
@@ -412,12 +410,12 @@ fn check_photos(groups: Int, folds: Int, settle: Int, refresh: Int, fps: Int, sh
 }
 
 test "each photo has all that it can of its own picture" (
-  groups: Few,
-  folds: Few,
-  settle: Few,
-  refresh: Rate,
-  fps: Rate,
-  shutter: Rate,
+  groups: OneTo3,
+  folds: OneTo3,
+  settle: OneTo3,
+  refresh: CloseRate,
+  fps: CloseRate,
+  shutter: CloseRate,
 ) with scenarios {
   check_photos(groups, folds, settle, refresh, fps, shutter)
 }

@@ -1,6 +1,7 @@
 import ./banners
 import ./lights
 import ./ppm
+import ./ranges { ZeroTo2, ZeroTo6 }
 import ./wiring
 
 // Plays the signals on a panel that's three pixels wide, with two groups and a settling time of 4.
@@ -43,9 +44,14 @@ test "changing rows without blanking shows one row's bits on another" {
     == [(0, 4, 5, [1, 2, 4]), (1, 5, 7, [1, 2, 4]), (0, 5, 7, [1, 2, 4])]
 }
 
-type Three = Int where 0 <= it < 3
-type Brief = Int where 0 <= it <= 6
-type Step = load(Three) | load_next(Three) | latch | select(Three) | unblank | blank | wait(Brief)
+type Step =
+  | load(ZeroTo2)
+  | load_next(ZeroTo2)
+  | latch
+  | select(ZeroTo2)
+  | unblank
+  | blank
+  | wait(ZeroTo6)
 
 fn Step.signal(self) -> Signal {
   match self {
@@ -114,7 +120,7 @@ fn plain_glows(
   lit
 }
 
-test "any signals light what they would one tick at a time" (steps: List<Step>, settle: Brief) {
+test "any signals light what they would one tick at a time" (steps: List<Step>, settle: ZeroTo6) {
   chains = each("3x6\nchain 1", "1x6\nchain a1 b1 b2 b3 c1 c2", "2x6\nchain a1 a2 d1")
   banner = wiring.parse("groups 3\nclock 1\nsettle {settle}\npanel {chains}")
   file = banners.noise(banner, 1) + banners.noise(banner, 2)

@@ -1,5 +1,6 @@
-type Short = u32 where 1 <= it <= 6
-type Brief = Int where 0 <= it <= 7
+import ./ranges { ZeroTo7 }
+
+type ChainSize = u32 where 1 <= it <= 6
 
 test "a shorter chain gets filler first, which falls off its far end" {
   // The first chain's words are 1, 2, 3 and 4, and the second's are 8 and 9.
@@ -16,7 +17,10 @@ test "a shorter chain gets filler first, which falls off its far end" {
   expect registers.words == load
 }
 
-test "any chains shift as they would one tick at a time" (sizes: List<Short>, pauses: List<Brief>) {
+test "any chains shift as they would one tick at a time" (
+  sizes: List<ChainSize>,
+  pauses: List<ZeroTo7>,
+) {
   longest = Int(sizes.max() else return)
   var registers = Registers.new(sizes.map(size => u32(size)))
   var chains = sizes.map(size => List.filled(size, u8(0)))

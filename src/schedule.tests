@@ -1,3 +1,5 @@
+import ./ranges { OneTo3, OneTo10, OneTo40 }
+
 const club = Hardware { groups: 8, clock: 20_000_000, timing: Timing { load: 256, settle: 8 } }
 
 test "a schedule's length, worked by hand" {
@@ -24,13 +26,10 @@ test "a schedule's length on other hardware, worked by hand" {
   expect Schedule.new(slow_rows, 6, none).frame_ticks == 2 * (63 + (15 + 2) * (1 + 50 + 1))
 }
 
-type Few = Int where 1 <= it <= 3
-type Modest = Int where 1 <= it <= 10
-
 test "a frame's length is known before its flashes are made" (
-  groups: Few,
+  groups: OneTo3,
   timing: Timing,
-  depth: Modest,
+  depth: OneTo10,
 ) {
   (hardware, slices) = (Hardware { groups, clock: 1, timing }, each(none, some(1), some(8)))
   expect frame_length(hardware, depth, slices) == Schedule.new(hardware, depth, slices).frame_ticks
@@ -114,9 +113,8 @@ test "the club's schedule with flashes of three ticks, worked by hand" {
   expect deepest(club_with(3), 20_000_000 / twelve_bits + 1, none)?.depth == 11
 }
 
-type Load = u32 where 1 <= it <= 300
-type Brief = Int where 1 <= it <= 40
-type Frame = Int where 1 <= it <= 8000
+type ShortLoad = u32 where 1 <= it <= 300
+type FrameBudget = Int where 1 <= it <= 8000
 
 // A plain model. It returns the slices, the unit and the ticks of one group's frame.
 fn plain_frame(depth: Depth, asked: Slices?, timing: Timing) -> (Int, Int, Int) {
@@ -144,10 +142,10 @@ fn plain_fits(asked: Slices?, timing: Timing, ticks: Int) -> List<(Int, (Int, In
 }
 
 test "the schedule that's kept is a plain model's" (
-  load: Load,
-  settle: Brief,
-  shortest: Brief,
-  clock: Frame,
+  load: ShortLoad,
+  settle: OneTo40,
+  shortest: OneTo40,
+  clock: FrameBudget,
 ) {
   timing = Timing { load, settle: u16(settle - 1), shortest }
   asked = each(none, some(1), some(8), some(1 << 17))
@@ -164,10 +162,10 @@ test "the schedule that's kept is a plain model's" (
 }
 
 test "a shortest flash that's already met changes no signal" (
-  groups: Few,
-  load: Load,
-  settle: Brief,
-  clock: Frame,
+  groups: OneTo3,
+  load: ShortLoad,
+  settle: OneTo40,
+  clock: FrameBudget,
 ) {
   (timing, asked) = (Timing { load, settle: u16(settle - 1) }, each(none, some(1), some(8)))
   plain = deepest(Hardware { groups, clock, timing }, 1, asked) else return

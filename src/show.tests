@@ -1,12 +1,12 @@
 import random
 import ./banners { Shape }
 import ./lights
+import ./ranges { OneTo4, OneTo5 }
 import ./slicing { Depth }
 import ./wiring { Wiring }
 
 type SliceBits = Int where 0 <= it <= 5
-type Shallow = Int where 1 <= it <= 5
-type Rate = Int where 20 <= it <= 2000
+type Fps = Int where 20 <= it <= 2000
 
 fn shots_of(banner: Wiring, file: [u8], plan: Schedule, fps: Hertz, views: [View]) -> List<Shot> {
   var shots = List<Shot>()
@@ -47,7 +47,7 @@ test "every chain shows each frame's picture, and gives equal values equal light
 
 test "each flash lights on time with its own bits, from tick 0 and across the joins" (
   shape: Shape,
-  depth: Shallow,
+  depth: OneTo5,
   slice_bits: SliceBits,
 ) {
   banner = banners.wire(shape)
@@ -83,7 +83,7 @@ test "each flash lights on time with its own bits, from tick 0 and across the jo
   }
 }
 
-test "a picture that falls due in a frame waits for it to end" (shape: Shape, fps: Rate) {
+test "a picture that falls due in a frame waits for it to end" (shape: Shape, fps: Fps) {
   banner = banners.wire(shape)
   plan = Schedule.new(banner.hardware, 5, none)
   file = [1, 2, 3, 4].map(seed => banners.noise(banner, u8(seed))).join([])
@@ -137,15 +137,14 @@ fn Shot.group_totals(self, banner: Wiring) -> List<Int> {
   @exposure.lit_ticks.chunks(6 * Int(banner.words)).map(group => group.sum(ticks => Int(ticks)))
 }
 
-type Few = Int where 1 <= it <= 4
 type Eighths = Int where 1 <= it <= 24
 
 test "each photo is the first of the darkest that could be taken of its own picture" (
-  groups: Few,
-  depth: Few,
-  slice_bits: Few,
-  settle: Few,
-  shortest: Few,
+  groups: OneTo4,
+  depth: OneTo4,
+  slice_bits: OneTo4,
+  settle: OneTo4,
+  shortest: OneTo4,
   stay: Eighths,
   seed: u16,
 ) {
