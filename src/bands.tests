@@ -1,3 +1,4 @@
+import ./images { gray_ppm }
 import ./lights
 import ./ppm
 import ./ranges { OneTo4, OneTo6 }
@@ -11,7 +12,7 @@ type ShutterTicks = Int where 1 <= it <= 400
 
 fn compare_with_every_photo(groups: Int, depth: Depth, slices: Int, settle: Int, length: Int) {
   banner = wiring.parse("panel 9x{2 * groups}\ngroups {groups}\nclock 1\nsettle {settle}\nchain 1")
-  white = concat(["P6 9 {2 * groups} 1\n", List.filled(54 * groups, u8(1))])
+  white = gray_ppm(9, 2 * groups, 1, max_sample: 1)
   plan = Schedule.new(banner.hardware, depth, slices)
   views = List.filled_by(plan.frame_ticks, delay => View { name: "", delay, length: u32(length) })
   var darkest_at = List.filled(views.size, 0)

@@ -1,5 +1,6 @@
 // Draws small banners of every kind, for the other modules' tests.
 import random
+import ./images { ppm_file }
 import ./ranges { OneTo3, OneTo100 }
 import ./wiring { Chain, Wiring }
 
@@ -73,5 +74,5 @@ pub fn noise(banner: Wiring, seed: u8) -> List<u8> {
   var rng = random.new(seed)
   raster =
     List.filled_by(3 * banner.width * banner.height, _ => u8((rng.below(320) - 32).clamp(0, 255)))
-  concat(["P6 {banner.width} {banner.height} 255\n", raster])
+  ppm_file(banner.width, banner.height, raster)
 }

@@ -1,4 +1,5 @@
 import ./banners { Shape }
+import ./images { ppm_file }
 import ./panels { Panels }
 import ./planes
 import ./ppm
@@ -88,7 +89,7 @@ test "the words that are latched paint the picture on the real panels" (shape: S
   raster = banners.noise(banner, shape.seed)
     .last_items(3 * banner.width * banner.height)
     .map(sample => sample % 2)
-  file = concat(["P6 {banner.width} {banner.height} 1\n", raster])
+  file = ppm_file(banner.width, banner.height, raster, max_sample: 1)
   bits = planes.split(ppm.parse(file)[0], sample_positions(banner), banner.hardware, 1)
 
   colors =

@@ -1,6 +1,7 @@
 // These tests run the real main on a simulated machine.
 import server/scenarios { CommandResult, read_file_bytes, run_command, start_command, write_file }
 import ./banners { Shape }
+import ./images { column_samples, gray_ppm, grid_samples, png_file, ppm_file }
 import ./ranges { OneTo3, OneTo8 }
 import ./srgb
 
@@ -16,17 +17,6 @@ fn with_tool(scene: fn()) {
     files: [("club", club_wiring), ("tiny", tiny_wiring)],
     scene,
   )
-}
-
-fn tiny_png(samples: [u8], width: png.Side = 1) -> List<u8> {
-  var file = List<u8>()
-  png.write(
-    width,
-    samples.size / 3 / width,
-    (y, edit row) => row.extend(samples[3 * width * y..][..3 * width]),
-    bytes => file.extend(bytes),
-  )
-  file
 }
 
 fn refusal(exit_code: u8, message: Str) -> CommandResult {
@@ -290,49 +280,50 @@ test "it refuses bad wiring and bad options" with scenarios {
 
 test "it writes an eye's view of each picture of each file, in order" with scenarios {
   with_tool(() => {
-    write_file("two", "P6 1 2 255\nabcdefP6 1 2 255\nghijkl")
-    write_file("one", "P6 1 2 255\nmnopqr")
+    write_file("two", ppm_file(1, 2, "abcdef") + ppm_file(1, 2, "ghijkl"))
+    write_file("one", ppm_file(1, 2, "mnopqr"))
     expect run_command("tiny two one -o views/new --slices 4").exit_code == 0
-    expect read_file_bytes("views/new/eye-0001.png") == tiny_png("abcdef")
-    expect read_file_bytes("views/new/eye-0002.png") == tiny_png("ghijkl")
-    expect read_file_bytes("views/new/eye-0003.png") == tiny_png("mnopqr")
+    expect read_file_bytes("views/new/eye-0001.png") == png_file(1, "abcdef")
+    expect read_file_bytes("views/new/eye-0002.png") == png_file(1, "ghijkl")
+    expect read_file_bytes("views/new/eye-0003.png") == png_file(1, "mnopqr")
   })
 }
 
 test "the camera's view has the darkest band that the shutter can catch" with scenarios {
   with_tool(() => {
     write_file("two_groups", "panel 1x4\ngroups 2\nclock 20000000\nsettle 2\nchain 1")
-    write_file("white", concat(["P6 1 4 1\n", List.filled(12, u8(1))]))
+    write_file("white", gray_ppm(1, 4, 1, max_sample: 1))
     result = run_command("two_groups white -o views --slices 1 --shutter 100000")
     expect result.stdout.ends_with(
       "gets at least 0% of its light\nhint      --slices 2048 keeps this depth, and gets 90% on camera\n"
     )
     (black, white) = ([u8(0); 3], [u8(255); 3])
-    expect read_file_bytes("views/eye-0001.png") == tiny_png(concat([white, white, white, white]))
+    expect read_file_bytes("views/eye-0001.png")
+      == png_file(1, concat([white, white, white, white]))
 
     // Either group can be caught black, and the second is so first, as the frame begins.
     expect read_file_bytes("views/camera-0001.png")
-      == tiny_png(concat([white, black, white, black]))
+      == png_file(1, concat([white, black, white, black]))
   })
 }
 
 test "a gray that can get black bands has them in its photo" with scenarios {
   with_tool(() => {
-    write_file("gray", concat(["P6 128 32 255\n", List.filled(3 * 128 * 32, u8(100))]))
+    write_file("gray", gray_ppm(128, 32, 100))
     expect run_command("club gray --out views") == run_command("club")
     rows =
       List.filled_by(32, y => List.filled(3 * 128, u8(if y is 0 | 8 | 23 | 31 { 0 } else { 101 })))
-    expect read_file_bytes("views/camera-0001.png") == tiny_png(rows.join([]), width: 128)
+    expect read_file_bytes("views/camera-0001.png") == png_file(128, rows.join([]))
   })
 }
 
 test "a fast shutter's photo is of its own picture, even a brief one" with scenarios {
   with_tool(() => {
-    (black, white) = (List.filled(3 * 128 * 32, u8(0)), List.filled(3 * 128 * 32, u8(255)))
-    header = "P6 128 32 255\n"
-    write_file("flash", concat([header, black, header, black, header, white]))
+    (black, white) = (gray_ppm(128, 32, 0), gray_ppm(128, 32, 255))
+    write_file("flash", black + black + white)
     expect run_command("club flash -o views --refresh 120 --fps 120").exit_code == 0
-    expect read_file_bytes("views/camera-0002.png") == tiny_png(black, width: 128)
+    expect read_file_bytes("views/camera-0002.png")
+      == png_file(128, List.filled(3 * 128 * 32, u8(0)))
   })
 }
 
@@ -347,13 +338,13 @@ test "pictures that get one frame each lend each other no light" with scenarios 
     """
   with_tool(() => {
     write_file("small", "panel 8x4\ngroups 2\nclock 12600\nsettle 1\nchain 1\n")
-    (header, black, white) = ("P6\n8 4\n126\n", [u8(0); 96], [u8(126); 96])
-    write_file("blink", concat([header, black, header, white, header, black]))
+    (black, white) = (gray_ppm(8, 4, 0, max_sample: 126), gray_ppm(8, 4, 126, max_sample: 126))
+    write_file("blink", black + white + black)
     expect run_command("small blink --out views --fps 100 --refresh 100 --shutter 200")
       == CommandResult { stdout }
-    expect read_file_bytes("views/eye-0002.png") == tiny_png([u8(255); 96], width: 8)
+    expect read_file_bytes("views/eye-0002.png") == png_file(8, [u8(255); 96])
     for name in ["eye-0001", "camera-0001", "eye-0003", "camera-0003"] {
-      expect read_file_bytes("views/{name}.png") == tiny_png(black, width: 8)
+      expect read_file_bytes("views/{name}.png") == png_file(8, [u8(0); 96])
     }
   })
 }
@@ -361,11 +352,7 @@ test "pictures that get one frame each lend each other no light" with scenarios 
 // These keep a frame, a picture's stay and the shutter's time within a few times each other.
 type CloseRate = Int where 8 <= it <= 40
 
-// The samples of a view that's one pixel wide. Each row is in a chunk of its own.
-fn column_samples(path: Str, height: Int) -> List<u8> {
-  file = read_file_bytes(path) else panic("the view was written")
-  List.filled_by(3 * height, at => file[61 + 21 * (at / 3) + at % 3])
-}
+fn written_view(path: Str) -> List<u8> { read_file_bytes(path) else panic("the view was written") }
 
 fn check_photos(groups: Int, folds: Int, settle: Int, refresh: Int, fps: Int, shutter: Int) {
   height = 2 * groups * folds
@@ -376,7 +363,7 @@ fn check_photos(groups: Int, folds: Int, settle: Int, refresh: Int, fps: Int, sh
 
   // Red, green and blue follow each other, so a sample tells which picture its light came from.
   pictures = List.filled_by(3, color => {
-    concat(["P6 1 {height} 1\n", List.filled_by(3 * height, at => u8(Int(at % 3 == color)))])
+    ppm_file(1, height, List.filled_by(3 * height, at => u8(Int(at % 3 == color))), max_sample: 1)
   })
 
   with_tool(() => {
@@ -391,12 +378,12 @@ fn check_photos(groups: Int, folds: Int, settle: Int, refresh: Int, fps: Int, sh
       while now * fps < (color + 1) * 1000 { now += plan.frame_ticks }
       stay = now - appears
 
-      seen = column_samples("show/camera-000{color + 1}.png", height)
+      seen = column_samples(written_view("show/camera-000{color + 1}.png"), height)
       if color == 2 or open_ticks + plan.frame_ticks <= stay {
         // There's time to open at any moment of a frame, so the other pictures make no difference.
         write_file("one", picture)
         expect run_command("column one -o still {options}").exit_code == 0
-        expect seen == column_samples("still/camera-0001.png", height)
+        expect seen == column_samples(written_view("still/camera-0001.png"), height)
       } else if open_ticks <= stay {
         for at, sample in seen { expect at % 3 == color or sample == 0 }
       } else {
@@ -428,14 +415,13 @@ test "a slow shutter catches the next picture once --fps makes it due" with scen
   // One bit makes frames of 100 ticks, 10 a second, and the shutter opens as the first begins.
   with_tool(() => {
     write_file("slow", "panel 1x2\ngroups 1\nclock 1000\nsettle 97\nchain 1")
-    (black, white) = ([u8(0); 6], [u8(255); 6])
-    write_file("fade", concat(["P6 1 2 255\n", white, "P6 1 2 255\n", black]))
+    write_file("fade", gray_ppm(1, 2, 255) + gray_ppm(1, 2, 0))
 
     // White lasts for 10, 5, 4 or 1 of the shutter's ten frames.
     for (fps, gray) in [(1, 255), (2, 188), (3, 170), (10, 89), (11, 89)] {
       result = run_command("slow fade -o views --refresh 10 --shutter 1 --fps {fps}")
       expect result.stdout.contains("10.00 Hz, 100 ticks a frame")
-      expect read_file_bytes("views/camera-0001.png") == tiny_png([u8(gray); 6])
+      expect read_file_bytes("views/camera-0001.png") == png_file(1, [u8(gray); 6])
     }
   })
 }
@@ -444,17 +430,17 @@ test "there are 25 pictures a second unless --fps is given" with scenarios {
   // White lasts for 8 frames of 5 ticks, which is 4% of the shutter's second.
   with_tool(() => {
     write_file("slow", tiny_wiring.replace("20000000", "1000"))
-    write_file("fade", concat(["P6 1 2 255\n", [u8(255); 6], "P6 1 2 255\n", [u8(0); 6]]))
+    write_file("fade", gray_ppm(1, 2, 255) + gray_ppm(1, 2, 0))
     expect run_command("slow fade -o views --shutter 1").exit_code == 0
-    expect read_file_bytes("views/camera-0001.png") == tiny_png([u8(56); 6])
+    expect read_file_bytes("views/camera-0001.png") == png_file(1, [u8(56); 6])
   })
 }
 
 test "--zoom enlarges each pixel in its own place" with scenarios {
   with_tool(() => {
-    write_file("one", "P6 1 2 255\nabcdef")
+    write_file("one", ppm_file(1, 2, "abcdef"))
     expect run_command("tiny one -o views --slices 4 --zoom 2").exit_code == 0
-    expect read_file_bytes("views/eye-0001.png") == tiny_png("abcabcabcabcdefdefdefdef", width: 2)
+    expect read_file_bytes("views/eye-0001.png") == png_file(2, "abcabcabcabcdefdefdefdef")
   })
 }
 
@@ -479,20 +465,20 @@ test "a show's views sort in order, with no more digits than that needs" (a: u32
 
 test "a run removes none of an earlier run's views" with scenarios {
   with_tool(() => {
-    write_file("two", "P6 1 2 255\nabcdefP6 1 2 255\nghijkl")
-    write_file("one", "P6 1 2 255\nmnopqr")
+    write_file("two", ppm_file(1, 2, "abcdef") + ppm_file(1, 2, "ghijkl"))
+    write_file("one", ppm_file(1, 2, "mnopqr"))
     expect run_command("tiny two -o views --slices 4").exit_code == 0
     expect run_command("tiny one -o views --slices 4").exit_code == 0
-    expect read_file_bytes("views/eye-0001.png") == tiny_png("mnopqr")
-    expect read_file_bytes("views/eye-0002.png") == tiny_png("ghijkl")
+    expect read_file_bytes("views/eye-0001.png") == png_file(1, "mnopqr")
+    expect read_file_bytes("views/eye-0002.png") == png_file(1, "ghijkl")
   })
 }
 
 test "it writes nothing if any picture is bad" with scenarios {
   with_tool(() => {
-    write_file("good", "P6 1 2 255\nabcdef")
-    write_file("wide", "P6 2 1 255\nabcdef")
-    write_file("short", "P6 1 2 255\nabc")
+    write_file("good", ppm_file(1, 2, "abcdef"))
+    write_file("wide", ppm_file(2, 1, "abcdef"))
+    write_file("short", ppm_file(1, 2, "abc"))
     expect run_command("tiny good wide -o views")
       == refusal(2, "wide: a picture is 2x1, but the banner is 1x2")
     expect run_command("tiny good short -o views") == refusal(2, "short: a picture is cut short")
@@ -526,7 +512,7 @@ test "a header that ends in CR LF is refused, but may have CR LF earlier" with s
 
 test "it says when it can't write a view" with scenarios {
   with_tool(() => {
-    write_file("good", "P6 1 2 255\nabcdef")
+    write_file("good", ppm_file(1, 2, "abcdef"))
     result = run_command("tiny good -o club")
     expect result.exit_code == 3 and result.stderr.starts_with("banner: club: ")
   })
@@ -601,7 +587,7 @@ test "--chains ends with the new lines, and a shorter load may cost a bit" with 
 test "--chains is refused before the rate is" with scenarios {
   with_tool(() => {
     write_file("two", "{club_panels}chain a1 a2 b1 b2\n")
-    write_file("good", "P6 1 2 255\nabcdef")
+    write_file("good", ppm_file(1, 2, "abcdef"))
     for rate in [200, 1_000_000, 4_000_000_000] {
       for count in [1, 2, 4] {
         expect run_command("two --chains {count} --refresh {rate}")
@@ -671,13 +657,11 @@ test "uneven chains show the picture, and --find counts a short one's filler" wi
     pixel     5,6 is on panel d1, group 1, upper half, word 11 of 12
 
     """
-  bits = pixels.bytes.filter_map(digit => digit.to_digit(2))
   with_tool(() => {
     write_file("uneven", uneven)
-    write_file("show", concat(["P6\n12 8\n126\n", bits.map(bit => u8(126 * bit))]))
+    write_file("show", ppm_file(12, 8, grid_samples(pixels, 126), max_sample: 126))
     expect run_command("uneven show --out views --find 5,6") == CommandResult { stdout }
-    expect read_file_bytes("views/eye-0001.png")
-      == tiny_png(bits.map(bit => u8(255 * bit)), width: 12)
+    expect read_file_bytes("views/eye-0001.png") == png_file(12, grid_samples(pixels, 255))
   })
 }
 
@@ -747,7 +731,7 @@ test "--chains 1 gives a lettered chain the letter a" with scenarios {
 
 test "--find is refused before the rate is" with scenarios {
   with_tool(() => {
-    write_file("good", "P6 1 2 255\nabcdef")
+    write_file("good", ppm_file(1, 2, "abcdef"))
     for rate in [200, 4_000_000_000] {
       for pixel in ["1,0", "0,2", "4294967296,0"] {
         expect run_command("tiny good -o views --find {pixel} --refresh {rate}")
@@ -802,14 +786,12 @@ test "the report and the views go by the lengthened flashes" with scenarios {
     camera    at 1/500 s, every row of a white picture gets at least 96% of its light
 
     """
-  bits = pixels.bytes.filter_map(digit => digit.to_digit(2))
   with_tool(() => {
     write_file("cheap", "{small_panels}shortest 20\nchain 1 2\n")
-    write_file("show", concat(["P6\n16 4\n126\n", bits.map(bit => u8(126 * bit))]))
+    write_file("show", ppm_file(16, 4, grid_samples(pixels, 126), max_sample: 126))
     expect run_command("cheap show --out views --refresh 290 --shutter 500")
       == CommandResult { stdout }
-    expect read_file_bytes("views/eye-0001.png")
-      == tiny_png(bits.map(bit => u8(255 * bit)), width: 16)
+    expect read_file_bytes("views/eye-0001.png") == png_file(16, grid_samples(pixels, 255))
   })
 }
 
@@ -856,7 +838,7 @@ test "the shortest flash applies with --chains and --slices" with scenarios {
 test "a bad shortest line is refused before the rate is" with scenarios {
   out_of_range = "line 6: shortest needs a number from 1 to 65535"
   with_tool(() => {
-    write_file("show", concat(["P6 16 4 1\n", [u8(1); 192]]))
+    write_file("show", gray_ppm(16, 4, 1, max_sample: 1))
     for (lines, message) in [
       ("shortest 0", out_of_range),
       ("shortest 65536", out_of_range),
@@ -877,9 +859,9 @@ test "dim values keep their share of the light when flashes are lengthened" with
   with_tool(() => {
     write_file("cheap", "panel 1x2\ngroups 1\nclock 4000\nsettle 2\nshortest 3\nchain 1")
     grays: List<u8> = [0, 156, 156, 213, 213, 255]
-    write_file("show", concat(["P6 1 2 255\n", grays]))
+    write_file("show", ppm_file(1, 2, grays))
     report = run_command("cheap show -o views --slices 1").stdout
     expect report.contains("2 bits") and report.contains("3 ticks a step, and 9 ticks a frame")
-    expect read_file_bytes("views/eye-0001.png") == tiny_png(grays)
+    expect read_file_bytes("views/eye-0001.png") == png_file(1, grays)
   })
 }

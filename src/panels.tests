@@ -1,4 +1,5 @@
 import ./banners
+import ./images { ppm_file }
 import ./lights
 import ./ppm
 import ./ranges { ZeroTo2, ZeroTo6 }
@@ -9,7 +10,7 @@ import ./wiring
 fn glows(frame: [Signal]) -> List<(Int, Int, Int, List<u8>)> {
   banner = wiring.parse("panel 3x4\ngroups 2\nclock 1\nsettle 4\nchain 1")
   diagonal: List<u8> = [1, 0, 0, 0, 1, 0, 0, 0, 1]
-  file = concat(["P6 3 4 1\n", diagonal, List.filled(18, u8(0)), diagonal])
+  file = ppm_file(3, 4, diagonal + List.filled(18, u8(0)) + diagonal, max_sample: 1)
   picture = planes.split(ppm.parse(file)[0], lights.sample_positions(banner), banner.hardware, 1)
 
   var chain = Panels.new(banner.hardware.timing, banner.chain_sizes(), now: 0)

@@ -1,4 +1,5 @@
 import ./banners { Shape }
+import ./images { ppm_file }
 import ./lights
 import ./ppm
 import ./show
@@ -26,11 +27,11 @@ test "an eye sees the picture itself, however the banner is wired" (shape: Shape
 test "from 12 bits on, every sample survives" {
   banner = wiring.parse("panel 43x2\ngroups 1\nclock 1000\nsettle 2\nchain 1")
   raster = List.filled_by(258, at => u8(at % 256))
-  expect seen_by_eye(banner, concat(["P6 43 2 255\n", raster]), each(12..=16)) == raster
+  expect seen_by_eye(banner, ppm_file(43, 2, raster), each(12..=16)) == raster
 }
 
 test "with two bits, an eye sees thirds of the light" {
   banner = wiring.parse("panel 1x2\ngroups 1\nclock 1000\nsettle 2\nchain 1")
-  file = concat(["P6 1 2 255\n", [0, 113, 114, 187, 188, 255]])
+  file = ppm_file(1, 2, [0, 113, 114, 187, 188, 255])
   expect seen_by_eye(banner, file, 2) == [0, 0, 156, 156, 213, 255]
 }

@@ -1,5 +1,6 @@
 import random
 import ./banners { Shape }
+import ./images { ppm_file }
 
 test "values count light, so half of sRGB's range is about a fifth" {
   values = quantized_values(255, 8)
@@ -48,11 +49,12 @@ test "each bit of each light's value is on its line of its word" (
     u16((rng.below(max_sample + 65) - 32).clamp(0, max_sample))
   })
 
-  var file = copy "P6 {banner.width} {banner.height} {max_sample}\n".bytes
+  var raster = List<u8>()
   for sample in written {
-    if max_sample < 256 { file.push(u8(sample)) } else { file.put_be16(sample) }
+    if max_sample < 256 { raster.push(u8(sample)) } else { raster.put_be16(sample) }
   }
 
+  file = ppm_file(banner.width, banner.height, raster, max_sample)
   picture = ppm.parse(file)[0]
   positions = lights.sample_positions(banner)
   planes = split(picture, positions, banner.hardware, depth)

@@ -1,5 +1,6 @@
 import random
 import ./banners { Shape }
+import ./images { gray_ppm, ppm_file }
 import ./lights
 import ./ranges { OneTo4, OneTo5 }
 import ./slicing { Depth }
@@ -40,7 +41,7 @@ test "every chain shows each frame's picture, and gives equal values equal light
 
   // Each gray fills one frame. sRGB's 188 is half the light, and 128 is about a fifth.
   grays: List<u8> = [255, 0, 188, 128]
-  file = grays.flat_map(gray => concat(["P6 12 4 255\n", List.filled(144, gray)]))
+  file = grays.flat_map(gray => gray_ppm(12, 4, gray))
   expect shots_of(banner, file, plan, 1000, [eye(plan)]).map(shot => shot.exposure.lit_ticks)
     == [255, 0, 128, 55].map(value => List.filled(144, u32(value) * plan.unit))
 }
@@ -129,7 +130,7 @@ fn striped(banner: Wiring, edit rng: random.Rng) -> List<u8> {
     for at in group { raster[at] = u8([0, gray, gray, rng.below(256)][kind]) }
   }
 
-  concat(["P6 {banner.width} {banner.height} 255\n", raster])
+  ppm_file(banner.width, banner.height, raster)
 }
 
 // The light from all of each group's lights together.
@@ -193,7 +194,8 @@ test "a picture appears with the first frame that begins at or after its time" {
   banner = wiring.parse("panel 1x2\ngroups 1\nclock {clock}\nsettle 0\nchain 1")
   plan = Schedule.new(banner.hardware, 3, 1)
   views = [eye(plan), View { name: "late", delay: 11, length: 4 }]
-  shots = shots_of(banner, copy "P6 1 2 255\nabcdef".repeat(8).bytes, plan, fps, views)
+  file = List.filled(8, ppm_file(1, 2, "abcdef")).join([])
+  shots = shots_of(banner, file, plan, fps, views)
   expect plan.frame_ticks == 13 and shots.size == 8 * 2
 
   var start = 0
