@@ -1,6 +1,4 @@
 import ./images { gray_ppm }
-import ./lights
-import ./ppm
 import ./ranges { OneTo4, OneTo6 }
 import ./schedule { Hardware }
 import ./show { View }
@@ -16,10 +14,9 @@ fn compare_with_every_photo(groups: Int, depth: Depth, slices: Int, settle: Int,
   plan = Schedule.new(banner.hardware, depth, slices)
   views = List.filled_by(plan.frame_ticks, delay => View { name: "", delay, length: u32(length) })
   var darkest_at = List.filled(views.size, 0)
-  positions = lights.sample_positions(banner)
-  show.play(ppm.parse(white), positions, banner.chain_sizes(), plan, 1, views, shot => {
+  for shot in show.shots_of(banner, white, plan, 1, views) {
     darkest_at[shot.view] = shot.exposure.lit_ticks.min() else panic("there are lights")
-  })
+  }
 
   least = darkest_at.min() else panic("a frame has ticks")
   expect white_percent(plan, u32(length))
@@ -72,19 +69,26 @@ type LongLoad = u32 where 1 <= it <= 100_000
 
 // The spec gives no figure. A shutter can miss one slice of the three that it catches on average,
 // or in a quarter of a frame, one of two. These floors are a little under that.
+fn expect_no_dark_band(groups: GroupCount, timing: Timing, deepest: Depth) {
+  load = Int(timing.load)
+
+  // A short load makes for many slices, so this keeps them to 64.
+  depth = min(deepest, (load / timing.shortest).bit_width() + 6)
+  plan = Schedule.new(Hardware { groups, clock: 1, timing }, depth, none)
+
+  // Bands don't get worse with depth: eight sweeps of the longest slices are always enough.
+  slice_ticks = max(2 * load, timing.shortest)
+  expect white_percent(plan, u32(8 * groups * (slice_ticks + timing.settle + 2))) >= 60
+  if depth >= 3 { expect white_percent(plan, u32(plan.frame_ticks / 4)) >= 40 }
+}
+
 test "on any hardware, the automatic slices leave no dark band" (
   groups: GroupCount,
   load: LongLoad,
   settle: u16,
   deepest: Depth,
 ) {
-  // A short load makes for many slices, so this keeps them to 64.
-  depth = min(deepest, Int(load).bit_width() + 6)
-  plan = Schedule.new(Hardware { groups, clock: 1, timing: Timing { load, settle } }, depth, none)
-
-  // Bands don't get worse with depth: eight sweeps of two loads a group are always enough.
-  expect white_percent(plan, u32(8 * groups * (2 * Int(load) + settle + 2))) >= 60
-  if depth >= 3 { expect white_percent(plan, u32(plan.frame_ticks / 4)) >= 40 }
+  expect_no_dark_band(groups, Timing { load, settle }, deepest)
 }
 
 test "lengthened flashes leave no dark band either" (
@@ -94,12 +98,7 @@ test "lengthened flashes leave no dark band either" (
   shortest: Shortest,
   deepest: Depth,
 ) {
-  depth = min(deepest, (Int(load) / shortest).bit_width() + 6)
-  timing = Timing { load, settle, shortest }
-  plan = Schedule.new(Hardware { groups, clock: 1, timing }, depth, none)
-  slice = max(2 * Int(load), shortest)
-  expect white_percent(plan, u32(8 * groups * (slice + settle + 2))) >= 60
-  if depth >= 3 { expect white_percent(plan, u32(plan.frame_ticks / 4)) >= 40 }
+  expect_no_dark_band(groups, Timing { load, settle, shortest }, deepest)
 }
 
 test "at 1/1000 s, a shortest flash of 16 ticks leaves no row black" {

@@ -8,14 +8,8 @@ import ./wiring { Wiring }
 
 fn seen_by_eye(banner: Wiring, file: [u8], depth: Depth) -> List<u8> {
   plan = Schedule.new(banner.hardware, depth, 4)
-  positions = lights.sample_positions(banner)
-  var seen = List<u8>()
-  views = [show.eye(plan)]
-  show.play(ppm.parse(file), positions, banner.chain_sizes(), plan, 1000, views, shot => {
-    seen = develop(shot.exposure, positions, plan)
-  })
-
-  seen
+  [shot] = show.shots_of(banner, file, plan, 1000, [show.eye(plan)]) else panic("it's one picture")
+  develop(shot.exposure, lights.sample_positions(banner), plan)
 }
 
 test "an eye sees the picture itself, however the banner is wired" (shape: Shape) {

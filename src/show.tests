@@ -9,7 +9,14 @@ import ./wiring { Wiring }
 type SliceBits = Int where 0 <= it <= 5
 type Fps = Int where 20 <= it <= 2000
 
-fn shots_of(banner: Wiring, file: [u8], plan: Schedule, fps: Hertz, views: [View]) -> List<Shot> {
+// Plays a PPM file's pictures on the banner, and returns the shots in the order that they closed.
+pub fn shots_of(
+  banner: Wiring,
+  file: [u8],
+  plan: Schedule,
+  fps: Hertz,
+  views: [View],
+) -> List<Shot> {
   var shots = List<Shot>()
   (positions, sizes) = (lights.sample_positions(banner), banner.chain_sizes())
   play(ppm.parse(file), positions, sizes, plan, fps, views, shot => shots.push(shot))
