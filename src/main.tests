@@ -1,4 +1,5 @@
-// These tests run the real main on a simulated machine.
+// Runs the real main on a simulated machine. The tests that do so are in command/, by topic, and
+// share what's here.
 import server/scenarios { CommandResult, read_file_bytes, run_command, start_command, write_file }
 import ./banners { Shape }
 import ./images { column_samples, gray_ppm, grid_samples, png_file, ppm_file }
@@ -6,11 +7,16 @@ import ./ranges { OneTo3, OneTo8 }
 import ./srgb
 
 const club_wiring: [u8] = embed "../examples/club.wiring"
-const terrace_wiring: [u8] = embed "../examples/terrace.wiring"
+pub const terrace_wiring: [u8] = embed "../examples/terrace.wiring"
+pub const tiny_wiring = "panel 1x2\ngroups 1\nclock 20000000\nsettle 2\nchain 1"
 
-const tiny_wiring = "panel 1x2\ngroups 1\nclock 20000000\nsettle 2\nchain 1"
+// These lack only their chain lines.
+pub const club_panels = "panel 32x16\ngroups 8\nclock 20000000\nsettle 8\n"
+pub const wide_panels = "panel 64x32\ngroups 16\nclock 20000000\nsettle 8\n"
+pub const small_panels = "panel 8x4\ngroups 2\nclock 100000\nsettle 2\n"
 
-fn with_tool(scene: fn()) {
+// Runs the scene on a machine whose disk has the wiring files "club" and "tiny".
+pub fn with_tool(scene: fn()) {
   scenarios.run(
     main,
     autostart: false,
@@ -19,121 +25,9 @@ fn with_tool(scene: fn()) {
   )
 }
 
-fn refusal(exit_code: u8, message: Str) -> CommandResult {
+pub fn refusal(exit_code: u8, message: Str) -> CommandResult {
   CommandResult { exit_code, stderr: "banner: {message}\n" }
 }
-
-test "it reports the depth and the refresh rate" with scenarios {
-  // A row gets 1,988 ticks of light in 1/1000 s on average, and at worst seven slices of 256.
-  stdout = """
-    banner    128x32, 8 panels, 8 row groups, 256 ticks a load
-    depth     13 bits, with the top plane in 16 slices
-    refresh   242.67 Hz, 82,416 ticks a frame
-    light     1 tick a step, and 8,191 ticks a frame at full value
-    camera    at 1/1000 s, every row of a white picture gets at least 90% of its light
-
-    """
-  with_tool(() => {
-    expect run_command("club") == CommandResult { stdout }
-    expect run_command("club --refresh 242").stdout == stdout
-    expect run_command("club --refresh 243").stdout.contains("12 bits")
-    expect run_command("club --slices 1").stdout.contains("top plane in 1 slice\n")
-  })
-}
-
-test "it reports flashes that are stretched to fill a load" with scenarios {
-  with_tool(() => {
-    expect run_command("club -r 1000").stdout.contains("61 ticks a step, and 1,891 ticks a frame")
-  })
-}
-
-test "stretching the flashes costs no depth, and no rate" with scenarios {
-  // Three bits take 56 loads and latches of 257 ticks, and one bit takes 8. Each flash fills all of
-  // a load but the select and the settling.
-  with_tool(() => {
-    three_bits = run_command("club -r 1380").stdout
-    expect three_bits.contains("3 bits") and three_bits.contains("247 ticks a step")
-    one_bit = run_command("club -r 9000").stdout
-    expect one_bit.contains("9727.62 Hz") and one_bit.contains("247 ticks a step")
-  })
-}
-
-const long_wiring = """
-  panel 64x32
-  groups 16
-  clock 20000000
-  settle 8
-  chain 1 2 3 4 5 6 7 8 9 10 11 12 13
-  """
-
-test "a depth that only just meets the rate keeps all its light" with scenarios {
-  long = """
-    banner    832x32, 13 panels, 16 row groups, 832 ticks a load
-    depth     2 bits, with the top plane in 2 slices
-    refresh   500.20 Hz, 39,984 ticks a frame
-    light     823 ticks a step, and 2,469 ticks a frame at full value
-    camera    at 1/1000 s, every row of a white picture gets at least 66% of its light
-
-    """
-  club = """
-    banner    128x32, 8 panels, 8 row groups, 256 ticks a load
-    depth     3 bits, with the top plane in 4 slices
-    refresh   1389.66 Hz, 14,392 ticks a frame
-    light     247 ticks a step, and 1,729 ticks a frame at full value
-    camera    at 1/1000 s, every row of a white picture gets at least 92% of its light
-
-    """
-  with_tool(() => {
-    write_file("long", long_wiring)
-    for rate in [500, 490] {
-      expect run_command("long --refresh {rate}") == CommandResult { stdout: long }
-    }
-
-    for rate in [1389, 1366] {
-      expect run_command("club --refresh {rate}") == CommandResult { stdout: club }
-    }
-  })
-}
-
-test "fewer slices can buy depth" with scenarios {
-  stdout = """
-    banner    128x32, 8 panels, 8 row groups, 256 ticks a load
-    depth     8 bits, with the top plane in 2 slices
-    refresh   1080.84 Hz, 18,504 ticks a frame
-    light     3 ticks a step, and 765 ticks a frame at full value
-    camera    at 1/1000 s, every row of a white picture gets at least 92% of its light
-
-    """
-  with_tool(() => {
-    expect run_command("club --refresh 1000 --slices 2") == CommandResult { stdout }
-  })
-}
-
-test "--slices is halved until a depth meets the rate with all of them" with scenarios {
-  three_bits = """
-    banner    512x96, 24 panels, 16 row groups, 1,536 ticks a load
-    depth     3 bits, with the top plane in 2 slices
-    refresh   203.31 Hz, 98,368 ticks a frame
-    light     763 ticks a step, and 5,341 ticks a frame at full value
-    camera    at 1/1000 s, every row of a white picture gets at least 0% of its light
-
-    """
-  with_tool(() => {
-    write_file("terrace", terrace_wiring)
-    for slices in [16, 32, 1 << 62] {
-      expect run_command("club --slices {slices}") == run_command("club")
-    }
-
-    twelve_chains = run_command("terrace --chains 12 --slices 1024")
-    expect twelve_chains.stdout.contains("12 bits, with the top plane in 16 slices")
-    expect twelve_chains == run_command("terrace --chains 12")
-    expect run_command("terrace --slices 8") == CommandResult { stdout: three_bits }
-    expect run_command("club --refresh 9728 --slices 32")
-      == refusal(1, "can't refresh at 9728 Hz: even 1 bit only reaches 9727.62 Hz")
-  })
-}
-
-const wide_panels = "panel 64x32\ngroups 16\nclock 20000000\nsettle 8\n"
 
 test "a black band that more slices would cure gets a hint" with scenarios {
   six = """
@@ -186,17 +80,19 @@ fn number_before(words: Str, report: Str) -> Int {
   report.cut_text(words).0.words().last()?.to_int() else panic("the report has it")
 }
 
+// At one frame a second, these keep a frame to 1,500 ticks, and the shutter to a small part of it.
 type SlowClock = Int where 200 <= it <= 1500
+type SlowShutter = Int where 8 <= it <= 40
 
 test "a hint is given just when it would help, and is the best that can be followed" (
   groups: OneTo3,
   load: OneTo8,
   settle: OneTo3,
   shortest: OneTo3,
-  frame: SlowClock,
-  shutter: CloseRate,
+  clock: SlowClock,
+  shutter: SlowShutter,
 ) with scenarios {
-  timing = "clock {frame}\nsettle {settle - 1}\nshortest {shortest}"
+  timing = "clock {clock}\nsettle {settle - 1}\nshortest {shortest}"
   command = "drawn --refresh 1 --shutter {shutter}"
   with_tool(() => {
     write_file("drawn", "panel {load * load}x{2 * groups}\ngroups {groups}\n{timing}\nchain 1")
@@ -218,50 +114,6 @@ test "a hint is given just when it would help, and is the best that can be follo
 
       expect report.cut_text("of its light\n").1 == hint
     }
-  })
-}
-
-test "a frame's last flash waits for the next group to settle, like any other" with scenarios {
-  // Each of the 14 flashes takes a tick, a select, 30 ticks of settling and a latch.
-  stdout = """
-    banner    4x4, 1 panel, 2 row groups, 4 ticks a load
-    depth     3 bits, with the top plane in 4 slices
-    refresh   216.45 Hz, 462 ticks a frame
-    light     1 tick a step, and 7 ticks a frame at full value
-    camera    at 1/100 s, every row of a white picture gets at least 99% of its light
-
-    """
-  with_tool(() => {
-    write_file("slow_rows", "panel 4x4\ngroups 2\nclock 100000\nsettle 30\nchain 1\n")
-    expect run_command("slow_rows --shutter 100") == CommandResult { stdout }
-  })
-}
-
-test "the rate is 200 Hz unless it's given" with scenarios {
-  // The tiny panel's one bit takes 5 ticks a frame.
-  with_tool(() => {
-    write_file("just", tiny_wiring.replace("20000000", "1000"))
-    write_file("under", tiny_wiring.replace("20000000", "999"))
-    expect run_command("just").stdout.contains("200.00 Hz")
-    expect run_command("under")
-      == refusal(1, "can't refresh at 200 Hz: even 1 bit only reaches 199.80 Hz")
-  })
-}
-
-test "it refuses a rate that no depth meets" with scenarios {
-  // One bit takes eight loads and latches of 257 ticks.
-  stdout = """
-    banner    128x32, 8 panels, 8 row groups, 256 ticks a load
-    depth     1 bit, with the top plane in 1 slice
-    refresh   9727.62 Hz, 2,056 ticks a frame
-    light     247 ticks a step, and 247 ticks a frame at full value
-    camera    at 1/1000 s, every row of a white picture gets at least 92% of its light
-
-    """
-  with_tool(() => {
-    expect run_command("club -r 9727") == CommandResult { stdout }
-    expect run_command("club -r 9728")
-      == refusal(1, "can't refresh at 9728 Hz: even 1 bit only reaches 9727.62 Hz")
   })
 }
 
@@ -527,11 +379,7 @@ test "a reader that goes away ends the tool with 141" with scenarios {
 }
 
 test "twelve chains give a large banner its depth" with scenarios {
-  twelve = """
-    panel 64x32
-    groups 16
-    clock 20000000
-    settle 8
+  chains = """
     chain a2 a1 b1 b2 c2 c1 d1 d2
     chain e2u e1u f1u f2u g2u g1u h1u h2u
     chain i2 i1 j1 j2 k2 k1 l1 l2
@@ -547,12 +395,10 @@ test "twelve chains give a large banner its depth" with scenarios {
 
     """
   with_tool(() => {
-    write_file("twelve", twelve)
+    write_file("twelve", wide_panels + chains)
     expect run_command("twelve") == CommandResult { stdout }
   })
 }
-
-const club_panels = "panel 32x16\ngroups 8\nclock 20000000\nsettle 8\n"
 
 test "a gap in a chain is refused by the panel's name" with scenarios {
   with_tool(() => {
@@ -749,7 +595,6 @@ test "--find is refused before the rate is" with scenarios {
 }
 
 test "a shortest flash that's already met changes nothing" with scenarios {
-  twelve = "panel 64x32\ngroups 16\nclock 20000000\nsettle 8\n"
   chains = "chain 1 2 3 4 5 6\nchain 7 8 9 10 11 12\n"
   stdout = """
     banner    384x64, 12 panels, 16 row groups, 768 ticks a load
@@ -763,13 +608,11 @@ test "a shortest flash that's already met changes nothing" with scenarios {
     write_file("one", "{club_panels}shortest 1\nchain 1 2 3 4\nchain 5 6 7 8\n")
     expect run_command("one") == run_command("club")
     for line in ["", "shortest 379\n"] {
-      write_file("twelve", "{twelve}{line}{chains}")
+      write_file("twelve", "{wide_panels}{line}{chains}")
       expect run_command("twelve") == CommandResult { stdout }
     }
   })
 }
-
-const small_panels = "panel 8x4\ngroups 2\nclock 100000\nsettle 2\n"
 
 test "the report and the views go by the lengthened flashes" with scenarios {
   pixels = """
