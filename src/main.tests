@@ -1,9 +1,9 @@
 // Runs the real main on a simulated machine. The tests that do so are in command/, by topic, and
 // share what's here.
-import server/scenarios { CommandResult, read_file_bytes, run_command, start_command, write_file }
+import server/scenarios { CommandResult, read_file_bytes, run_command, write_file }
 import ./banners { Shape }
 import ./images { column_samples, gray_ppm, grid_samples, png_file, ppm_file }
-import ./ranges { OneTo3, OneTo8 }
+import ./ranges { OneTo3 }
 import ./srgb
 
 const club_wiring: [u8] = embed "../examples/club.wiring"
@@ -27,107 +27,6 @@ pub fn with_tool(scene: fn()) {
 
 pub fn refusal(exit_code: u8, message: Str) -> CommandResult {
   CommandResult { exit_code, stderr: "banner: {message}\n" }
-}
-
-test "a black band that more slices would cure gets a hint" with scenarios {
-  six = """
-    banner    384x32, 6 panels, 16 row groups, 384 ticks a load
-    depth     12 bits, with the top plane in 4 slices
-    refresh   175.58 Hz, 113,904 ticks a frame
-    light     1 tick a step, and 4,095 ticks a frame at full value
-    camera    at 1/1000 s, every row of a white picture gets at least 0% of its light
-    hint      --slices 8 keeps this depth, and gets 66% on camera
-    pixel     70,20 is on panel 2, group 4, lower half, word 263 of 384
-
-    """
-  one = """
-    banner    64x32, 1 panel, 16 row groups, 64 ticks a load
-    depth     12 bits, with the top plane in 1 slice
-    refresh   278.89 Hz, 71,712 ticks a frame
-    light     1 tick a step, and 4,095 ticks a frame at full value
-    camera    at 1/1000 s, every row of a white picture gets at least 0% of its light
-    hint      --slices 16 keeps this depth, and gets 95% on camera
-
-    """
-  with_tool(() => {
-    write_file("six", "{wide_panels}chain 1 2 3 4 5 6\n")
-    write_file("one", "{wide_panels}chain 1\n")
-    expect run_command("six --refresh 120 --find 70,20") == CommandResult { stdout: six }
-    expect run_command("one --slices 1") == CommandResult { stdout: one }
-  })
-}
-
-test "a hint takes the camera from under 10% to 10% or more" with scenarios {
-  with_tool(() => {
-    for (chain, options, ending) in [
-      ("1 2 3 4", "-r 10 --shutter 74 --slices 2", "128 keeps this depth, and gets 98% on camera"),
-      ("1", "-r 60 --shutter 292 --slices 2", "at least 10% of its light"),
-      (
-        "1 2 3 4",
-        "-r 10 --shutter 2450 --slices 4",
-        "128 keeps this depth, and gets 10% on camera",
-      ),
-      ("1 2 3", "-r 60 --shutter 2807 --slices 4", "at least 0% of its light"),  // 32 get 9%.
-    ] {
-      write_file("wide", "{wide_panels}chain {chain}\n")
-      expect run_command("wide {options}").stdout.ends_with(" {ending}\n")
-    }
-  })
-}
-
-// The number that comes just before these words in a report.
-fn number_before(words: Str, report: Str) -> Int {
-  report.cut_text(words).0.words().last()?.to_int() else panic("the report has it")
-}
-
-// At one frame a second, these keep a frame to 1,500 ticks, and the shutter to a small part of it.
-type SlowClock = Int where 200 <= it <= 1500
-type SlowShutter = Int where 8 <= it <= 40
-
-test "a hint is given just when it would help, and is the best that can be followed" (
-  groups: OneTo3,
-  load: OneTo8,
-  settle: OneTo3,
-  shortest: OneTo3,
-  clock: SlowClock,
-  shutter: SlowShutter,
-) with scenarios {
-  timing = "clock {clock}\nsettle {settle - 1}\nshortest {shortest}"
-  command = "drawn --refresh 1 --shutter {shutter}"
-  with_tool(() => {
-    write_file("drawn", "panel {load * load}x{2 * groups}\ngroups {groups}\n{timing}\nchain 1")
-
-    // What the command says when it's asked for each number of slices that could fit.
-    tried = List.filled_by(10, cuts => run_command("{command} --slices {1 << cuts}").stdout)
-    for report in tried + [run_command(command).stdout] {
-      var hint = "", best = 9
-      for cuts, other in tried {
-        if number_before("%", report) < 10
-            and 1 << cuts > number_before(" slice", report)
-            and 1 << cuts == number_before(" slice", other)
-            and number_before(" bit", other) == number_before(" bit", report)
-            and number_before("%", other) > best {
-          best = number_before("%", other)
-          hint = "hint      --slices {1 << cuts} keeps this depth, and gets {best}% on camera\n"
-        }
-      }
-
-      expect report.cut_text("of its light\n").1 == hint
-    }
-  })
-}
-
-test "it refuses bad wiring and bad options" with scenarios {
-  with_tool(() => {
-    write_file("bad", "groups 0")
-    expect run_command("bad") == refusal(2, "bad: line 1: groups needs a number from 1 to 32")
-    expect run_command("lost") == refusal(2, "lost: no such file or folder")
-    expect run_command("club --shutter 20000001")
-      == refusal(2, "--shutter is faster than the panels' clock")
-    for option in ["--refresh 0", "--slices 3", "--slices 0", "--slices=-9223372036854775808"] {
-      expect run_command("club {option}").exit_code == 2
-    }
-  })
 }
 
 test "it writes an eye's view of each picture of each file, in order" with scenarios {
@@ -326,58 +225,6 @@ test "a run removes none of an earlier run's views" with scenarios {
   })
 }
 
-test "it writes nothing if any picture is bad" with scenarios {
-  with_tool(() => {
-    write_file("good", ppm_file(1, 2, "abcdef"))
-    write_file("wide", ppm_file(2, 1, "abcdef"))
-    write_file("short", ppm_file(1, 2, "abc"))
-    expect run_command("tiny good wide -o views")
-      == refusal(2, "wide: a picture is 2x1, but the banner is 1x2")
-    expect run_command("tiny good short -o views") == refusal(2, "short: a picture is cut short")
-    expect run_command("tiny good lost -o views") == refusal(2, "lost: no such file or folder")
-    expect run_command("tiny good").stderr.contains("pictures need --out")
-    expect read_file_bytes("views/eye-0001.png") is none
-  })
-}
-
-test "a header that ends in CR LF is refused, but may have CR LF earlier" with scenarios {
-  stdout = """
-    banner    4x4, 1 panel, 2 row groups, 4 ticks a load
-    depth     10 bits, with the top plane in 128 slices
-    refresh   243.78 Hz, 4,102 ticks a frame
-    light     1 tick a step, and 1,023 ticks a frame at full value
-    camera    at 1/1000 s, every row of a white picture gets at least 98% of its light
-
-    """
-  red = List.filled_by(48, at => u8(if at % 3 == 0 { 126 } else { 0 }))
-  with_tool(() => {
-    write_file("small", "panel 4x4\ngroups 2\nclock 1000000\nsettle 2\nchain 1\n")
-    write_file("ends", concat(["P6\n4 4\n126\n", red, "P6\r\n4 4\r\n126\r\n", red[..47], " "]))
-    expect run_command("small ends --out views")
-      == refusal(2, "ends: a picture's header ends in CR LF, which would shift its colors")
-    expect read_file_bytes("views/eye-0001.png") is none
-
-    write_file("earlier", concat(["P6\r\n4 4\r\n126\n\n", red[1..], "\r\n"]))
-    expect run_command("small earlier --out views") == CommandResult { stdout }
-  })
-}
-
-test "it says when it can't write a view" with scenarios {
-  with_tool(() => {
-    write_file("good", ppm_file(1, 2, "abcdef"))
-    result = run_command("tiny good -o club")
-    expect result.exit_code == 3 and result.stderr.starts_with("banner: club: ")
-  })
-}
-
-test "a reader that goes away ends the tool with 141" with scenarios {
-  with_tool(() => {
-    process = start_command("club")
-    process.close_output()
-    expect process.wait_for_exit(1m) == 141
-  })
-}
-
 test "twelve chains give a large banner its depth" with scenarios {
   chains = """
     chain a2 a1 b1 b2 c2 c1 d1 d2
@@ -400,15 +247,6 @@ test "twelve chains give a large banner its depth" with scenarios {
   })
 }
 
-test "a gap in a chain is refused by the panel's name" with scenarios {
-  with_tool(() => {
-    write_file("gap", "{club_panels}chain a1 a2 b1 b3\n")
-    for options in ["", " --refresh 1000000"] {
-      expect run_command("gap{options}") == refusal(2, "gap: the chain has no panel b2")
-    }
-  })
-}
-
 test "--chains ends with the new lines, and a shorter load may cost a bit" with scenarios {
   lengths = "abcdefgh".char_list().map(letter => "{letter} has 1 panel").join(", ")
   stdout = """
@@ -427,28 +265,6 @@ test "--chains ends with the new lines, and a shorter load may cost a bit" with 
     expect run_command("club --refresh 240 --chains 8") == CommandResult { stdout }
     expect run_command("club --chains 1").stdout
       == run_command("club").stdout + "\nchain a4 a3 a2 a1\nchain a5u a6u a7u a8u\n"
-  })
-}
-
-test "--chains is refused before the rate is" with scenarios {
-  with_tool(() => {
-    write_file("two", "{club_panels}chain a1 a2 b1 b2\n")
-    write_file("good", ppm_file(1, 2, "abcdef"))
-    for rate in [200, 1_000_000, 4_000_000_000] {
-      for count in [1, 2, 4] {
-        expect run_command("two --chains {count} --refresh {rate}")
-          == refusal(2, "two: --chains needs a wiring of one chain")
-      }
-
-      expect run_command("tiny good -o views --chains 2 --refresh {rate}")
-        == refusal(2, "tiny: --chains needs no more chains than the 1 panel")
-      for count in [0, 17] {
-        result = run_command("club --chains {count} --refresh {rate}")
-        expect result.exit_code == 2 and result.stdout == "" and result.stderr.contains("1 to 16")
-      }
-    }
-
-    expect read_file_bytes("views/eye-0001.png") is none
   })
 }
 
@@ -575,25 +391,6 @@ test "--chains 1 gives a lettered chain the letter a" with scenarios {
   })
 }
 
-test "--find is refused before the rate is" with scenarios {
-  with_tool(() => {
-    write_file("good", ppm_file(1, 2, "abcdef"))
-    for rate in [200, 4_000_000_000] {
-      for pixel in ["1,0", "0,2", "4294967296,0"] {
-        expect run_command("tiny good -o views --find {pixel} --refresh {rate}")
-          == refusal(2, "--find {pixel} is outside the 1x2 banner")
-      }
-
-      for pixel in ["0", "0,", ",0", "0,0,0", "-1,0", "0,-1", "0x0", "99999999999999999999,0"] {
-        result = run_command("tiny good -o views --find={pixel} --refresh {rate}")
-        expect result.exit_code == 2 and result.stdout == "" and result.stderr.contains("X,Y")
-      }
-    }
-
-    expect read_file_bytes("views/eye-0001.png") is none
-  })
-}
-
 test "a shortest flash that's already met changes nothing" with scenarios {
   chains = "chain 1 2 3 4 5 6\nchain 7 8 9 10 11 12\n"
   stdout = """
@@ -675,25 +472,6 @@ test "the shortest flash applies with --chains and --slices" with scenarios {
     write_file("cheap", "{small_panels}shortest 21\nchain 1 2 3 4\n")
     expect run_command("cheap --chains 2 --slices 16 --refresh 64 --shutter 250")
       == CommandResult { stdout }
-  })
-}
-
-test "a bad shortest line is refused before the rate is" with scenarios {
-  out_of_range = "line 6: shortest needs a number from 1 to 65535"
-  with_tool(() => {
-    write_file("show", gray_ppm(16, 4, 1, max_sample: 1))
-    for (lines, message) in [
-      ("shortest 0", out_of_range),
-      ("shortest 65536", out_of_range),
-      ("shortest 3\nshortest 3", "line 7: shortest is given twice"),
-    ] {
-      write_file("bad", "{small_panels}chain 1 2\n{lines}\n")
-      for options in ["", " --refresh 99999", " show --out views"] {
-        expect run_command("bad{options}") == refusal(2, "bad: {message}")
-      }
-    }
-
-    expect read_file_bytes("views/eye-0001.png") is none
   })
 }
 
