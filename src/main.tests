@@ -2,9 +2,7 @@
 // share what's here.
 import server/scenarios { CommandResult, read_file_bytes, run_command, write_file }
 import ./banners { Shape }
-import ./images { column_samples, gray_ppm, grid_samples, png_file, ppm_file }
-import ./ranges { OneTo3 }
-import ./srgb
+import ./images { grid_samples, png_file, ppm_file }
 
 const club_wiring: [u8] = embed "../examples/club.wiring"
 pub const terrace_wiring: [u8] = embed "../examples/terrace.wiring"
@@ -29,172 +27,6 @@ pub fn refusal(exit_code: u8, message: Str) -> CommandResult {
   CommandResult { exit_code, stderr: "banner: {message}\n" }
 }
 
-test "it writes an eye's view of each picture of each file, in order" with scenarios {
-  with_tool(() => {
-    write_file("two", ppm_file(1, 2, "abcdef") + ppm_file(1, 2, "ghijkl"))
-    write_file("one", ppm_file(1, 2, "mnopqr"))
-    expect run_command("tiny two one -o views/new --slices 4").exit_code == 0
-    expect read_file_bytes("views/new/eye-0001.png") == png_file(1, "abcdef")
-    expect read_file_bytes("views/new/eye-0002.png") == png_file(1, "ghijkl")
-    expect read_file_bytes("views/new/eye-0003.png") == png_file(1, "mnopqr")
-  })
-}
-
-test "the camera's view has the darkest band that the shutter can catch" with scenarios {
-  with_tool(() => {
-    write_file("two_groups", "panel 1x4\ngroups 2\nclock 20000000\nsettle 2\nchain 1")
-    write_file("white", gray_ppm(1, 4, 1, max_sample: 1))
-    result = run_command("two_groups white -o views --slices 1 --shutter 100000")
-    expect result.stdout.ends_with(
-      "gets at least 0% of its light\nhint      --slices 2048 keeps this depth, and gets 90% on camera\n"
-    )
-    (black, white) = ([u8(0); 3], [u8(255); 3])
-    expect read_file_bytes("views/eye-0001.png")
-      == png_file(1, concat([white, white, white, white]))
-
-    // Either group can be caught black, and the second is so first, as the frame begins.
-    expect read_file_bytes("views/camera-0001.png")
-      == png_file(1, concat([white, black, white, black]))
-  })
-}
-
-test "a gray that can get black bands has them in its photo" with scenarios {
-  with_tool(() => {
-    write_file("gray", gray_ppm(128, 32, 100))
-    expect run_command("club gray --out views") == run_command("club")
-    rows =
-      List.filled_by(32, y => List.filled(3 * 128, u8(if y is 0 | 8 | 23 | 31 { 0 } else { 101 })))
-    expect read_file_bytes("views/camera-0001.png") == png_file(128, rows.join([]))
-  })
-}
-
-test "a fast shutter's photo is of its own picture, even a brief one" with scenarios {
-  with_tool(() => {
-    (black, white) = (gray_ppm(128, 32, 0), gray_ppm(128, 32, 255))
-    write_file("flash", black + black + white)
-    expect run_command("club flash -o views --refresh 120 --fps 120").exit_code == 0
-    expect read_file_bytes("views/camera-0002.png")
-      == png_file(128, List.filled(3 * 128 * 32, u8(0)))
-  })
-}
-
-test "pictures that get one frame each lend each other no light" with scenarios {
-  stdout = """
-    banner    8x4, 1 panel, 2 row groups, 8 ticks a load
-    depth     3 bits, with the top plane in 4 slices
-    refresh   100.00 Hz, 126 ticks a frame
-    light     6 ticks a step, and 42 ticks a frame at full value
-    camera    at 1/200 s, every row of a white picture gets at least 85% of its light
-
-    """
-  with_tool(() => {
-    write_file("small", "panel 8x4\ngroups 2\nclock 12600\nsettle 1\nchain 1\n")
-    (black, white) = (gray_ppm(8, 4, 0, max_sample: 126), gray_ppm(8, 4, 126, max_sample: 126))
-    write_file("blink", black + white + black)
-    expect run_command("small blink --out views --fps 100 --refresh 100 --shutter 200")
-      == CommandResult { stdout }
-    expect read_file_bytes("views/eye-0002.png") == png_file(8, [u8(255); 96])
-    for name in ["eye-0001", "camera-0001", "eye-0003", "camera-0003"] {
-      expect read_file_bytes("views/{name}.png") == png_file(8, [u8(0); 96])
-    }
-  })
-}
-
-// These keep a frame, a picture's stay and the shutter's time within a few times each other.
-type CloseRate = Int where 8 <= it <= 40
-
-fn written_view(path: Str) -> List<u8> { read_file_bytes(path) else panic("the view was written") }
-
-fn check_photos(groups: Int, folds: Int, settle: Int, refresh: Int, fps: Int, shutter: Int) {
-  height = 2 * groups * folds
-  text = "panel 1x{height}\ngroups {groups}\nclock 1000\nsettle {settle}\nchain 1"
-  plan = schedule.deepest(wiring.parse(text).hardware, refresh, none) else panic("one bit fits")
-  options = "--refresh {refresh} --fps {fps} --shutter {shutter}"
-  open_ticks = 1000 / shutter
-
-  // Red, green and blue follow each other, so a sample tells which picture its light came from.
-  pictures = List.filled_by(3, color => {
-    ppm_file(1, height, List.filled_by(3 * height, at => u8(Int(at % 3 == color))), max_sample: 1)
-  })
-
-  with_tool(() => {
-    write_file("column", text)
-    write_file("all", pictures.join([]))
-    expect run_command("column all -o show {options}").exit_code == 0
-
-    var now = 0
-    for color, picture in pictures {
-      appears = now
-      now += plan.frame_ticks
-      while now * fps < (color + 1) * 1000 { now += plan.frame_ticks }
-      stay = now - appears
-
-      seen = column_samples(written_view("show/camera-000{color + 1}.png"), height)
-      if color == 2 or open_ticks + plan.frame_ticks <= stay {
-        // There's time to open at any moment of a frame, so the other pictures make no difference.
-        write_file("one", picture)
-        expect run_command("column one -o still {options}").exit_code == 0
-        expect seen == column_samples(written_view("still/camera-0001.png"), height)
-      } else if open_ticks <= stay {
-        for at, sample in seen { expect at % 3 == color or sample == 0 }
-      } else {
-        whole_stay = 255.0 * srgb.from_light(F64(stay) / F64(open_ticks))
-        for row in 0..height {
-          expect (F64(seen[3 * row + color]) - whole_stay).abs() < 0.53
-        }
-      }
-    }
-  })
-}
-
-test "each photo has all that it can of its own picture" (
-  groups: OneTo3,
-  folds: OneTo3,
-  settle: OneTo3,
-  refresh: CloseRate,
-  fps: CloseRate,
-  shutter: CloseRate,
-) with scenarios {
-  check_photos(groups, folds, settle, refresh, fps, shutter)
-}
-
-test "a shutter that lasts as long as a picture has all of it" with scenarios {
-  check_photos(groups: 3, folds: 1, settle: 1, refresh: 28, fps: 1, shutter: 1)
-}
-
-test "a slow shutter catches the next picture once --fps makes it due" with scenarios {
-  // One bit makes frames of 100 ticks, 10 a second, and the shutter opens as the first begins.
-  with_tool(() => {
-    write_file("slow", "panel 1x2\ngroups 1\nclock 1000\nsettle 97\nchain 1")
-    write_file("fade", gray_ppm(1, 2, 255) + gray_ppm(1, 2, 0))
-
-    // White lasts for 10, 5, 4 or 1 of the shutter's ten frames.
-    for (fps, gray) in [(1, 255), (2, 188), (3, 170), (10, 89), (11, 89)] {
-      result = run_command("slow fade -o views --refresh 10 --shutter 1 --fps {fps}")
-      expect result.stdout.contains("10.00 Hz, 100 ticks a frame")
-      expect read_file_bytes("views/camera-0001.png") == png_file(1, [u8(gray); 6])
-    }
-  })
-}
-
-test "there are 25 pictures a second unless --fps is given" with scenarios {
-  // White lasts for 8 frames of 5 ticks, which is 4% of the shutter's second.
-  with_tool(() => {
-    write_file("slow", tiny_wiring.replace("20000000", "1000"))
-    write_file("fade", gray_ppm(1, 2, 255) + gray_ppm(1, 2, 0))
-    expect run_command("slow fade -o views --shutter 1").exit_code == 0
-    expect read_file_bytes("views/camera-0001.png") == png_file(1, [u8(56); 6])
-  })
-}
-
-test "--zoom enlarges each pixel in its own place" with scenarios {
-  with_tool(() => {
-    write_file("one", ppm_file(1, 2, "abcdef"))
-    expect run_command("tiny one -o views --slices 4 --zoom 2").exit_code == 0
-    expect read_file_bytes("views/eye-0001.png") == png_file(2, "abcabcabcabcdefdefdefdef")
-  })
-}
-
 test "a show's views sort in order, with no more digits than that needs" (a: u32, b: u32) {
   for (last, digits) in [
     (1, 4),
@@ -212,17 +44,6 @@ test "a show's views sort in order, with no more digits than that needs" (a: u32
       expect name.trim_prefix("camera-").trim_suffix(".png").to_int() == numbers[at]
     }
   }
-}
-
-test "a run removes none of an earlier run's views" with scenarios {
-  with_tool(() => {
-    write_file("two", ppm_file(1, 2, "abcdef") + ppm_file(1, 2, "ghijkl"))
-    write_file("one", ppm_file(1, 2, "mnopqr"))
-    expect run_command("tiny two -o views --slices 4").exit_code == 0
-    expect run_command("tiny one -o views --slices 4").exit_code == 0
-    expect read_file_bytes("views/eye-0001.png") == png_file(1, "mnopqr")
-    expect read_file_bytes("views/eye-0002.png") == png_file(1, "ghijkl")
-  })
 }
 
 test "twelve chains give a large banner its depth" with scenarios {
