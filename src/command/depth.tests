@@ -147,3 +147,17 @@ test "it refuses a rate that no depth meets" with scenarios {
       == refusal(1, "can't refresh at 9728 Hz: even 1 bit only reaches 9727.62 Hz")
   })
 }
+
+test "--fps may be above the refresh rate, and doesn't change it" with scenarios {
+  stdout = """
+    banner    128x32, 8 panels, 8 row groups, 256 ticks a load
+    depth     16 bits, with the top plane in 128 slices
+    refresh   35.77 Hz, 559,088 ticks a frame
+    light     1 tick a step, and 65,535 ticks a frame at full value
+    camera    at 1/1000 s, every row of a white picture gets at least 87% of its light
+
+    """
+  with_tool(() => {
+    expect run_command("club --refresh 30 --fps 60") == CommandResult { stdout }
+  })
+}

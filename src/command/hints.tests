@@ -90,3 +90,25 @@ test "a hint is given just when it would help, and is the best that can be follo
     }
   })
 }
+
+test "a hint comes after the camera's line, and before those of --find and --chains"
+    with scenarios {
+  stdout = """
+    banner    192x32, 3 panels, 16 row groups, 64 ticks a load
+    chains    a has 1 panel, b has 1 panel, c has 1 panel
+    depth     13 bits, with the top plane in 1 slice
+    refresh   145.55 Hz, 137,408 ticks a frame
+    light     1 tick a step, and 8,191 ticks a frame at full value
+    camera    at 1/500 s, every row of a white picture gets at least 0% of its light
+    hint      --slices 32 keeps this depth, and gets 97% on camera
+    pixel     130,17 is on panel c1, group 1, lower half, word 3 of 64
+
+    chain a1 b1 c1
+
+    """
+  with_tool(() => {
+    write_file("three", "{wide_panels}chain 1 2 3\n")
+    expect run_command("three --chains 3 --refresh 100 --shutter 500 --slices 1 --find 130,17")
+      == CommandResult { stdout }
+  })
+}

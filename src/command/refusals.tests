@@ -1,7 +1,21 @@
 // Input that the command refuses, and output that it can't write.
 import server/scenarios { CommandResult, read_file_bytes, run_command, start_command, write_file }
-import ../images { gray_ppm, ppm_file }
+import ../images { gray_ppm, png_file, ppm_file }
 import ../main { club_panels, refusal, small_panels, with_tool }
+
+const narrow_wiring = "panel 2x4\ngroups 2\nclock 100000\nsettle 2\nchain 1\n"
+
+const narrow_report = """
+  banner    2x4, 1 panel, 2 row groups, 2 ticks a load
+  depth     6 bits, with the top plane in 16 slices
+  refresh   261.78 Hz, 382 ticks a frame
+  light     1 tick a step, and 63 ticks a frame at full value
+  camera    at 1/1000 s, every row of a white picture gets at least 90% of its light
+
+  """
+
+// The samples of a red picture for that wiring, if 126 is the greatest.
+const narrow_red: List<u8> = List.filled_by(24, at => u8(if at % 3 == 0 { 126 } else { 0 }))
 
 test "it refuses bad wiring and bad options" with scenarios {
   with_tool(() => {
@@ -118,6 +132,55 @@ test "a header that ends in CR LF is refused, but may have CR LF earlier" with s
 
     write_file("earlier", concat(["P6\r\n4 4\r\n126\n\n", red[1..], "\r\n"]))
     expect run_command("small earlier --out views") == CommandResult { stdout }
+  })
+}
+
+test "a header may end in a space and LF, though the LF then turns red to green" with scenarios {
+  green = List.filled_by(24, at => u8(if at % 3 == 1 { 255 } else { 0 }))
+  with_tool(() => {
+    write_file("narrow", narrow_wiring)
+    write_file("show", concat(["P6\n2 4\n126 \n", narrow_red[..23], " "]))
+    expect run_command("narrow show --out views") == CommandResult { stdout: narrow_report }
+    expect read_file_bytes("views/eye-0001.png") == png_file(2, green)
+    expect read_file_bytes("views/camera-0001.png") is not none
+  })
+}
+
+test "the rate is refused first, then the shutter, and then the pictures" with scenarios {
+  too_slow = refusal(1, "can't refresh at 99999 Hz: even 1 bit only reaches 10000.00 Hz")
+  too_fast = refusal(2, "--shutter is faster than the panels' clock")
+  with_tool(() => {
+    write_file("narrow", narrow_wiring)
+    write_file("cr_lf", concat(["P6\n2 4\n126\r\n", narrow_red]))
+    expect run_command("narrow cr_lf --out views --refresh 99999") == too_slow
+    expect run_command("narrow --shutter 100001 --refresh 99999") == too_slow
+    expect run_command("narrow --shutter 100001") == too_fast
+    expect run_command("narrow lost --out views --shutter 100001") == too_fast
+
+    // Every file is read before any is parsed.
+    expect run_command("narrow cr_lf lost --out views")
+      == refusal(2, "lost: no such file or folder")
+    expect read_file_bytes("views/eye-0001.png") is none
+  })
+}
+
+test "a file's second picture has to be the banner's size too" with scenarios {
+  with_tool(() => {
+    write_file("narrow", narrow_wiring)
+    write_file("show", ppm_file(2, 4, narrow_red, 126) + ppm_file(4, 2, narrow_red, 126))
+    expect run_command("narrow show --out views")
+      == refusal(2, "show: a picture is 4x2, but the banner is 2x4")
+    expect read_file_bytes("views/eye-0001.png") is none
+  })
+}
+
+test "the report is printed even if the views can't be written" with scenarios {
+  with_tool(() => {
+    write_file("narrow", narrow_wiring)
+    write_file("show", ppm_file(2, 4, narrow_red, 126))
+    result = run_command("narrow show --out narrow")
+    expect result.exit_code == 3 and result.stderr.starts_with("banner: narrow: ")
+    expect result.stdout == narrow_report
   })
 }
 

@@ -98,3 +98,18 @@ test "dim values keep their share of the light when flashes are lengthened" with
     expect read_file_bytes("views/eye-0001.png") == png_file(1, grays)
   })
 }
+
+test "--slices is halved by the lengthened flashes" with scenarios {
+  stdout = """
+    banner    128x32, 8 panels, 8 row groups, 256 ticks a load
+    depth     11 bits, with the top plane in 16 slices
+    refresh   262.90 Hz, 76,072 ticks a frame
+    light     3 ticks a step, and 6,141 ticks a frame at full value
+    camera    at 1/1000 s, every row of a white picture gets at least 83% of its light
+
+    """
+  with_tool(() => {
+    write_file("cheap", "{club_panels}shortest 3\nchain 4 3 2 1\nchain 5u 6u 7u 8u\n")
+    expect run_command("cheap --slices 256") == CommandResult { stdout }
+  })
+}
