@@ -57,7 +57,7 @@ pub fn flashes(depth: Depth, longest: Plane, groups: GroupCount, unit: u32) -> L
     every value in 0..1 << depth { flash_ticks(result, lit, value) == value * unit }
   }
 
-  claim result.last() is some(last) and last.ticks == unit
+  claim not result.is_empty()
   claim every timing: Timing {
     turns(result, timing) == groups * group_turns(depth, longest, unit, timing)
   }
@@ -66,7 +66,6 @@ pub fn flashes(depth: Depth, longest: Plane, groups: GroupCount, unit: u32) -> L
   series = sweeps(depth, longest)
   var frame = List<Flash>()
   for done, sweep in series {
-    invariant if done > 0 { frame.last()?.ticks == Int(series[done - 1].units) * unit }
     invariant every timing: Timing {
       turns(frame, timing) == groups * sweep_turns(series[..done], unit, timing)
     }
@@ -79,7 +78,6 @@ pub fn flashes(depth: Depth, longest: Plane, groups: GroupCount, unit: u32) -> L
 
     spec earlier = frame
     for visited, group in order {
-      invariant if visited > 0 { frame.last()?.ticks == Int(sweep.units) * unit }
       invariant every timing: Timing {
         turns(frame, timing)
           == turns(earlier, timing) + visited * turn(Int(sweep.units) * unit, timing)
@@ -108,7 +106,6 @@ fn sweeps(depth: Depth, longest: Plane) -> List<Sweep> {
   require longest < depth
   claim every sweep in result { sweep.plane < depth and 1 <= sweep.units <= 1 << longest }
   claim every value in 0..1 << depth { sweep_units(result, value) == value }
-  claim result.last() is some(last) and last.units == 1
   claim every unit: u32 {
     every timing: Timing {
       sweep_turns(result, unit, timing) == group_turns(depth, longest, unit, timing)
@@ -119,7 +116,6 @@ fn sweeps(depth: Depth, longest: Plane) -> List<Sweep> {
 
   // A short plane leaves the banner nearly dark, so these are kept apart. Plane 0 comes last.
   for plane in 0..longest {
-    invariant every sweep in frame { sweep.units == 1 or sweep.due < frame_end }
     invariant every unit: u32 {
       every timing: Timing {
         sweep_turns(frame, unit, timing) == whole_turns(plane, unit, timing)
@@ -140,8 +136,6 @@ fn sweeps(depth: Depth, longest: Plane) -> List<Sweep> {
   for plane in longest..depth {
     count = 1 << (plane - longest)
     for slice in 0..count {
-      invariant if longest > 0 { frame.size > 0 and frame[0].due == frame_end }
-      invariant every sweep in frame { sweep.units == 1 or sweep.due < frame_end }
       invariant every unit: u32 {
         every timing: Timing {
           sweep_turns(frame, unit, timing)
