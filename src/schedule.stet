@@ -6,6 +6,8 @@ import ./pins {
 import ./signals { Signal, Timing }
 import ./slicing { Depth, GroupCount, Plane, max_depth }
 
+part proofs/schedule
+
 pub const max_hertz = 4_000_000_000  // A second's ticks can be counted in 32 bits.
 
 pub type Hertz = Int where 1 <= it <= max_hertz, "has to be from 1 to 4000000000"
@@ -215,70 +217,6 @@ pub proof fn depth_is_only_spent_on_slices(
   all_are_made(hardware, refresh, more)
 }
 
-// With more slices than the kept schedule has, every greater depth is still too slow.
-pub proof fn more_slices_gain_no_depth(
-  kept: Schedule,
-  refresh: Hertz,
-  slices: Slices?,
-  more: Slices,
-) {
-  spec hardware = kept.hardware
-
-  require is_deepest(kept, hardware, refresh, slices), kept.slices < more <= 1 << (kept.depth - 1)
-
-  claim is_too_slow_above(kept.depth, hardware, refresh, more)
-
-  prove every deeper in kept.depth + 1..=max_depth {
-    least_ticks(hardware, deeper, more) >= least_ticks(hardware, kept.depth + 1, slices)
-  } by {
-    deeper_and_finer_takes_longer(hardware, kept.depth, deeper, slices, more)
-  }
-}
-
-// One more bit at most doubles the slices, so it takes no longer than any depth with more than now.
-proof fn deeper_and_finer_takes_longer(
-  hardware: Hardware,
-  depth: Depth,
-  deeper: Depth,
-  slices: Slices?,
-  more: Slices,
-) {
-  spec timing = hardware.timing
-
-  require depth < deeper
-  require 1 << (depth - 1 - slice_plane(depth, slices, timing)) < more <= 1 << (depth - 1)
-
-  claim least_ticks(hardware, deeper, more) >= least_ticks(hardware, depth + 1, slices)
-
-  spec (finer, coarser) =
-    (slice_plane(depth + 1, more, timing), slice_plane(depth + 1, slices, timing))
-  prove finer == longest_unsliced(depth + 1, more, timing)
-  prove slice_plane(deeper, more, timing) == longest_unsliced(deeper, more, timing)
-  prove finer <= coarser
-  prove slice_plane(deeper, more, timing) == finer + deeper - depth - 1
-  budget.more_takes_longer(depth + 1, finer, coarser, timing, timing)
-  budget.deeper_takes_longer(depth + 1, finer, deeper - depth - 1, timing)
-}
-
-// The depth that's kept has all the slices that are left after halving.
-proof fn all_are_made(hardware: Hardware, refresh: Hertz, asked: Slices) {
-  claim if deepest(hardware, refresh, asked) is some(kept) {
-    slices_to_make(hardware, refresh, asked) == kept.slices
-  }
-
-  if deepest(hardware, refresh, asked) is some(kept)
-      and slices_to_make(hardware, refresh, asked) is some(made) {
-    cut_in_full(kept.depth, made, hardware.timing)
-  }
-}
-
-proof fn cut_in_full(depth: Depth, slices: Slices, timing: Timing) {
-  require slices <= 1 << (depth - 1)
-  claim 1 << (depth - 1 - slice_plane(depth, slices, timing)) == slices
-
-  prove longest_unsliced(depth, slices, timing) == depth - 1 - slices.trailing_zeros()
-}
-
 // If the panels can show the flashes that they'd get with no `shortest`, they get those.
 pub proof fn a_shortest_thats_met_changes_nothing(
   hardware: Hardware,
@@ -315,23 +253,6 @@ pub proof fn a_shortest_thats_met_changes_nothing(
       prove other == made
     }
   }
-}
-
-proof fn a_shortest_thats_met_keeps_the_slice(hardware: Hardware, depth: Depth, slices: Slices?) {
-  spec instant = Timing { ..hardware.timing, shortest: 1 }
-
-  require filling_unit(depth, slices, instant) >= hardware.timing.shortest
-
-  claim slice_plane(depth, slices, hardware.timing) == slice_plane(depth, slices, instant)
-}
-
-proof fn lengthening_saves_no_time(hardware: Hardware, depth: Depth, slices: Slices?) {
-  spec instant = Hardware { ..hardware, timing: Timing { ..hardware.timing, shortest: 1 } }
-  claim least_ticks(hardware, depth, slices) >= least_ticks(instant, depth, slices)
-
-  spec finer = slice_plane(depth, slices, hardware.timing)
-  spec coarser = slice_plane(depth, slices, instant.timing)
-  budget.more_takes_longer(depth, finer, coarser, hardware.timing, instant.timing)
 }
 
 // Whether it's sliced by the rules above, fills its loads, and takes just the time that it needs.
@@ -403,20 +324,4 @@ fn longest_unsliced(depth: Depth, slices: Slices?, timing: Timing) -> Plane {
 fn stretched_unit(longest: Plane, timing: Timing) -> u32 {
   room = Int(timing.load) - 1 - timing.settle
   u32(max(room / (1 << longest), timing.shortest))
-}
-
-// Filling the loads with light doesn't slow the banner.
-proof fn stretching_takes_no_time(hardware: Hardware, depth: Depth, slices: Slices?) {
-  spec timing = hardware.timing
-  spec longest = slice_plane(depth, slices, timing)
-  spec unit = filling_unit(depth, slices, timing)
-  claim budget.frame_ticks(hardware.groups, depth, longest, unit, timing)
-    == least_ticks(hardware, depth, slices)
-
-  if unit > timing.shortest {
-    prove every planes in 0..longest + 1 {
-      budget.whole_turns(planes, unit, timing)
-        == budget.whole_turns(planes, timing.shortest, timing)
-    }
-  }
 }
