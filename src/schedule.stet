@@ -1,4 +1,7 @@
 // Chooses the color depth, and with it the schedule that every frame follows.
+//
+// `Schedule.new` builds the schedule of one depth, and `deepest` chooses the depth. The promises
+// that compare two choices are in schedule_rules.stet, with the claims' terms.
 import ./budget
 import ./pins {
   duration, has_no_ghosts, has_no_short_flash, idle, is_at_rest, lit_ticks, longest_flash, pins_at,
@@ -6,7 +9,7 @@ import ./pins {
 import ./signals { Signal, Timing }
 import ./slicing { Depth, GroupCount, Plane, max_depth }
 
-part proofs/schedule
+part schedule_rules, proofs/schedule
 
 pub const max_hertz = 4_000_000_000  // A second's ticks can be counted in 32 bits.
 
@@ -60,33 +63,68 @@ pub type Schedule {
     longest_flash(start, @signals, @hardware.timing) * @slices <= (1 << (@depth - 1)) * @unit
   }
 
-// The plane whose length a slice has. It's the shortest that makes no more slices than the user
-// asked for. Otherwise it's the shortest that lasts as long as a load, or makes only four slices.
-spec fn slice_plane(depth: Depth, slices: Slices?, timing: Timing) -> Int {
-  claim 0 <= result < depth
+pub fn Schedule.new(hardware: Hardware, depth: Depth, slices: Slices?) -> Schedule {
+  claim result.hardware == hardware and result.depth == depth and result.is_made_to_order(slices)
 
-  range_list(0, depth).find_where(plane => will_do(plane, depth, slices, timing)) else depth - 1
-}
+  // Left to itself, it makes no flash as long as two loads, unless the panels need that.
+  claim if slices is none and hardware.timing.load > 0 {
+    every number: Int {
+      start = pins_at(number, result.lead_in, result.signals, hardware.timing)
+      ticks = longest_flash(start, result.signals, hardware.timing)
+      ticks < 2 * hardware.timing.load or ticks <= hardware.timing.shortest
+    }
+  }
 
-spec fn will_do(plane: Int, depth: Depth, slices: Slices?, timing: Timing) -> Bool {
-  if not (0 <= plane < depth) { return false }
-  count = 1 << (depth - 1 - plane)
-  lasts = (1 << plane) * timing.shortest
-  if slices is some(asked) { count <= asked } else { lasts >= timing.load or count <= 4 }
-}
-
-// The greatest unit at which a slice, the select and the settling still fit in a load, or else
-// the least that the panels can show.
-spec fn filling_unit(depth: Depth, slices: Slices?, timing: Timing) -> Int {
-  room = Int(timing.load) - 1 - timing.settle
-  max(room / (1 << slice_plane(depth, slices, timing)), timing.shortest)
-}
-
-// The ticks that a frame of this depth needs if its flashes are as short as the panels allow.
-pub spec fn least_ticks(hardware: Hardware, depth: Depth, slices: Slices?) -> Int {
   timing = hardware.timing
-  longest = slice_plane(depth, slices, timing)
-  budget.frame_ticks(hardware.groups, depth, longest, timing.shortest, timing)
+  longest = longest_unsliced(depth, slices, timing)
+  unit = stretched_unit(longest, timing)
+  proof stretching_takes_no_time(hardware, depth, slices)
+  flashes = slicing.flashes(depth, longest, hardware.groups, unit)
+  lead_in = signals.lead_in(flashes[0], timing)
+  frame = signals.drive(flashes, timing)
+  frame_ticks = frame.sum(signal => signal.ticks())
+
+  spec ready = signals.ready_for(flashes[0])
+  proof pins.frames_begin_alike(ready, lead_in, frame, timing)
+  spec slice = (1 << longest) * unit
+  prove longest_flash(ready, frame, timing) <= slice
+  prove slice * (1 << (depth - 1 - longest)) == (1 << (depth - 1)) * unit
+  prove if slices is none and timing.load > 0 {
+    slice < 2 * timing.load or slice == timing.shortest
+  }
+
+  Schedule {
+    hardware,
+    depth,
+    slices: 1 << (depth - 1 - longest),
+    unit,
+    lead_in,
+    signals: frame,
+    frame_ticks,
+  }
+}
+
+// The ticks in each frame that a light is lit at its greatest value.
+pub fn Schedule.full_ticks(self) -> Int { ((1 << @depth) - 1) * @unit }
+
+// Each slice needs a load, but one that lasts as long as a load hides the next. So unless the user
+// says how many, slices are cut down to that length, and the top plane into at least four.
+fn longest_unsliced(depth: Depth, slices: Slices?, timing: Timing) -> Plane {
+  claim result == slice_plane(depth, slices, timing)
+
+  top = depth - 1
+  if slices is some(count) { return max(top - count.trailing_zeros(), 0) }
+  steps_in_a_load = Int(timing.load).ceil_div(timing.shortest)
+  as_long_as_a_load = max(steps_in_a_load - 1, 0).bit_width()
+  min(as_long_as_a_load, max(top - 2, 0))
+}
+
+// If even the longest flash would end before the next load does, the banner would wait in the
+// dark. Lengthening all the flashes by one factor turns that wait into light. Nor may plane 0
+// be too short for the panels. The other planes grow with it, or dim values would be too bright.
+fn stretched_unit(longest: Plane, timing: Timing) -> u32 {
+  room = Int(timing.load) - 1 - timing.settle
+  u32(max(room / (1 << longest), timing.shortest))
 }
 
 // Returns the schedule of greatest depth that refreshes at least this often, if there is one.
@@ -153,175 +191,4 @@ fn frame_length(hardware: Hardware, depth: Depth, slices: Slices?) -> Int {
   }
 
   hardware.groups * ticks
-}
-
-// Whether this many of the schedule's frames fit in a second, and those of no greater depth would.
-pub spec fn is_deepest(kept: Schedule, hardware: Hardware, refresh: Int, slices: Slices?) -> Bool {
-  kept.hardware == hardware
-    and kept.is_made_to_order(slices)
-    and refresh * kept.frame_ticks <= hardware.clock
-    and is_too_slow_above(kept.depth, hardware, refresh, slices)
-}
-
-// Whether some depth meets the rate with all of these slices.
-spec fn can_make(hardware: Hardware, refresh: Int, slices: Slices) -> Bool {
-  any depth in 1..=max_depth {
-    slices <= 1 << (depth - 1) and refresh * least_ticks(hardware, depth, slices) <= hardware.clock
-  }
-}
-
-// Whether every greater depth would miss the rate, even with the shortest flashes allowed.
-pub spec fn is_too_slow_above(
-  depth: Int,
-  hardware: Hardware,
-  refresh: Int,
-  slices: Slices?,
-) -> Bool {
-  every deeper in 1..=max_depth {
-    if deeper > depth {
-      refresh * least_ticks(hardware, deeper, slices) > hardware.clock
-    }
-  }
-}
-
-// At a given depth and number of slices, the banner is just as bright whatever rate is asked for.
-pub proof fn the_rate_never_dims(
-  hardware: Hardware,
-  rate: Hertz,
-  slices: Slices?,
-  other_rate: Hertz,
-  other_slices: Slices?,
-) {
-  claim if deepest(hardware, rate, slices) is some(one)
-      and deepest(hardware, other_rate, other_slices) is some(other)
-      and one.depth == other.depth
-      and one.slices == other.slices {
-    one.unit == other.unit and one.frame_ticks == other.frame_ticks
-  }
-}
-
-// Asking for more slices never costs depth, unless it gets more slices.
-pub proof fn depth_is_only_spent_on_slices(
-  hardware: Hardware,
-  refresh: Hertz,
-  fewer: Slices,
-  more: Slices,
-) {
-  claim if fewer <= more and deepest(hardware, refresh, fewer) is some(before) {
-    deepest(hardware, refresh, more) is some(after)
-      and (after.depth >= before.depth or after.slices > before.slices)
-  }
-
-  // Either both are halved to one number, and get one schedule, or `more` keeps a greater number.
-  all_are_made(hardware, refresh, fewer)
-  all_are_made(hardware, refresh, more)
-}
-
-// If the panels can show the flashes that they'd get with no `shortest`, they get those.
-pub proof fn a_shortest_thats_met_changes_nothing(
-  hardware: Hardware,
-  refresh: Hertz,
-  slices: Slices?,
-) {
-  spec instant = Hardware { ..hardware, timing: Timing { ..hardware.timing, shortest: 1 } }
-  claim if deepest(instant, refresh, slices) is some(plain)
-      and plain.unit >= hardware.timing.shortest {
-    deepest(hardware, refresh, slices) is some(kept)
-      and (kept.depth, kept.slices) == (plain.depth, plain.slices)
-      and (kept.unit, kept.frame_ticks) == (plain.unit, plain.frame_ticks)
-  }
-
-  spec planned = slices_to_make(instant, refresh, slices)
-  prove every depth in 1..=max_depth {
-    least_ticks(hardware, depth, planned) >= least_ticks(instant, depth, planned)
-  } by {
-    lengthening_saves_no_time(hardware, depth, planned)
-  }
-
-  if deepest(instant, refresh, slices) is some(plain) and plain.unit >= hardware.timing.shortest {
-    a_shortest_thats_met_keeps_the_slice(hardware, plain.depth, planned)
-    stretching_takes_no_time(hardware, plain.depth, planned)
-    prove least_ticks(hardware, plain.depth, planned) == least_ticks(instant, plain.depth, planned)
-
-    // So those slices can still be made, and lengthening brings no others within reach.
-    if planned is some(made) and slices_to_make(hardware, refresh, slices) is some(other) {
-      prove every depth in 1..=max_depth {
-        least_ticks(hardware, depth, other) >= least_ticks(instant, depth, other)
-      }
-
-      prove can_make(hardware, refresh, made)
-      prove other == made
-    }
-  }
-}
-
-// Whether it's sliced by the rules above, fills its loads, and takes just the time that it needs.
-spec fn Schedule.is_made_to_order(self, slices: Slices?) -> Bool {
-  @slices == 1 << (@depth - 1 - slice_plane(@depth, slices, @hardware.timing))
-    and @unit == filling_unit(@depth, slices, @hardware.timing)
-    and @frame_ticks == least_ticks(@hardware, @depth, slices)
-}
-
-pub fn Schedule.new(hardware: Hardware, depth: Depth, slices: Slices?) -> Schedule {
-  claim result.hardware == hardware and result.depth == depth and result.is_made_to_order(slices)
-
-  // Left to itself, it makes no flash as long as two loads, unless the panels need that.
-  claim if slices is none and hardware.timing.load > 0 {
-    every number: Int {
-      start = pins_at(number, result.lead_in, result.signals, hardware.timing)
-      ticks = longest_flash(start, result.signals, hardware.timing)
-      ticks < 2 * hardware.timing.load or ticks <= hardware.timing.shortest
-    }
-  }
-
-  timing = hardware.timing
-  longest = longest_unsliced(depth, slices, timing)
-  unit = stretched_unit(longest, timing)
-  proof stretching_takes_no_time(hardware, depth, slices)
-  flashes = slicing.flashes(depth, longest, hardware.groups, unit)
-  lead_in = signals.lead_in(flashes[0], timing)
-  frame = signals.drive(flashes, timing)
-  frame_ticks = frame.sum(signal => signal.ticks())
-
-  spec ready = signals.ready_for(flashes[0])
-  proof pins.frames_begin_alike(ready, lead_in, frame, timing)
-  spec slice = (1 << longest) * unit
-  prove longest_flash(ready, frame, timing) <= slice
-  prove slice * (1 << (depth - 1 - longest)) == (1 << (depth - 1)) * unit
-  prove if slices is none and timing.load > 0 {
-    slice < 2 * timing.load or slice == timing.shortest
-  }
-
-  Schedule {
-    hardware,
-    depth,
-    slices: 1 << (depth - 1 - longest),
-    unit,
-    lead_in,
-    signals: frame,
-    frame_ticks,
-  }
-}
-
-// The ticks in each frame that a light is lit at its greatest value.
-pub fn Schedule.full_ticks(self) -> Int { ((1 << @depth) - 1) * @unit }
-
-// Each slice needs a load, but one that lasts as long as a load hides the next. So unless the user
-// says how many, slices are cut down to that length, and the top plane into at least four.
-fn longest_unsliced(depth: Depth, slices: Slices?, timing: Timing) -> Plane {
-  claim result == slice_plane(depth, slices, timing)
-
-  top = depth - 1
-  if slices is some(count) { return max(top - count.trailing_zeros(), 0) }
-  steps_in_a_load = Int(timing.load).ceil_div(timing.shortest)
-  as_long_as_a_load = max(steps_in_a_load - 1, 0).bit_width()
-  min(as_long_as_a_load, max(top - 2, 0))
-}
-
-// If even the longest flash would end before the next load does, the banner would wait in the
-// dark. Lengthening all the flashes by one factor turns that wait into light. Nor may plane 0
-// be too short for the panels. The other planes grow with it, or dim values would be too bright.
-fn stretched_unit(longest: Plane, timing: Timing) -> u32 {
-  room = Int(timing.load) - 1 - timing.settle
-  u32(max(room / (1 << longest), timing.shortest))
 }

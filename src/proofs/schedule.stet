@@ -42,6 +42,35 @@ proof fn cut_in_full(depth: Depth, slices: Slices, timing: Timing) {
 
 // These lead to `a_shortest_thats_met_changes_nothing`.
 
+proof fn a_shortest_thats_met_keeps_the_halving(
+  hardware: Hardware,
+  refresh: Hertz,
+  slices: Slices?,
+) {
+  spec instant = Hardware { ..hardware, timing: Timing { ..hardware.timing, shortest: 1 } }
+  spec planned = slices_to_make(instant, refresh, slices)
+  claim if deepest(instant, refresh, slices) is some(plain)
+      and least_ticks(hardware, plain.depth, planned)
+        == least_ticks(instant, plain.depth, planned) {
+    slices_to_make(hardware, refresh, slices) == planned
+  }
+
+  // Those slices can still be made, and lengthening brings no others within reach.
+  if deepest(instant, refresh, slices) is some(plain)
+      and least_ticks(hardware, plain.depth, planned) == least_ticks(instant, plain.depth, planned)
+      and planned is some(made)
+      and slices_to_make(hardware, refresh, slices) is some(other) {
+    prove every depth in 1..=max_depth {
+      least_ticks(hardware, depth, other) >= least_ticks(instant, depth, other)
+    } by {
+      lengthening_saves_no_time(hardware, depth, other)
+    }
+
+    prove can_make(hardware, refresh, made)
+    prove other == made
+  }
+}
+
 proof fn a_shortest_thats_met_keeps_the_slice(hardware: Hardware, depth: Depth, slices: Slices?) {
   spec instant = Timing { ..hardware.timing, shortest: 1 }
 

@@ -1,0 +1,133 @@
+// What the choice of a schedule promises a user, beyond the claims in schedule.stet, and the terms
+// that all of those claims use. This is only for proofs, and shares no code with the scheduler.
+part of schedule
+
+// At a given depth and number of slices, the banner is just as bright whatever rate is asked for.
+pub proof fn the_rate_never_dims(
+  hardware: Hardware,
+  rate: Hertz,
+  slices: Slices?,
+  other_rate: Hertz,
+  other_slices: Slices?,
+) {
+  claim if deepest(hardware, rate, slices) is some(one)
+      and deepest(hardware, other_rate, other_slices) is some(other)
+      and one.depth == other.depth
+      and one.slices == other.slices {
+    one.unit == other.unit and one.frame_ticks == other.frame_ticks
+  }
+}
+
+// Asking for more slices never costs depth, unless it gets more slices.
+pub proof fn depth_is_only_spent_on_slices(
+  hardware: Hardware,
+  refresh: Hertz,
+  fewer: Slices,
+  more: Slices,
+) {
+  claim if fewer <= more and deepest(hardware, refresh, fewer) is some(before) {
+    deepest(hardware, refresh, more) is some(after)
+      and (after.depth >= before.depth or after.slices > before.slices)
+  }
+
+  // Either both are halved to one number, and get one schedule, or `more` keeps a greater number.
+  all_are_made(hardware, refresh, fewer)
+  all_are_made(hardware, refresh, more)
+}
+
+// If the panels can show the flashes that they'd get with no `shortest`, they get those.
+pub proof fn a_shortest_thats_met_changes_nothing(
+  hardware: Hardware,
+  refresh: Hertz,
+  slices: Slices?,
+) {
+  spec instant = Hardware { ..hardware, timing: Timing { ..hardware.timing, shortest: 1 } }
+  claim if deepest(instant, refresh, slices) is some(plain)
+      and plain.unit >= hardware.timing.shortest {
+    deepest(hardware, refresh, slices) is some(kept)
+      and (kept.depth, kept.slices) == (plain.depth, plain.slices)
+      and (kept.unit, kept.frame_ticks) == (plain.unit, plain.frame_ticks)
+  }
+
+  // No depth gets quicker, the one that was kept gets no slower, and the slices are halved alike.
+  spec planned = slices_to_make(instant, refresh, slices)
+  prove every depth in 1..=max_depth {
+    least_ticks(hardware, depth, planned) >= least_ticks(instant, depth, planned)
+  } by {
+    lengthening_saves_no_time(hardware, depth, planned)
+  }
+
+  if deepest(instant, refresh, slices) is some(plain) and plain.unit >= hardware.timing.shortest {
+    a_shortest_thats_met_keeps_the_slice(hardware, plain.depth, planned)
+    stretching_takes_no_time(hardware, plain.depth, planned)
+    prove least_ticks(hardware, plain.depth, planned) == least_ticks(instant, plain.depth, planned)
+    a_shortest_thats_met_keeps_the_halving(hardware, refresh, slices)
+  }
+}
+
+// The claims' terms follow.
+
+// Whether this many of the schedule's frames fit in a second, and those of no greater depth would.
+pub spec fn is_deepest(kept: Schedule, hardware: Hardware, refresh: Int, slices: Slices?) -> Bool {
+  kept.hardware == hardware
+    and kept.is_made_to_order(slices)
+    and refresh * kept.frame_ticks <= hardware.clock
+    and is_too_slow_above(kept.depth, hardware, refresh, slices)
+}
+
+// Whether every greater depth would miss the rate, even with the shortest flashes allowed.
+pub spec fn is_too_slow_above(
+  depth: Int,
+  hardware: Hardware,
+  refresh: Int,
+  slices: Slices?,
+) -> Bool {
+  every deeper in 1..=max_depth {
+    if deeper > depth {
+      refresh * least_ticks(hardware, deeper, slices) > hardware.clock
+    }
+  }
+}
+
+// Whether some depth meets the rate with all of these slices.
+spec fn can_make(hardware: Hardware, refresh: Int, slices: Slices) -> Bool {
+  any depth in 1..=max_depth {
+    slices <= 1 << (depth - 1) and refresh * least_ticks(hardware, depth, slices) <= hardware.clock
+  }
+}
+
+// Whether it's sliced by the rules below, fills its loads, and takes just the time that it needs.
+spec fn Schedule.is_made_to_order(self, slices: Slices?) -> Bool {
+  @slices == 1 << (@depth - 1 - slice_plane(@depth, slices, @hardware.timing))
+    and @unit == filling_unit(@depth, slices, @hardware.timing)
+    and @frame_ticks == least_ticks(@hardware, @depth, slices)
+}
+
+// The ticks that a frame of this depth needs if its flashes are as short as the panels allow.
+pub spec fn least_ticks(hardware: Hardware, depth: Depth, slices: Slices?) -> Int {
+  timing = hardware.timing
+  longest = slice_plane(depth, slices, timing)
+  budget.frame_ticks(hardware.groups, depth, longest, timing.shortest, timing)
+}
+
+// The plane whose length a slice has. It's the shortest that makes no more slices than the user
+// asked for. Otherwise it's the shortest that lasts as long as a load, or makes only four slices.
+spec fn slice_plane(depth: Depth, slices: Slices?, timing: Timing) -> Int {
+  claim 0 <= result < depth
+
+  range_list(0, depth).find_where(plane => will_do(plane, depth, slices, timing)) else depth - 1
+}
+
+spec fn will_do(plane: Int, depth: Depth, slices: Slices?, timing: Timing) -> Bool {
+  if not (0 <= plane < depth) { return false }
+  count = 1 << (depth - 1 - plane)
+  lasts = (1 << plane) * timing.shortest
+  if slices is some(asked) { count <= asked } else { lasts >= timing.load or count <= 4 }
+}
+
+// The greatest unit at which a slice, the select and the settling still fit in a load, or else
+// the least that the panels can show.
+spec fn filling_unit(depth: Depth, slices: Slices?, timing: Timing) -> Int {
+  room = Int(timing.load) - 1 - timing.settle
+  max(room / (1 << slice_plane(depth, slices, timing)), timing.shortest)
+}
