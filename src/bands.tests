@@ -48,7 +48,11 @@ test "the darkest group needn't be the first" {
 
 test "the darkest group can be the last of many" { compare_with_every_photo(8, 4, 1, 1, 83) }
 
-const club = Hardware { groups: 8, clock: 20_000_000, timing: Timing { load: 256, settle: 8 } }
+const club = Hardware {
+  groups: 8,
+  clock: 20_000_000,
+  timing: Timing { load_ticks: 256, settle: 8 },
+}
 
 test "at 1/1000 s, whole flashes leave rows black, and sliced ones don't" {
   expect white_percent(Schedule.new(club, 13, 1), 20_000) == 0
@@ -70,7 +74,7 @@ type LongLoad = u32 where 1 <= it <= 100_000
 // The spec gives no figure. A shutter can miss one slice of the three that it catches on average,
 // or in a quarter of a frame, one of two. These floors are a little under that.
 fn expect_no_dark_band(groups: GroupCount, timing: Timing, deepest: Depth) {
-  load = Int(timing.load)
+  load = Int(timing.load_ticks)
 
   // A short load makes for many slices, so this keeps them to 64.
   depth = min(deepest, (load / timing.shortest).bit_width() + 6)
@@ -84,21 +88,21 @@ fn expect_no_dark_band(groups: GroupCount, timing: Timing, deepest: Depth) {
 
 test "on any hardware, the automatic slices leave no dark band" (
   groups: GroupCount,
-  load: LongLoad,
+  load_ticks: LongLoad,
   settle: u16,
   deepest: Depth,
 ) {
-  expect_no_dark_band(groups, Timing { load, settle }, deepest)
+  expect_no_dark_band(groups, Timing { load_ticks, settle }, deepest)
 }
 
 test "lengthened flashes leave no dark band either" (
   groups: GroupCount,
-  load: LongLoad,
+  load_ticks: LongLoad,
   settle: u16,
   shortest: Shortest,
   deepest: Depth,
 ) {
-  expect_no_dark_band(groups, Timing { load, settle, shortest }, deepest)
+  expect_no_dark_band(groups, Timing { load_ticks, settle, shortest }, deepest)
 }
 
 test "at 1/1000 s, a shortest flash of 16 ticks leaves no row black" {
@@ -109,7 +113,7 @@ test "at 1/1000 s, a shortest flash of 16 ticks leaves no row black" {
 }
 
 test "slow rows can cost a photo one slice in three" {
-  slow_rows = Hardware { groups: 2, clock: 1, timing: Timing { load: 7101, settle: 28_271 } }
+  slow_rows = Hardware { groups: 2, clock: 1, timing: Timing { load_ticks: 7101, settle: 28_271 } }
   expect white_percent(Schedule.new(slow_rows, 16, none), 679_600) == 69
 }
 
@@ -117,7 +121,7 @@ test "a long chain's bands, at each depth" {
   long_chain = Hardware {
     groups: 16,
     clock: 1,
-    timing: Timing { load: each(u32(257), 1024), settle: 8 },
+    timing: Timing { load_ticks: each(u32(257), 1024), settle: 8 },
   }
 
   plan = Schedule.new(long_chain, each(10..=16), none)

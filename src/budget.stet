@@ -5,7 +5,7 @@ import ./signals { Timing }
 // The ticks from a flash's start to the next one's. The next load goes on while it shines, and
 // while the next group is selected and settles.
 pub spec fn turn(flash_ticks: Int, timing: Timing) -> Int {
-  max(Int(timing.load), flash_ticks + 1 + timing.settle) + 1
+  max(Int(timing.load_ticks), flash_ticks + 1 + timing.settle) + 1
 }
 
 // The turns of one group's lowest planes, with one flash for each.
@@ -29,7 +29,7 @@ pub spec fn frame_ticks(groups: Int, depth: Int, longest: Int, unit: Int, timing
 // Neither longer steps nor finer slices make a frame shorter.
 pub proof fn more_takes_longer(depth: Int, finer: Int, coarser: Int, slow: Timing, quick: Timing) {
   require 0 <= finer <= coarser < depth <= 16
-  require slow.load == quick.load
+  require slow.load_ticks == quick.load_ticks
     and slow.settle == quick.settle
     and slow.shortest >= quick.shortest
   claim group_turns(depth, finer, slow.shortest, slow)

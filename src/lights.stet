@@ -2,8 +2,8 @@
 //
 // A load is a series of words, with a bit for each of six data lines: three for the upper half of
 // a panel, and three for the lower. Lights are numbered in the order that suits a load, as
-// `(group * lines + line) * wiring.words + word`. That leaves out filler, and counts the words as
-// if the chains were joined end to end, as src/registers.stet does.
+// `(group * lines + line) * wiring.banner_words + word`. That leaves out filler, and counts the
+// words as if the chains were joined end to end, as src/registers.stet does.
 //
 // The word that's shifted first travels farthest, to the last panel's left edge. If a group has
 // several rows in each half, the words go `zigzag` along the highest, then as far along the next,
@@ -56,7 +56,7 @@ spec fn light_at(
   zigzags_before =
     (wiring.panels.size - 1 - panel) * (wiring.panel_width / zigzag) + column / zigzag
   word = (zigzags_before * (half / groups) + in_half / groups) * zigzag + column % zigzag
-  ((in_half % groups) * 6 + data_line) * wiring.words + word
+  ((in_half % groups) * 6 + data_line) * wiring.banner_words + word
 }
 
 // Whether each color of each pixel is shown by the light that's there, and there are no others.
@@ -100,7 +100,7 @@ pub fn sample_positions(wiring: Wiring) -> List<u32> {
 
 // Adds the lights on one data line of one group, in the order in which their bits are shifted.
 fn add_line(wiring: Wiring, first_row: Int, color: u8, edit positions: List<u32>) {
-  claim positions.size == old positions.size + wiring.words
+  claim positions.size == old positions.size + wiring.banner_words
   claim has_words(old positions, positions, wiring, first_row, color)
 
   (groups, zigzag) = (wiring.hardware.groups, wiring.zigzag)
@@ -132,24 +132,25 @@ fn add_line(wiring: Wiring, first_row: Int, color: u8, edit positions: List<u32>
     }
   }
 
-  proof words_in_a_load(wiring)
+  proof strokes_make_the_banner_words(wiring)
 }
 
 // Whether this word of a load, counted from 1, stays on the chain, and so isn't filler.
 spec fn is_own_word(wiring: Wiring, chain: Int, word: Int) -> Bool {
   wiring.chains.get(chain) is some(cable)
     and word >= 1
-    and 0 <= wiring.hardware.timing.load - word < cable.length * wiring.panel_words()
+    and 0 <= wiring.hardware.timing.load_ticks - word < cable.length * wiring.panel_words()
 }
 
 // The light that a route's word comes to rest at, on one of its half's three data lines. The last
 // word of a load stays next to the controller, and each earlier one goes a step farther.
 spec fn light_reached(wiring: Wiring, chain: Size, route: Route, line: Int) -> Int {
-  nearest = wiring.words - 1 - panels_on(wiring.chains.first_items(chain)) * wiring.panel_words()
+  nearest =
+    wiring.banner_words - 1 - panels_on(wiring.chains.first_items(chain)) * wiring.panel_words()
   data_line = if route.is_lower_half { 3 + line } else { line }
-  (route.group * 6 + data_line) * wiring.words
+  (route.group * 6 + data_line) * wiring.banner_words
     + nearest
-    - (wiring.hardware.timing.load - route.word)
+    - (wiring.hardware.timing.load_ticks - route.word)
 }
 
 // Returns none if the pixel is outside the banner. Otherwise the route's word reaches the pixel's
@@ -191,7 +192,7 @@ pub fn route_to(wiring: Wiring, pixel: Pixel) -> Route? {
 
   // Every chain's load ends with the words of its panel 1, whatever filler it began with.
   (chain, number) = wiring.chain_of(panel)
-  word = wiring.hardware.timing.load - number * wiring.panel_words() + in_panel + 1
+  word = wiring.hardware.timing.load_ticks - number * wiring.panel_words() + in_panel + 1
   proof word_in_its_panel(wiring, column, in_half, panel)
   prove number * wiring.panel_words() <= wiring.chains[chain].length * wiring.panel_words()
   Route { pixel, panel, group: in_half % groups, is_lower_half, word }

@@ -48,7 +48,7 @@ fn plain_light(banner: Wiring, x: Int, y: Int, color: Int) -> Int {
     (banner.panels.size - 1 - panel) * width * folds + run * banner.zigzag + column % banner.zigzag
   line =
     (banner.colors.find(u8(color)) else panic("each color has a line")) + 3 * (row / (height / 2))
-  ((row % groups) * 6 + line) * banner.words + word
+  ((row % groups) * 6 + line) * banner.banner_words + word
 }
 
 test "each color of each pixel has its own light" (shape: Shape) {

@@ -19,11 +19,11 @@ pub type Panels {
   powered_until: [Int; max_groups],  // when each group that isn't selected loses its power
   all_settled_at: Int,
 }
-  claim @shifted.sizes.all(size => size <= @timing.load)
+  claim @shifted.sizes.all(size => size <= @timing.load_ticks)
 
 // `chain_sizes` is how many words each chain holds.
 pub fn Panels.new(timing: Timing, chain_sizes: [u32], now: Int) -> Panels {
-  proved require chain_sizes.all(size => size <= timing.load)
+  proved require chain_sizes.all(size => size <= timing.load_ticks)
   claim result.now == now
 
   Panels {
@@ -65,8 +65,8 @@ pub fn Panels.play(
     @now += ticks
 
     match signal {
-      :load(plane, group) => (load, left) = (picture.load(plane, group), @timing.load)
-      :load_next(plane, group) => (load, left) = (next.load(plane, group), @timing.load)
+      :load(plane, group) => (load, left) = (picture.load(plane, group), @timing.load_ticks)
+      :load_next(plane, group) => (load, left) = (next.load(plane, group), @timing.load_ticks)
       :select(group) => @select(group)
       :unblank => @is_blanked = false
       :blank => @is_blanked = true

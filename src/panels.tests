@@ -69,7 +69,7 @@ fn Step.signal(self) -> Signal {
 // What goes down each chain's data lines in a load. A stored load has the last chain's words first.
 fn with_filler(load: [u8], sizes: [u32], timing: Timing) -> List<List<u8>> {
   List.filled_by(sizes.size, chain => {
-    List.filled(timing.load - sizes[chain], u8(0))
+    List.filled(timing.load_ticks - sizes[chain], u8(0))
       + load[sizes[chain + 1..].sum()..][..sizes[chain]]
   })
 }

@@ -63,7 +63,7 @@ spec fn step(pins: Pins, signal: Signal, timing: Timing) -> Pins {
 }
 
 spec fn begin_load(pins: Pins, bits: Bits, timing: Timing) -> Pins {
-  Pins { ..pins, shifted: bits, loading: timing.load }
+  Pins { ..pins, shifted: bits, loading: timing.load_ticks }
 }
 
 spec fn elapse(pins: Pins, ticks: Int) -> Pins {

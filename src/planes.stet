@@ -6,7 +6,8 @@ import ./slicing { Depth, Group, Plane, has_bit }
 import ./srgb
 
 // A word is a byte, with a bit for each data line. The loads are stored by group, then by plane.
-pub type Planes { depth: Depth, load_size: u32, words: List<u8> }
+// Each has the `banner_words` of all the chains, and no filler.
+pub type Planes { depth: Depth, banner_words: u32, words: List<u8> }
 
 // A sample's amount of light, rounded to the nearest value of this depth.
 spec fn quantized(sample: Int, max_sample: MaxSample, depth: Depth) -> Int {
@@ -46,7 +47,7 @@ spec fn stored(words: [u8], size: Int, place: Int) -> [u8] {
 
 // What `load` returns.
 spec fn Planes.loaded(self, plane: Int, group: Int) -> [u8] {
-  stored(@words, @load_size, group * @depth + plane)
+  stored(@words, @banner_words, group * @depth + plane)
 }
 
 // Whether every load is whole, and has the bits of this picture.
@@ -71,10 +72,10 @@ pub fn split(picture: Picture, positions: [u32], hardware: Hardware, depth: Dept
   require positions.size % (hardware.groups * lines) == 0
   claim result.holds(picture, positions, hardware, depth)
 
-  load_size = u32(positions.size / (hardware.groups * lines))
-  group_lights = lines * Int(load_size)
+  banner_words = u32(positions.size / (hardware.groups * lines))
+  group_lights = lines * Int(banner_words)
   value_of = quantized_values(picture.max_sample, depth)
-  var words = List.filled(hardware.groups * depth * load_size, u8(0))
+  var words = List.filled(hardware.groups * depth * banner_words, u8(0))
 
   // One group is done at a time, so its values stay in the cache for all the planes.
   var values = List.filled(group_lights, u16(0))
@@ -90,39 +91,39 @@ pub fn split(picture: Picture, positions: [u32], hardware: Hardware, depth: Dept
     for plane in 0..depth {
       invariant every g in 0..group {
         every p in 0..depth {
-          is_load(stored(words, load_size, g * depth + p), picture, positions, depth, p, g)
+          is_load(stored(words, banner_words, g * depth + p), picture, positions, depth, p, g)
         }
       }
 
       invariant every p in 0..plane {
-        is_load(stored(words, load_size, group * depth + p), picture, positions, depth, p, group)
+        is_load(stored(words, banner_words, group * depth + p), picture, positions, depth, p, group)
       }
 
-      start = (group * depth + plane) * load_size
+      start = (group * depth + plane) * banner_words
       spec earlier = words
-      gather_bits(values, plane, edit words[start..start + load_size])
+      gather_bits(values, plane, edit words[start..start + banner_words])
       prove every place in 0..group * depth + plane {
-        stored(words, load_size, place) == stored(earlier, load_size, place)
+        stored(words, banner_words, place) == stored(earlier, banner_words, place)
       }
 
-      prove is_load(words[start..start + load_size], picture, positions, depth, plane, group)
+      prove is_load(words[start..start + banner_words], picture, positions, depth, plane, group)
     }
   }
 
-  Planes { depth, load_size, words }
+  Planes { depth, banner_words, words }
 }
 
 pub fn Planes.load(self, plane: Plane, group: Group) -> [u8] {
   require plane < @depth
   claim result == @loaded(plane, group)
 
-  start = (group * @depth + plane) * @load_size
-  @words[start..start + @load_size]
+  start = (group * @depth + plane) * @banner_words
+  @words[start..start + @banner_words]
 }
 
 // For each group and plane, how many lights are on.
 pub fn Planes.lit_counts(self) -> List<List<u32>> {
-  groups = @words.size / (@depth * @load_size)
+  groups = @words.size / (@depth * @banner_words)
   List.filled_by(groups, group => List.filled_by(@depth, plane => count_bits(@load(plane, group))))
 }
 

@@ -60,7 +60,7 @@ test "each bit of each light's value is on its line of its word" (
   planes = split(picture, positions, banner.hardware, depth)
 
   value_of = quantized_values(max_sample, depth)
-  size = Int(banner.words)
+  size = Int(banner.banner_words)
   for light, position in positions {
     var value = 0
     for plane in 0..depth {

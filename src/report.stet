@@ -9,7 +9,7 @@ pub fn describe(wiring: Wiring, plan: Schedule, shutter: Hertz, percent: Size) -
   panels = wiring.panels.size.with_noun("panel")
   groups = hardware.groups.with_noun("row group")
   """
-    banner    {wiring.width}x{wiring.height}, {panels}, {groups}, {ticks(hardware.timing.load)} a load
+    banner    {wiring.width}x{wiring.height}, {panels}, {groups}, {ticks(hardware.timing.load_ticks)} a load
     {chains_line(wiring)}depth     {plan.depth.with_noun("bit")}, with the top plane in {plan.slices.with_noun("slice")}
     refresh   {refresh_rate(plan)}, {ticks(plan.frame_ticks)} a frame
     light     {ticks(plan.unit)} a step, and {ticks(plan.full_ticks())} a frame at full value
@@ -31,7 +31,7 @@ pub fn hint_line(hint: Hint) -> Text {
 pub fn pixel_line(wiring: Wiring, route: Route) -> Text {
   place = "panel {wiring.name_of(route.panel)}, group {route.group}"
   half = if route.is_lower_half { "lower" } else { "upper" }
-  word = "word {route.word.with_commas()} of {Int(wiring.hardware.timing.load).with_commas()}"
+  word = "word {route.word.with_commas()} of {Int(wiring.hardware.timing.load_ticks).with_commas()}"
   "pixel     {route.pixel} is on {place}, {half} half, {word}\n"
 }
 

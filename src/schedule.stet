@@ -67,11 +67,11 @@ pub fn Schedule.new(hardware: Hardware, depth: Depth, slices: Slices?) -> Schedu
   claim result.hardware == hardware and result.depth == depth and result.is_made_to_order(slices)
 
   // Left to itself, it makes no flash as long as two loads, unless the panels need that.
-  claim if slices is none and hardware.timing.load > 0 {
+  claim if slices is none and hardware.timing.load_ticks > 0 {
     every number: Int {
       start = pins_at(number, result.lead_in, result.signals, hardware.timing)
       ticks = longest_flash(start, result.signals, hardware.timing)
-      ticks < 2 * hardware.timing.load or ticks <= hardware.timing.shortest
+      ticks < 2 * hardware.timing.load_ticks or ticks <= hardware.timing.shortest
     }
   }
 
@@ -89,8 +89,8 @@ pub fn Schedule.new(hardware: Hardware, depth: Depth, slices: Slices?) -> Schedu
   spec slice = (1 << longest) * unit
   prove longest_flash(ready, frame, timing) <= slice
   prove slice * (1 << (depth - 1 - longest)) == (1 << (depth - 1)) * unit
-  prove if slices is none and timing.load > 0 {
-    slice < 2 * timing.load or slice == timing.shortest
+  prove if slices is none and timing.load_ticks > 0 {
+    slice < 2 * timing.load_ticks or slice == timing.shortest
   }
 
   Schedule {
@@ -114,7 +114,7 @@ fn longest_unsliced(depth: Depth, slices: Slices?, timing: Timing) -> Plane {
 
   top = depth - 1
   if slices is some(count) { return max(top - count.trailing_zeros(), 0) }
-  steps_in_a_load = Int(timing.load).ceil_div(timing.shortest)
+  steps_in_a_load = Int(timing.load_ticks).ceil_div(timing.shortest)
   as_long_as_a_load = max(steps_in_a_load - 1, 0).bit_width()
   min(as_long_as_a_load, max(top - 2, 0))
 }
@@ -123,7 +123,7 @@ fn longest_unsliced(depth: Depth, slices: Slices?, timing: Timing) -> Plane {
 // dark. Lengthening all the flashes by one factor turns that wait into light. Nor may plane 0
 // be too short for the panels. The other planes grow with it, or dim values would be too bright.
 fn stretched_unit(longest: Plane, timing: Timing) -> u32 {
-  room = Int(timing.load) - 1 - timing.settle
+  room = Int(timing.load_ticks) - 1 - timing.settle
   u32(max(room / (1 << longest), timing.shortest))
 }
 
@@ -187,7 +187,7 @@ fn frame_length(hardware: Hardware, depth: Depth, slices: Slices?) -> Int {
     // Filling the loads takes no time, so it's left out. All the slices are as long as `longest`.
     flash = (1 << plane) * timing.shortest
     sweeps = if plane < longest { 1 } else { (1 << (depth - longest)) - 1 }
-    ticks += sweeps * (max(Int(timing.load), flash + 1 + timing.settle) + 1)
+    ticks += sweeps * (max(Int(timing.load_ticks), flash + 1 + timing.settle) + 1)
   }
 
   hardware.groups * ticks

@@ -1,6 +1,10 @@
 import ./ranges { OneTo3, OneTo10, OneTo40 }
 
-const club = Hardware { groups: 8, clock: 20_000_000, timing: Timing { load: 256, settle: 8 } }
+const club = Hardware {
+  groups: 8,
+  clock: 20_000_000,
+  timing: Timing { load_ticks: 256, settle: 8 },
+}
 
 test "a schedule's length, worked by hand" {
   // Thirteen bits make 31 sweeps of 256 ticks, which then select, settle and latch, and 8 shorter
@@ -18,11 +22,11 @@ test "a depth is kept down to the last tick" {
 
 test "a schedule's length on other hardware, worked by hand" {
   // Every flash fits in a load. There are seven sweeps of slices, and two of whole planes.
-  long_chain = Hardware { groups: 3, clock: 1, timing: Timing { load: 1000, settle: 9 } }
+  long_chain = Hardware { groups: 3, clock: 1, timing: Timing { load_ticks: 1000, settle: 9 } }
   expect Schedule.new(long_chain, 5, none).frame_ticks == 3 * (7 + 2) * 1001
 
   // No load is ever waited for, since settling takes longer.
-  slow_rows = Hardware { groups: 2, clock: 1, timing: Timing { load: 4, settle: 50 } }
+  slow_rows = Hardware { groups: 2, clock: 1, timing: Timing { load_ticks: 4, settle: 50 } }
   expect Schedule.new(slow_rows, 6, none).frame_ticks == 2 * (63 + (15 + 2) * (1 + 50 + 1))
 }
 
@@ -56,9 +60,9 @@ test "flashes are stretched in full, however little time the rate leaves" {
   }
 }
 
-fn automatic_slices(depth: Depth, load: u32) -> Int {
+fn automatic_slices(depth: Depth, load_ticks: u32) -> Int {
   Schedule.new(
-    Hardware { groups: 1, clock: 1, timing: Timing { load, settle: 8 } },
+    Hardware { groups: 1, clock: 1, timing: Timing { load_ticks, settle: 8 } },
     depth,
     none,
   ).slices
@@ -118,7 +122,7 @@ type FrameBudget = Int where 1 <= it <= 8000
 
 // A plain model. It returns the slices, the unit and the ticks of one group's frame.
 fn plain_frame(depth: Depth, asked: Slices?, timing: Timing) -> (Int, Int, Int) {
-  load = Int(timing.load)
+  load = Int(timing.load_ticks)
   var slices = 1 << (depth - 1), steps = 1, unit = Int(timing.shortest)
   while if asked is some(most) { slices > most } else { slices > 4 and steps * unit < load } {
     (slices, steps) = (slices / 2, steps * 2)
@@ -142,12 +146,12 @@ fn plain_fits(asked: Slices?, timing: Timing, ticks: Int) -> List<(Int, (Int, In
 }
 
 test "the schedule that's kept is a plain model's" (
-  load: ShortLoad,
+  load_ticks: ShortLoad,
   settle: OneTo40,
   shortest: OneTo40,
   clock: FrameBudget,
 ) {
-  timing = Timing { load, settle: u16(settle - 1), shortest }
+  timing = Timing { load_ticks, settle: u16(settle - 1), shortest }
   asked = each(none, some(1), some(8), some(1 << 17))
   var slices = asked
   while slices is some(count)
@@ -163,11 +167,11 @@ test "the schedule that's kept is a plain model's" (
 
 test "a shortest flash that's already met changes no signal" (
   groups: OneTo3,
-  load: ShortLoad,
+  load_ticks: ShortLoad,
   settle: OneTo40,
   clock: FrameBudget,
 ) {
-  (timing, asked) = (Timing { load, settle: u16(settle - 1) }, each(none, some(1), some(8)))
+  (timing, asked) = (Timing { load_ticks, settle: u16(settle - 1) }, each(none, some(1), some(8)))
   plain = deepest(Hardware { groups, clock, timing }, 1, asked) else return
   for shortest in 1..=Int(plain.unit) {
     cheap = Hardware { groups, clock, timing: Timing { ..timing, shortest } }

@@ -122,12 +122,12 @@ spec fn will_do(plane: Int, depth: Depth, slices: Slices?, timing: Timing) -> Bo
   if not (0 <= plane < depth) { return false }
   count = 1 << (depth - 1 - plane)
   lasts = (1 << plane) * timing.shortest
-  if slices is some(asked) { count <= asked } else { lasts >= timing.load or count <= 4 }
+  if slices is some(asked) { count <= asked } else { lasts >= timing.load_ticks or count <= 4 }
 }
 
 // The greatest unit at which a slice, the select and the settling still fit in a load, or else
 // the least that the panels can show.
 spec fn filling_unit(depth: Depth, slices: Slices?, timing: Timing) -> Int {
-  room = Int(timing.load) - 1 - timing.settle
+  room = Int(timing.load_ticks) - 1 - timing.settle
   max(room / (1 << slice_plane(depth, slices, timing)), timing.shortest)
 }

@@ -62,7 +62,7 @@ pub fn play<E>(
   views: [View],
   keep: fn(Shot) fails E,
 ) {
-  proved require chain_sizes.all(size => size <= plan.hardware.timing.load)
+  proved require chain_sizes.all(size => size <= plan.hardware.timing.load_ticks)
 
   // One banner gets the lead-in and then whole frames, back to back from tick 0. Each frame has all
   // of the picture that's due, including the load that's made for it before it begins.

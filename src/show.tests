@@ -67,7 +67,7 @@ test "each flash lights on time with its own bits, from tick 0 and across the jo
   var views = List<View>(), now = 0
   for flash in flashes {
     expect flash.ticks >= (shape.shortest else 1)
-    turn = max(Int(timing.load), flash.ticks + 1 + timing.settle) + 1
+    turn = max(Int(timing.load_ticks), flash.ticks + 1 + timing.settle) + 1
     views.push(View { name: "", delay: now, length: u32(flash.ticks) })
     views.push(View { name: "", delay: now + flash.ticks, length: u32(turn - flash.ticks) })
     now += turn
@@ -85,7 +85,7 @@ test "each flash lights on time with its own bits, from tick 0 and across the jo
       == shot.picture * now + (views[shot.view].delay else panic("it has one"))
     expect shot.exposure.lit_ticks == List.filled_by(3 * banner.width * banner.height, light => {
       value = fair[shot.picture][light] / plan.unit
-      is_shining = shot.view % 2 == 0 and light / (6 * Int(banner.words)) == flash.group
+      is_shining = shot.view % 2 == 0 and light / (6 * Int(banner.banner_words)) == flash.group
       if is_shining and ((value >> flash.plane) & 1) == 1 { u32(flash.ticks) } else { 0 }
     })
   }
@@ -132,7 +132,7 @@ test "a photo has the darkest band that fits in its picture's stay" {
 fn striped(banner: Wiring, edit rng: random.Rng) -> List<u8> {
   positions = lights.sample_positions(banner)
   var raster = List.filled(positions.size, u8(0))
-  for group in positions.chunks(6 * Int(banner.words)) {
+  for group in positions.chunks(6 * Int(banner.banner_words)) {
     (kind, gray) = (rng.below(4), rng.below(256))
     for at in group { raster[at] = u8([0, gray, gray, rng.below(256)][kind]) }
   }
@@ -142,7 +142,8 @@ fn striped(banner: Wiring, edit rng: random.Rng) -> List<u8> {
 
 // The light from all of each group's lights together.
 fn Shot.group_totals(self, banner: Wiring) -> List<Int> {
-  @exposure.lit_ticks.chunks(6 * Int(banner.words)).map(group => group.sum(ticks => Int(ticks)))
+  @exposure.lit_ticks.chunks(6 * Int(banner.banner_words))
+    .map(group => group.sum(ticks => Int(ticks)))
 }
 
 type Eighths = Int where 1 <= it <= 24

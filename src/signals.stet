@@ -18,7 +18,7 @@ import ./slicing { Flash, Group, Plane, Ticks, flash_ticks, turns }
 pub type Shortest = Int where 1 <= it <= 65_535
 
 pub data Timing {
-  load: u32,               // the ticks that it takes to fill the longest chain's shift registers
+  load_ticks: u32,         // the ticks that it takes to fill the longest chain's shift registers
   settle: u16,             // how many ticks a group stays powered after another is selected
   shortest: Shortest = 1,  // the fewest ticks that a flash may last, since less gives no light
 }
@@ -132,6 +132,6 @@ pub fn drive(flashes: [Flash], timing: Timing) -> List<Signal> {
 // ago.
 fn change_over(edit signals: List<Signal>, group: Group, elapsed: Ticks, timing: Timing) {
   signals.push(:select(group))
-  signals.push(:wait(max(timing.settle, timing.load - elapsed - 1)))
+  signals.push(:wait(max(timing.settle, timing.load_ticks - elapsed - 1)))
   signals.push(:latch)
 }

@@ -27,7 +27,7 @@ pub type Wiring {
   pub readonly colors: [u8; 3],  // what each data line of a half drives, where red is 0
   pub readonly panels: List<Place>,  // a chain at a time, each beginning at the controller
   pub readonly chains: List<Chain>,  // in their letters' order
-  pub readonly words: u32,  // how many the panels' shift registers hold in all
+  pub readonly banner_words: u32,  // how many all the chains hold together
   pub readonly hardware: Hardware,
 }
   // The panels cover the banner, with no gap and no overlap.
@@ -40,12 +40,12 @@ pub type Wiring {
 
   // There's a word for each pixel that a group lights in the panels' upper halves.
   claim @panel_width % @zigzag == 0 and @panel_height % (2 * @hardware.groups) == 0
-  claim 2 * @hardware.groups * @words == @width * @height
-  claim @words == @panels.size * @panel_words()
+  claim 2 * @hardware.groups * @banner_words == @width * @height
+  claim @banner_words == @panels.size * @panel_words()
 
   // Each panel is on one chain, and a load lasts just as long as the longest chain needs.
   claim @chains.all(chain => chain.length > 0) and panels_on(@chains) == @panels.size
-  claim is_longest(@hardware.timing.load, @chains, @panel_words())
+  claim is_longest(@hardware.timing.load_ticks, @chains, @panel_words())
 
 // How many words a panel holds.
 pub fn Wiring.panel_words(self) -> Int { @panel_width * (@panel_height / (2 * @hardware.groups)) }
@@ -93,7 +93,7 @@ pub fn Wiring.cut(self, count: ChainCount) -> Wiring {
 
   // Only the chains and the load change, so the panels keep their order and hang as before.
   claim if succeeds {
-    timing = Timing { ..@hardware.timing, load: result.hardware.timing.load }
+    timing = Timing { ..@hardware.timing, load_ticks: result.hardware.timing.load_ticks }
     result == Wiring { ..self, chains: result.chains, hardware: Hardware { ..@hardware, timing } }
   }
 
@@ -111,7 +111,7 @@ pub fn Wiring.cut(self, count: ChainCount) -> Wiring {
     chains.push(Chain { letter: letters[chain..chain + 1], length })
   }
 
-  timing = Timing { ..@hardware.timing, load: load_ticks(chains, @panel_words()) }
+  timing = Timing { ..@hardware.timing, load_ticks: longest_chain_words(chains, @panel_words()) }
   Wiring { ..self, chains, hardware: Hardware { ..@hardware, timing } }
 }
 
@@ -279,9 +279,14 @@ fn Draft.finish(self) -> Wiring {
   width = @columns * panel_width
   height = @rows * panel_height
   proof quotient_bound(width * height, 2 * groups, width * @rows * (panel_height / (2 * groups)))
-  words = u32(width * height / (2 * groups))
+  banner_words = u32(width * height / (2 * groups))
   panel_words = panel_width * (panel_height / (2 * groups))
-  timing = Timing { load: load_ticks(chains, panel_words), settle, shortest: @shortest }
+  timing = Timing {
+    load_ticks: longest_chain_words(chains, panel_words),
+    settle,
+    shortest: @shortest,
+  }
+
   Wiring {
     width,
     height,
@@ -291,7 +296,7 @@ fn Draft.finish(self) -> Wiring {
     colors: @colors,
     panels,
     chains,
-    words,
+    banner_words,
     hardware: Hardware { groups, clock, timing },
   }
 }
@@ -323,13 +328,13 @@ fn Draft.letter(self, chain: ChainIndex) -> Str {
   if @is_lettered { letters[chain..chain + 1] } else { "" }
 }
 
-// A load lasts as long as the longest chain needs.
-fn load_ticks(chains: [Chain], panel_words: Int) -> u32 {
+// A load lasts a tick for each of these.
+fn longest_chain_words(chains: [Chain], panel_words: Int) -> u32 {
   require panel_words >= 0
   claim is_longest(result, chains, panel_words)
 
-  longest = chains.map(chain => chain.length).max() else panic("there's a chain")
-  u32(longest * panel_words)
+  most_panels = chains.map(chain => chain.length).max() else panic("there's a chain")
+  u32(most_panels * panel_words)
 }
 
 fn number(name: Str, value: Str, low: Int, high: Int) -> Int {

@@ -12,7 +12,7 @@ test "a chain that snakes back upside down" {
   expect (wiring.width, wiring.height, wiring.zigzag) == (64, 32, 32)
   expect wiring.colors == [2, 0, 1]
   expect wiring.hardware
-    == Hardware { groups: 8, clock: 20_000_000, timing: Timing { load: 128, settle: 8 } }
+    == Hardware { groups: 8, clock: 20_000_000, timing: Timing { load_ticks: 128, settle: 8 } }
   expect wiring.panels.map(place => (place.column, place.row, place.is_upside_down))
     == [(1, 0, false), (0, 0, false), (0, 1, true), (1, 1, true)]
 }
@@ -30,7 +30,7 @@ test "a banner is read as it was written" (shape: Shape) {
   expect wiring.chains == written.chains
   panel_words = wiring.panel_width * shape.rows_in_a_group
   expect wiring.chain_sizes() == written.chains.map(chain => u32(chain.length * panel_words))
-  expect wiring.hardware.timing.load == wiring.chain_sizes().max()
+  expect wiring.hardware.timing.load_ticks == wiring.chain_sizes().max()
   expect wiring.panels.size == written.panels.size
   for at, (number, is_upside_down) in written.panels {
     expect wiring.panels[number - 1]
@@ -42,7 +42,7 @@ test "a long chain of large panels, at each setting's limit" {
   numbers = List.filled_by(300, at => "{300 - at}u").join(" ")
   wiring = parse("panel 65535x64\ngroups 32\nclock 4000000000\nsettle 65535\nchain {numbers}")
   expect (wiring.width, wiring.height, wiring.zigzag) == (300 * 65_535, 64, 65_535)
-  timing = Timing { load: 300 * 65_535, settle: 65_535 }
+  timing = Timing { load_ticks: 300 * 65_535, settle: 65_535 }
   expect wiring.hardware == Hardware { groups: 32, clock: 4_000_000_000, timing }
   expect wiring.panels
     == List.filled_by(300, at => Place { column: 299 - at, row: 0, is_upside_down: true })
@@ -97,7 +97,7 @@ test "chains come in their letters' order, and the longest sets the load" {
   expect wiring.chains.map(chain => "{chain.letter}{chain.length}") == ["b1", "d2", "p1"]
   expect wiring.panels.map(place => (place.column, place.row, place.is_upside_down))
     == [(0, 1, true), (1, 1, false), (1, 0, true), (0, 0, false)]
-  expect wiring.chain_sizes() == [32, 64, 32] and wiring.hardware.timing.load == 64
+  expect wiring.chain_sizes() == [32, 64, 32] and wiring.hardware.timing.load_ticks == 64
 }
 
 test "each lettered chain has each of its panels once" {
@@ -120,7 +120,7 @@ test "filler doesn't count toward the limit on lights" {
   // 21 of these panels are just under the limit, where 16 chains of 6 would be far over it.
   settings = "panel 8192x8192\ngroups 1\nclock 1\nsettle 0\n"
   chains = "chain a1 a2 a3 a4 a5 a6 b1 c1 d1 e1 f1 g1 h1 i1 j1 k1 l1 m1 n1 o1 p1"
-  expect parse(settings + chains).hardware.timing.load == 6 * 8192 * 4096
+  expect parse(settings + chains).hardware.timing.load_ticks == 6 * 8192 * 4096
   expect complaint("{settings}{chains} p2") == "the banner has 2^32 lights or more"
 }
 

@@ -17,8 +17,9 @@ spec fn folds_of(wiring: Wiring) -> Int {
   wiring.panel_height / (2 * wiring.hardware.groups)
 }
 
-proof fn words_in_a_load(wiring: Wiring) {
-  claim wiring.words == wiring.panels.size * runs_of(wiring) * folds_of(wiring) * wiring.zigzag
+proof fn strokes_make_the_banner_words(wiring: Wiring) {
+  claim wiring.banner_words
+    == wiring.panels.size * runs_of(wiring) * folds_of(wiring) * wiring.zigzag
 }
 
 // The banner's pixel at a column and a row of a panel, as they'd be if the panel were upright.
@@ -48,7 +49,7 @@ proof fn word_splits(wiring: Wiring, first_row: Int, passed: Int, run: Int, fold
   require 0 <= fold < folds_of(wiring), 0 <= step < wiring.zigzag
 
   spec word = ((passed * runs_of(wiring) + run) * folds_of(wiring) + fold) * wiring.zigzag + step
-  claim 0 <= word < wiring.words
+  claim 0 <= word < wiring.banner_words
   claim pixel_of_word(wiring, first_row, word) == pixel_at(
     wiring,
     wiring.panels.size - 1 - passed,
@@ -82,19 +83,19 @@ spec fn position_of_word(wiring: Wiring, group: Int, line: Int, word: Int) -> In
 spec fn position_of_light(wiring: Wiring, light: Int) -> Int {
   opaque
 
-  size = max(Int(wiring.words), 1)
+  size = max(Int(wiring.banner_words), 1)
   position_of_word(wiring, light / size / lines, light / size % lines, light % size)
 }
 
 proof fn light_splits(wiring: Wiring, group: Int, line: Int, word: Int) {
-  require 0 <= group, 0 <= line < lines, 0 <= word < wiring.words
-  claim position_of_light(wiring, (group * lines + line) * wiring.words + word)
+  require 0 <= group, 0 <= line < lines, 0 <= word < wiring.banner_words
+  claim position_of_light(wiring, (group * lines + line) * wiring.banner_words + word)
     == position_of_word(wiring, group, line, word)
 }
 
 // Whether these are the lights of this many whole lines.
 spec fn has_lines(positions: [u32], wiring: Wiring, done: Int) -> Bool {
-  positions.size == done * wiring.words
+  positions.size == done * wiring.banner_words
     and every light, position in positions { position == position_of_light(wiring, light) }
 }
 
@@ -107,7 +108,7 @@ proof fn one_more_line(earlier: [u32], positions: [u32], wiring: Wiring, group: 
     (line / 3) * (wiring.panel_height / 2) + group,
     wiring.colors[line % 3],
   )
-  require positions.size == earlier.size + wiring.words
+  require positions.size == earlier.size + wiring.banner_words
   claim has_lines(positions, wiring, group * lines + line + 1)
 
   prove every light in earlier.size..positions.size {
@@ -125,7 +126,7 @@ proof fn light_has_its_pixel(wiring: Wiring, panel: Int, x: Int, y: Int, line: I
   spec light = light_at(wiring, panel, place.is_upside_down, x, y, line)
   spec across = place.column * wiring.panel_width + x
   spec down = place.row * wiring.panel_height + y
-  claim 0 <= light < wiring.hardware.groups * lines * wiring.words
+  claim 0 <= light < wiring.hardware.groups * lines * wiring.banner_words
   claim position_of_light(wiring, light) == 3 * (down * wiring.width + across) + wiring.colors[line]
 
   (groups, zigzag) = (wiring.hardware.groups, wiring.zigzag)
