@@ -9,21 +9,27 @@ pub spec fn turn(flash_ticks: Int, timing: Timing) -> Int {
 }
 
 // The turns of one group's lowest planes, with one flash for each.
-pub spec fn whole_turns(planes: Int, unit: Int, timing: Timing) -> Int {
+pub spec fn whole_turns(planes: Int, step_ticks: Int, timing: Timing) -> Int {
   if planes <= 0 { return 0 }
-  whole_turns(planes - 1, unit, timing) + turn((1 << (planes - 1)) * unit, timing)
+  whole_turns(planes - 1, step_ticks, timing) + turn((1 << (planes - 1)) * step_ticks, timing)
 }
 
 // All of one group's turns, if the planes from `longest` up are shown in slices of its length.
-pub spec fn group_turns(depth: Int, longest: Int, unit: Int, timing: Timing) -> Int {
+pub spec fn group_turns(depth: Int, longest: Int, step_ticks: Int, timing: Timing) -> Int {
   if not (0 <= longest < depth) { return 0 }
   slices = (1 << (depth - longest)) - 1
-  whole_turns(longest, unit, timing) + slices * turn((1 << longest) * unit, timing)
+  whole_turns(longest, step_ticks, timing) + slices * turn((1 << longest) * step_ticks, timing)
 }
 
 // A frame is its flashes' turns, and its last flash is no exception.
-pub spec fn frame_ticks(groups: Int, depth: Int, longest: Int, unit: Int, timing: Timing) -> Int {
-  groups * group_turns(depth, longest, unit, timing)
+pub spec fn frame_ticks(
+  groups: Int,
+  depth: Int,
+  longest: Int,
+  step_ticks: Int,
+  timing: Timing,
+) -> Int {
+  groups * group_turns(depth, longest, step_ticks, timing)
 }
 
 // Neither longer steps nor finer slices make a frame shorter.

@@ -112,11 +112,11 @@ fn add_line(wiring: Wiring, first_row: Int, color: u8, edit positions: List<u32>
       for fold in 0..folds {
         spec strokes = (passed * runs + run) * folds + fold
 
-        for step in 0..zigzag {
+        for along in 0..zigzag {
           // The four counters are the digits of the word's place in the load.
-          invariant positions.size == old positions.size + strokes * zigzag + step
+          invariant positions.size == old positions.size + strokes * zigzag + along
 
-          (column, row) = (run * zigzag + step, first_row + fold * groups)
+          (column, row) = (run * zigzag + along, first_row + fold * groups)
           (x, y) = if place.is_upside_down {
             (wiring.panel_width - 1 - column, wiring.panel_height - 1 - row)
           } else {
@@ -125,7 +125,7 @@ fn add_line(wiring: Wiring, first_row: Int, color: u8, edit positions: List<u32>
 
           banner_row = place.row * wiring.panel_height + y
           pixel = banner_row * wiring.width + place.column * wiring.panel_width + x
-          proof word_splits(wiring, first_row, passed, run, fold, step)
+          proof word_splits(wiring, first_row, passed, run, fold, along)
           positions.push(u32(3 * pixel + color))
         }
       }
@@ -143,7 +143,7 @@ spec fn is_own_word(wiring: Wiring, chain: Int, word: Int) -> Bool {
 }
 
 // The light that a route's word comes to rest at, on one of its half's three data lines. The last
-// word of a load stays next to the controller, and each earlier one goes a step farther.
+// word of a load stays next to the controller, and each earlier one goes one place farther.
 spec fn light_reached(wiring: Wiring, chain: Size, route: Route, line: Int) -> Int {
   nearest =
     wiring.banner_words - 1 - panels_on(wiring.chains.first_items(chain)) * wiring.panel_words()

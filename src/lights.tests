@@ -118,14 +118,14 @@ test "the word that a route names is the one that reaches its pixel" (shape: Sha
     cells = along_the_cable(shape, group)
     var passed = 0
     for chain in written.chains {
-      // The last word stays next to the controller, and each earlier one goes a step farther.
-      for step in 0..chain.length * panel_words {
-        for half, at in cells[passed + step] {
+      // The last word stays next to the controller, and each earlier one goes one place farther.
+      for along in 0..chain.length * panel_words {
+        for half, at in cells[passed + along] {
           pixel = Pixel { x: at % banner.width, y: at / banner.width }
           route = route_to(banner, pixel) else panic("it's in the banner")
-          expect banner.name_of(route.panel) == "{chain.letter}{step / panel_words + 1}"
+          expect banner.name_of(route.panel) == "{chain.letter}{along / panel_words + 1}"
           expect (route.pixel, route.group, route.is_lower_half) == (pixel, group, half == 1)
-          expect route.word == load - step
+          expect route.word == load - along
         }
       }
 

@@ -45,7 +45,7 @@ test "changing rows without blanking shows one row's bits on another" {
     == [(0, 4, 5, [1, 2, 4]), (1, 5, 7, [1, 2, 4]), (0, 5, 7, [1, 2, 4])]
 }
 
-type Step =
+type DrawnSignal =
   | load(ZeroTo2)
   | load_next(ZeroTo2)
   | latch
@@ -54,7 +54,7 @@ type Step =
   | blank
   | wait(ZeroTo6)
 
-fn Step.signal(self) -> Signal {
+fn DrawnSignal.signal(self) -> Signal {
   match self {
     :load(group) => :load(0, group)
     :load_next(group) => :load_next(0, group)
@@ -121,13 +121,16 @@ fn plain_glows(
   lit
 }
 
-test "any signals light what they would one tick at a time" (steps: List<Step>, settle: ZeroTo6) {
+test "any signals light what they would one tick at a time" (
+  drawn: List<DrawnSignal>,
+  settle: ZeroTo6,
+) {
   chains = each("3x6\nchain 1", "1x6\nchain a1 b1 b2 b3 c1 c2", "2x6\nchain a1 a2 d1")
   banner = wiring.parse("groups 3\nclock 1\nsettle {settle}\npanel {chains}")
   file = banners.noise(banner, 1) + banners.noise(banner, 2)
   positions = lights.sample_positions(banner)
   loads = ppm.parse(file).map(picture => planes.split(picture, positions, banner.hardware, 1))
-  frame = [Signal.unblank] + steps.map(step => step.signal())
+  frame = [Signal.unblank] + drawn.map(one => one.signal())
 
   var chain = Panels.new(banner.hardware.timing, banner.chain_sizes(), now: 0)
   var lit = List<(Int, Int, List<u8>)>()

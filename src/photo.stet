@@ -3,7 +3,7 @@ import ./exposure { Exposure }
 import ./schedule { Schedule }
 import ./srgb
 
-// Light is rounded to one of this many steps, which are far finer than a sample's.
+// Light is rounded to one of this many levels, which are far finer than a sample's.
 const white = 65_535
 
 const sample_for_light: List<u8> = List.filled_by(white + 1, light => {

@@ -47,10 +47,10 @@ pub spec fn handed_on(start: Pins, signals: [Signal], timing: Timing) -> Pins {
 
 pub spec fn pins_after(start: Pins, signals: [Signal], timing: Timing) -> Pins {
   signal = signals.last() else return start
-  step(pins_after(start, signals[..signals.size - 1], timing), signal, timing)
+  after_signal(pins_after(start, signals[..signals.size - 1], timing), signal, timing)
 }
 
-spec fn step(pins: Pins, signal: Signal, timing: Timing) -> Pins {
+spec fn after_signal(pins: Pins, signal: Signal, timing: Timing) -> Pins {
   match signal {
     :load(plane, group) => begin_load(pins, Bits { frame: 0, plane, group }, timing)
     :load_next(plane, group) => begin_load(pins, Bits { frame: 1, plane, group }, timing)

@@ -12,7 +12,7 @@ pub fn describe(wiring: Wiring, plan: Schedule, shutter: Hertz, percent: Size) -
     banner    {wiring.width}x{wiring.height}, {panels}, {groups}, {ticks(hardware.timing.load_ticks)} a load
     {chains_line(wiring)}depth     {plan.depth.with_noun("bit")}, with the top plane in {plan.slices.with_noun("slice")}
     refresh   {refresh_rate(plan)}, {ticks(plan.frame_ticks)} a frame
-    light     {ticks(plan.unit)} a step, and {ticks(plan.full_ticks())} a frame at full value
+    light     {ticks(plan.step_ticks)} a step, and {ticks(plan.full_ticks())} a frame at full value
     camera    at 1/{shutter} s, every row of a white picture gets at least {percent}% of its light
 
     """

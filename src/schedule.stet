@@ -25,12 +25,12 @@ pub type Schedule {
   pub readonly hardware: Hardware,
   pub readonly depth: Depth,
   pub readonly slices: Int,
-  pub readonly unit: u32,              // the ticks that a light is lit for each step of its value
+  pub readonly step_ticks: u32,        // the ticks that a light is lit for each step of its value
   pub readonly lead_in: List<Signal>,  // played once, before a show's first frame
   pub readonly signals: List<Signal>,  // played for each frame
   pub readonly frame_ticks: Int,
 }
-  claim @unit > 0 and @slices > 0 and @frame_ticks > 0
+  claim @step_ticks > 0 and @slices > 0 and @frame_ticks > 0
   claim @frame_ticks == @signals.sum(signal => duration(signal))
 
   // The lead-in is dark. The rest holds for each frame of a show, as those before leave the pins.
@@ -45,7 +45,7 @@ pub type Schedule {
     start = pins_at(number, @lead_in, @signals, @hardware.timing)
     every group in 0..@hardware.groups {
       every value in 0..1 << @depth {
-        lit_ticks(start, @signals, @hardware.timing, group, value) == value * @unit
+        lit_ticks(start, @signals, @hardware.timing, group, value) == value * @step_ticks
       }
     }
   }
@@ -60,7 +60,7 @@ pub type Schedule {
   // The top plane really is cut into this many slices, and no other flash is longer than one.
   claim every number: Int {
     start = pins_at(number, @lead_in, @signals, @hardware.timing)
-    longest_flash(start, @signals, @hardware.timing) * @slices <= (1 << (@depth - 1)) * @unit
+    longest_flash(start, @signals, @hardware.timing) * @slices <= (1 << (@depth - 1)) * @step_ticks
   }
 
 pub fn Schedule.new(hardware: Hardware, depth: Depth, slices: Slices?) -> Schedule {
@@ -77,18 +77,18 @@ pub fn Schedule.new(hardware: Hardware, depth: Depth, slices: Slices?) -> Schedu
 
   timing = hardware.timing
   longest = longest_unsliced(depth, slices, timing)
-  unit = stretched_unit(longest, timing)
+  step_ticks = stretched_step(longest, timing)
   proof stretching_takes_no_time(hardware, depth, slices)
-  flashes = slicing.flashes(depth, longest, hardware.groups, unit)
+  flashes = slicing.flashes(depth, longest, hardware.groups, step_ticks)
   lead_in = signals.lead_in(flashes[0], timing)
   frame = signals.drive(flashes, timing)
   frame_ticks = frame.sum(signal => signal.ticks())
 
   spec ready = signals.ready_for(flashes[0])
   proof pins.frames_begin_alike(ready, lead_in, frame, timing)
-  spec slice = (1 << longest) * unit
+  spec slice = (1 << longest) * step_ticks
   prove longest_flash(ready, frame, timing) <= slice
-  prove slice * (1 << (depth - 1 - longest)) == (1 << (depth - 1)) * unit
+  prove slice * (1 << (depth - 1 - longest)) == (1 << (depth - 1)) * step_ticks
   prove if slices is none and timing.load_ticks > 0 {
     slice < 2 * timing.load_ticks or slice == timing.shortest
   }
@@ -97,7 +97,7 @@ pub fn Schedule.new(hardware: Hardware, depth: Depth, slices: Slices?) -> Schedu
     hardware,
     depth,
     slices: 1 << (depth - 1 - longest),
-    unit,
+    step_ticks,
     lead_in,
     signals: frame,
     frame_ticks,
@@ -105,7 +105,7 @@ pub fn Schedule.new(hardware: Hardware, depth: Depth, slices: Slices?) -> Schedu
 }
 
 // The ticks in each frame that a light is lit at its greatest value.
-pub fn Schedule.full_ticks(self) -> Int { ((1 << @depth) - 1) * @unit }
+pub fn Schedule.full_ticks(self) -> Int { ((1 << @depth) - 1) * @step_ticks }
 
 // Each slice needs a load, but one that lasts as long as a load hides the next. So unless the user
 // says how many, slices are cut down to that length, and the top plane into at least four.
@@ -122,7 +122,7 @@ fn longest_unsliced(depth: Depth, slices: Slices?, timing: Timing) -> Plane {
 // If even the longest flash would end before the next load does, the banner would wait in the
 // dark. Lengthening all the flashes by one factor turns that wait into light. Nor may plane 0
 // be too short for the panels. The other planes grow with it, or dim values would be too bright.
-fn stretched_unit(longest: Plane, timing: Timing) -> u32 {
+fn stretched_step(longest: Plane, timing: Timing) -> u32 {
   room = Int(timing.load_ticks) - 1 - timing.settle
   u32(max(room / (1 << longest), timing.shortest))
 }

@@ -10,7 +10,7 @@ test "a schedule's length, worked by hand" {
   // Thirteen bits make 31 sweeps of 256 ticks, which then select, settle and latch, and 8 shorter
   // ones that wait for a load and latch.
   schedule = Schedule.new(club, 13, none)
-  expect (schedule.slices, schedule.unit) == (16, 1)
+  expect (schedule.slices, schedule.step_ticks) == (16, 1)
   expect schedule.frame_ticks == 8 * (31 * (256 + 1 + 8 + 1) + 8 * (256 + 1))
 }
 
@@ -49,14 +49,20 @@ test "the slowest and the fastest rates" {
 
 test "short flashes are stretched to fill a load" {
   schedule = Schedule.new(club, 6, none)
-  expect (schedule.slices, schedule.unit) == (4, 247 / 8)
+  expect (schedule.slices, schedule.step_ticks) == (4, 247 / 8)
 }
 
 test "flashes are stretched in full, however little time the rate leaves" {
   // Five bits take nine sweeps of loads.
-  for (spare, depth, unit) in [(62, 5, 61), (60, 5, 61), (1, 5, 61), (0, 5, 61), (-1, 4, 123)] {
+  for (spare, depth, step_ticks) in [
+    (62, 5, 61),
+    (60, 5, 61),
+    (1, 5, 61),
+    (0, 5, 61),
+    (-1, 4, 123),
+  ] {
     kept = deepest(Hardware { ..club, clock: 9 * 8 * 257 + spare }, 1, none)
-    expect kept?.depth == depth and kept?.unit == u32(unit)
+    expect kept?.depth == depth and kept?.step_ticks == u32(step_ticks)
   }
 }
 
@@ -96,8 +102,8 @@ fn club_with(shortest: Int) -> Hardware {
 
 test "a step is lengthened to the shortest flash, and no further" {
   // Six bits fill their loads with steps of 30 ticks.
-  for (shortest, unit) in [(1, 30), (7, 30), (30, 30), (31, 31), (65_535, 65_535)] {
-    expect Schedule.new(club_with(shortest), 6, 4).unit == u32(unit)
+  for (shortest, step_ticks) in [(1, 30), (7, 30), (30, 30), (31, 31), (65_535, 65_535)] {
+    expect Schedule.new(club_with(shortest), 6, 4).step_ticks == u32(step_ticks)
   }
 }
 
@@ -113,30 +119,30 @@ test "the club's schedule with flashes of three ticks, worked by hand" {
   // shorter ones. Thirteen would make 63, and take 212,968 ticks.
   twelve_bits = 8 * (31 * (384 + 1 + 8 + 1) + 7 * (256 + 1))
   kept = deepest(club_with(3), 20_000_000 / twelve_bits, none) else panic("one bit fits")
-  expect (kept.depth, kept.slices, kept.unit, kept.frame_ticks) == (12, 16, 3, twelve_bits)
+  expect (kept.depth, kept.slices, kept.step_ticks, kept.frame_ticks) == (12, 16, 3, twelve_bits)
   expect deepest(club_with(3), 20_000_000 / twelve_bits + 1, none)?.depth == 11
 }
 
 type ShortLoad = u32 where 1 <= it <= 300
 type FrameBudget = Int where 1 <= it <= 8000
 
-// A plain model. It returns the slices, the unit and the ticks of one group's frame.
+// A plain model. It returns the slices, the step and the ticks of one group's frame.
 fn plain_frame(depth: Depth, asked: Slices?, timing: Timing) -> (Int, Int, Int) {
   load = Int(timing.load_ticks)
-  var slices = 1 << (depth - 1), steps = 1, unit = Int(timing.shortest)
-  while if asked is some(most) { slices > most } else { slices > 4 and steps * unit < load } {
+  var slices = 1 << (depth - 1), steps = 1, step_ticks = Int(timing.shortest)
+  while if asked is some(most) { slices > most } else { slices > 4 and steps * step_ticks < load } {
     (slices, steps) = (slices / 2, steps * 2)
   }
 
-  while steps * (unit + 1) + 1 + timing.settle <= load { unit += 1 }
+  while steps * (step_ticks + 1) + 1 + timing.settle <= load { step_ticks += 1 }
 
   var ticks = 0
   for plane in 0..depth {
     flash = min(1 << plane, steps)
-    ticks += (1 << plane) / flash * (max(load, flash * unit + 1 + timing.settle) + 1)
+    ticks += (1 << plane) / flash * (max(load, flash * step_ticks + 1 + timing.settle) + 1)
   }
 
-  (slices, unit, ticks)
+  (slices, step_ticks, ticks)
 }
 
 // Each depth whose frame fits in these ticks, with that frame.
@@ -161,7 +167,7 @@ test "the schedule that's kept is a plain model's" (
   }
 
   kept = deepest(Hardware { groups: 1, clock, timing }, 1, asked)
-  expect kept.map(plan => (Int(plan.depth), (plan.slices, Int(plan.unit), plan.frame_ticks)))
+  expect kept.map(plan => (Int(plan.depth), (plan.slices, Int(plan.step_ticks), plan.frame_ticks)))
     == plain_fits(slices, timing, clock).last()
 }
 
@@ -173,10 +179,11 @@ test "a shortest flash that's already met changes no signal" (
 ) {
   (timing, asked) = (Timing { load_ticks, settle: u16(settle - 1) }, each(none, some(1), some(8)))
   plain = deepest(Hardware { groups, clock, timing }, 1, asked) else return
-  for shortest in 1..=Int(plain.unit) {
+  for shortest in 1..=Int(plain.step_ticks) {
     cheap = Hardware { groups, clock, timing: Timing { ..timing, shortest } }
     kept = deepest(cheap, 1, asked) else panic("the same depth fits")
-    expect (kept.depth, kept.slices, kept.unit) == (plain.depth, plain.slices, plain.unit)
+    expect (kept.depth, kept.slices, kept.step_ticks)
+      == (plain.depth, plain.slices, plain.step_ticks)
     expect kept.lead_in == plain.lead_in and kept.signals == plain.signals
   }
 }

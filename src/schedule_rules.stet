@@ -14,7 +14,7 @@ pub proof fn the_rate_never_dims(
       and deepest(hardware, other_rate, other_slices) is some(other)
       and one.depth == other.depth
       and one.slices == other.slices {
-    one.unit == other.unit and one.frame_ticks == other.frame_ticks
+    one.step_ticks == other.step_ticks and one.frame_ticks == other.frame_ticks
   }
 }
 
@@ -43,10 +43,10 @@ pub proof fn a_shortest_thats_met_changes_nothing(
 ) {
   spec instant = Hardware { ..hardware, timing: Timing { ..hardware.timing, shortest: 1 } }
   claim if deepest(instant, refresh, slices) is some(plain)
-      and plain.unit >= hardware.timing.shortest {
+      and plain.step_ticks >= hardware.timing.shortest {
     deepest(hardware, refresh, slices) is some(kept)
       and (kept.depth, kept.slices) == (plain.depth, plain.slices)
-      and (kept.unit, kept.frame_ticks) == (plain.unit, plain.frame_ticks)
+      and (kept.step_ticks, kept.frame_ticks) == (plain.step_ticks, plain.frame_ticks)
   }
 
   // No depth gets quicker, the one that was kept gets no slower, and the slices are halved alike.
@@ -57,7 +57,8 @@ pub proof fn a_shortest_thats_met_changes_nothing(
     lengthening_saves_no_time(hardware, depth, planned)
   }
 
-  if deepest(instant, refresh, slices) is some(plain) and plain.unit >= hardware.timing.shortest {
+  if deepest(instant, refresh, slices) is some(plain)
+      and plain.step_ticks >= hardware.timing.shortest {
     a_shortest_thats_met_keeps_the_slice(hardware, plain.depth, planned)
     stretching_takes_no_time(hardware, plain.depth, planned)
     prove least_ticks(hardware, plain.depth, planned) == least_ticks(instant, plain.depth, planned)
@@ -99,7 +100,7 @@ spec fn can_make(hardware: Hardware, refresh: Int, slices: Slices) -> Bool {
 // Whether it's sliced by the rules below, fills its loads, and takes just the time that it needs.
 spec fn Schedule.is_made_to_order(self, slices: Slices?) -> Bool {
   @slices == 1 << (@depth - 1 - slice_plane(@depth, slices, @hardware.timing))
-    and @unit == filling_unit(@depth, slices, @hardware.timing)
+    and @step_ticks == filling_step(@depth, slices, @hardware.timing)
     and @frame_ticks == least_ticks(@hardware, @depth, slices)
 }
 
@@ -125,9 +126,9 @@ spec fn will_do(plane: Int, depth: Depth, slices: Slices?, timing: Timing) -> Bo
   if slices is some(asked) { count <= asked } else { lasts >= timing.load_ticks or count <= 4 }
 }
 
-// The greatest unit at which a slice, the select and the settling still fit in a load, or else
+// The longest step at which a slice, the select and the settling still fit in a load, or else
 // the least that the panels can show.
-spec fn filling_unit(depth: Depth, slices: Slices?, timing: Timing) -> Int {
+spec fn filling_step(depth: Depth, slices: Slices?, timing: Timing) -> Int {
   room = Int(timing.load_ticks) - 1 - timing.settle
   max(room / (1 << slice_plane(depth, slices, timing)), timing.shortest)
 }

@@ -26,7 +26,7 @@ pub fn shots_of(
 // How long each light should be lit in a frame of this picture.
 fn fair_ticks(banner: Wiring, picture: Picture, plan: Schedule) -> List<u32> {
   value_of = planes.quantized_values(255, plan.depth)
-  lights.sample_positions(banner).map(at => u32(value_of[picture.raster[at]]) * plan.unit)
+  lights.sample_positions(banner).map(at => u32(value_of[picture.raster[at]]) * plan.step_ticks)
 }
 
 test "each light is lit in exact proportion to its value" (
@@ -50,7 +50,7 @@ test "every chain shows each frame's picture, and gives equal values equal light
   grays: List<u8> = [255, 0, 188, 128]
   file = grays.flat_map(gray => gray_ppm(12, 4, gray))
   expect shots_of(banner, file, plan, 1000, [eye(plan)]).map(shot => shot.exposure.lit_ticks)
-    == [255, 0, 128, 55].map(value => List.filled(144, u32(value) * plan.unit))
+    == [255, 0, 128, 55].map(value => List.filled(144, u32(value) * plan.step_ticks))
 }
 
 test "each flash lights on time with its own bits, from tick 0 and across the joins" (
@@ -61,7 +61,7 @@ test "each flash lights on time with its own bits, from tick 0 and across the jo
   banner = banners.wire(shape)
   timing = banner.hardware.timing
   plan = Schedule.new(banner.hardware, depth, 1 << slice_bits)
-  flashes = slicing.flashes(depth, max(depth - 1 - slice_bits, 0), shape.groups, plan.unit)
+  flashes = slicing.flashes(depth, max(depth - 1 - slice_bits, 0), shape.groups, plan.step_ticks)
 
   // There's a view of each flash, and one of the dark that follows it.
   var views = List<View>(), now = 0
@@ -84,7 +84,7 @@ test "each flash lights on time with its own bits, from tick 0 and across the jo
     expect shot.exposure.opens
       == shot.picture * now + (views[shot.view].delay else panic("it has one"))
     expect shot.exposure.lit_ticks == List.filled_by(3 * banner.width * banner.height, light => {
-      value = fair[shot.picture][light] / plan.unit
+      value = fair[shot.picture][light] / plan.step_ticks
       is_shining = shot.view % 2 == 0 and light / (6 * Int(banner.banner_words)) == flash.group
       if is_shining and ((value >> flash.plane) & 1) == 1 { u32(flash.ticks) } else { 0 }
     })

@@ -1,6 +1,6 @@
 // Cuts the long bit planes into slices, and decides the order of a frame's flashes.
 //
-// Plane p is worth 2^p units of light. A sweep shows one plane, or one slice of it, on every row
+// Plane p is worth 2^p steps of light. A sweep shows one plane, or one slice of it, on every row
 // group in turn, and a frame is a series of sweeps.
 import ./budget { group_turns, turn, whole_turns }
 import ./signals { Timing }
@@ -18,7 +18,7 @@ pub type Ticks = Int where 0 <= it < 1 << 48
 pub data Flash { plane: Plane, group: Group, ticks: Ticks }
 
 // `due` is how far through the frame the sweep would ideally come, from 0 to `frame_end`.
-data Sweep { plane: Plane, units: u16, due: Int }
+data Sweep { plane: Plane, steps: u16, due: Int }
 
 const frame_end = 1 << max_depth
 
@@ -35,31 +35,31 @@ pub spec fn flash_ticks(frame: [Flash], group: Int, value: Int) -> Int {
   })
 }
 
-spec fn sweep_units(frame: [Sweep], value: Int) -> Int {
-  frame.sum(sweep => if has_bit(value, sweep.plane) { Int(sweep.units) } else { 0 })
+spec fn sweep_steps(frame: [Sweep], value: Int) -> Int {
+  frame.sum(sweep => if has_bit(value, sweep.plane) { Int(sweep.steps) } else { 0 })
 }
 
 pub spec fn turns(frame: [Flash], timing: Timing) -> Int {
   frame.sum(flash => turn(flash.ticks, timing))
 }
 
-spec fn sweep_turns(frame: [Sweep], unit: Int, timing: Timing) -> Int {
-  frame.sum(sweep => turn(Int(sweep.units) * unit, timing))
+spec fn sweep_turns(frame: [Sweep], step_ticks: Int, timing: Timing) -> Int {
+  frame.sum(sweep => turn(Int(sweep.steps) * step_ticks, timing))
 }
 
 // Returns a frame's flashes in order. No flash is longer than that of the plane `longest`, and the
-// planes above it are cut into slices of that length. A flash of plane 0 lasts `unit` ticks.
-pub fn flashes(depth: Depth, longest: Plane, groups: GroupCount, unit: u32) -> List<Flash> {
+// planes above it are cut into slices of that length. A flash of plane 0 lasts one step.
+pub fn flashes(depth: Depth, longest: Plane, groups: GroupCount, step_ticks: u32) -> List<Flash> {
   require longest < depth
   claim every flash in result { flash.plane < depth and flash.group < groups }
-  claim every flash in result { unit <= flash.ticks <= (1 << longest) * unit }
+  claim every flash in result { step_ticks <= flash.ticks <= (1 << longest) * step_ticks }
   claim every lit in 0..groups {
-    every value in 0..1 << depth { flash_ticks(result, lit, value) == value * unit }
+    every value in 0..1 << depth { flash_ticks(result, lit, value) == value * step_ticks }
   }
 
   claim not result.is_empty()
   claim every timing: Timing {
-    turns(result, timing) == groups * group_turns(depth, longest, unit, timing)
+    turns(result, timing) == groups * group_turns(depth, longest, step_ticks, timing)
   }
 
   order = interleaved(groups)
@@ -67,12 +67,12 @@ pub fn flashes(depth: Depth, longest: Plane, groups: GroupCount, unit: u32) -> L
   var frame = List<Flash>()
   for done, sweep in series {
     invariant every timing: Timing {
-      turns(frame, timing) == groups * sweep_turns(series[..done], unit, timing)
+      turns(frame, timing) == groups * sweep_turns(series[..done], step_ticks, timing)
     }
 
     invariant every lit in 0..groups {
       every value in 0..1 << depth {
-        flash_ticks(frame, lit, value) == sweep_units(series[..done], value) * unit
+        flash_ticks(frame, lit, value) == sweep_steps(series[..done], value) * step_ticks
       }
     }
 
@@ -80,7 +80,7 @@ pub fn flashes(depth: Depth, longest: Plane, groups: GroupCount, unit: u32) -> L
     for visited, group in order {
       invariant every timing: Timing {
         turns(frame, timing)
-          == turns(earlier, timing) + visited * turn(Int(sweep.units) * unit, timing)
+          == turns(earlier, timing) + visited * turn(Int(sweep.steps) * step_ticks, timing)
       }
 
       invariant every lit in 0..groups {
@@ -88,14 +88,14 @@ pub fn flashes(depth: Depth, longest: Plane, groups: GroupCount, unit: u32) -> L
           flash_ticks(frame, lit, value)
             == flash_ticks(earlier, lit, value)
               + if has_bit(value, sweep.plane) and order[..visited].has(lit) {
-                Int(sweep.units) * unit
+                Int(sweep.steps) * step_ticks
               } else {
                 0
               }
         }
       }
 
-      frame.push(Flash { plane: sweep.plane, group, ticks: Int(sweep.units) * unit })
+      frame.push(Flash { plane: sweep.plane, group, ticks: Int(sweep.steps) * step_ticks })
     }
   }
 
@@ -104,11 +104,11 @@ pub fn flashes(depth: Depth, longest: Plane, groups: GroupCount, unit: u32) -> L
 
 fn sweeps(depth: Depth, longest: Plane) -> List<Sweep> {
   require longest < depth
-  claim every sweep in result { sweep.plane < depth and 1 <= sweep.units <= 1 << longest }
-  claim every value in 0..1 << depth { sweep_units(result, value) == value }
-  claim every unit: u32 {
+  claim every sweep in result { sweep.plane < depth and 1 <= sweep.steps <= 1 << longest }
+  claim every value in 0..1 << depth { sweep_steps(result, value) == value }
+  claim every step_ticks: u32 {
     every timing: Timing {
-      sweep_turns(result, unit, timing) == group_turns(depth, longest, unit, timing)
+      sweep_turns(result, step_ticks, timing) == group_turns(depth, longest, step_ticks, timing)
     }
   }
 
@@ -116,17 +116,17 @@ fn sweeps(depth: Depth, longest: Plane) -> List<Sweep> {
 
   // A short plane leaves the banner nearly dark, so these are kept apart. Plane 0 comes last.
   for plane in 0..longest {
-    invariant every unit: u32 {
+    invariant every step_ticks: u32 {
       every timing: Timing {
-        sweep_turns(frame, unit, timing) == whole_turns(plane, unit, timing)
+        sweep_turns(frame, step_ticks, timing) == whole_turns(plane, step_ticks, timing)
       }
     }
 
-    invariant every value in 0..1 << depth { sweep_units(frame, value) == value % (1 << plane) }
+    invariant every value in 0..1 << depth { sweep_steps(frame, value) == value % (1 << plane) }
 
     frame.push(Sweep {
       plane,
-      units: u16(1 << plane),
+      steps: u16(1 << plane),
       due: frame_end * (longest - plane) / longest,
     })
   }
@@ -136,21 +136,21 @@ fn sweeps(depth: Depth, longest: Plane) -> List<Sweep> {
   for plane in longest..depth {
     count = 1 << (plane - longest)
     for slice in 0..count {
-      invariant every unit: u32 {
+      invariant every step_ticks: u32 {
         every timing: Timing {
-          sweep_turns(frame, unit, timing)
-            == whole_turns(longest, unit, timing)
-              + (count - 1 + slice) * turn((1 << longest) * unit, timing)
+          sweep_turns(frame, step_ticks, timing)
+            == whole_turns(longest, step_ticks, timing)
+              + (count - 1 + slice) * turn((1 << longest) * step_ticks, timing)
         }
       }
 
       invariant every value in 0..1 << depth {
-        sweep_units(frame, value)
+        sweep_steps(frame, value)
           == value % (1 << plane) + if has_bit(value, plane) { slice * (1 << longest) } else { 0 }
       }
 
       due = frame_end * (2 * slice + 1) / (2 * count)
-      frame.push(Sweep { plane, units: u16(1 << longest), due })
+      frame.push(Sweep { plane, steps: u16(1 << longest), due })
     }
   }
 

@@ -44,16 +44,16 @@ spec fn pixel_of_word(wiring: Wiring, first_row: Int, word: Int) -> Int {
   )
 }
 
-proof fn word_splits(wiring: Wiring, first_row: Int, passed: Int, run: Int, fold: Int, step: Int) {
+proof fn word_splits(wiring: Wiring, first_row: Int, passed: Int, run: Int, fold: Int, along: Int) {
   require 0 <= passed < wiring.panels.size, 0 <= run < runs_of(wiring)
-  require 0 <= fold < folds_of(wiring), 0 <= step < wiring.zigzag
+  require 0 <= fold < folds_of(wiring), 0 <= along < wiring.zigzag
 
-  spec word = ((passed * runs_of(wiring) + run) * folds_of(wiring) + fold) * wiring.zigzag + step
+  spec word = ((passed * runs_of(wiring) + run) * folds_of(wiring) + fold) * wiring.zigzag + along
   claim 0 <= word < wiring.banner_words
   claim pixel_of_word(wiring, first_row, word) == pixel_at(
     wiring,
     wiring.panels.size - 1 - passed,
-    run * wiring.zigzag + step,
+    run * wiring.zigzag + along,
     first_row + fold * wiring.hardware.groups,
   )
 

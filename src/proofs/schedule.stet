@@ -7,13 +7,13 @@ part of schedule
 proof fn stretching_takes_no_time(hardware: Hardware, depth: Depth, slices: Slices?) {
   spec timing = hardware.timing
   spec longest = slice_plane(depth, slices, timing)
-  spec unit = filling_unit(depth, slices, timing)
-  claim budget.frame_ticks(hardware.groups, depth, longest, unit, timing)
+  spec step_ticks = filling_step(depth, slices, timing)
+  claim budget.frame_ticks(hardware.groups, depth, longest, step_ticks, timing)
     == least_ticks(hardware, depth, slices)
 
-  if unit > timing.shortest {
+  if step_ticks > timing.shortest {
     prove every planes in 0..longest + 1 {
-      budget.whole_turns(planes, unit, timing)
+      budget.whole_turns(planes, step_ticks, timing)
         == budget.whole_turns(planes, timing.shortest, timing)
     }
   }
@@ -74,7 +74,7 @@ proof fn a_shortest_thats_met_keeps_the_halving(
 proof fn a_shortest_thats_met_keeps_the_slice(hardware: Hardware, depth: Depth, slices: Slices?) {
   spec instant = Timing { ..hardware.timing, shortest: 1 }
 
-  require filling_unit(depth, slices, instant) >= hardware.timing.shortest
+  require filling_step(depth, slices, instant) >= hardware.timing.shortest
 
   claim slice_plane(depth, slices, hardware.timing) == slice_plane(depth, slices, instant)
 }
