@@ -14,22 +14,23 @@ pub spec fn whole_turns(planes: Int, step_ticks: Int, timing: Timing) -> Int {
   whole_turns(planes - 1, step_ticks, timing) + turn((1 << (planes - 1)) * step_ticks, timing)
 }
 
-// All of one group's turns, if the planes from `longest` up are shown in slices of its length.
-pub spec fn group_turns(depth: Int, longest: Int, step_ticks: Int, timing: Timing) -> Int {
-  if not (0 <= longest < depth) { return 0 }
-  slices = (1 << (depth - longest)) - 1
-  whole_turns(longest, step_ticks, timing) + slices * turn((1 << longest) * step_ticks, timing)
+// All of one group's turns, if the planes from `slice_plane` up are shown in slices of its length.
+pub spec fn group_turns(depth: Int, slice_plane: Int, step_ticks: Int, timing: Timing) -> Int {
+  if not (0 <= slice_plane < depth) { return 0 }
+  turns = (1 << (depth - slice_plane)) - 1
+  whole_turns(slice_plane, step_ticks, timing)
+    + turns * turn((1 << slice_plane) * step_ticks, timing)
 }
 
 // A frame is its flashes' turns, and its last flash is no exception.
 pub spec fn frame_ticks(
   groups: Int,
   depth: Int,
-  longest: Int,
+  slice_plane: Int,
   step_ticks: Int,
   timing: Timing,
 ) -> Int {
-  groups * group_turns(depth, longest, step_ticks, timing)
+  groups * group_turns(depth, slice_plane, step_ticks, timing)
 }
 
 // Neither longer steps nor finer slices make a frame shorter.
@@ -49,14 +50,14 @@ pub proof fn more_takes_longer(depth: Int, finer: Int, coarser: Int, slow: Timin
 }
 
 // Nor does more depth, with the top plane in as many slices.
-pub proof fn deeper_takes_longer(depth: Int, longest: Int, extra: Int, timing: Timing) {
-  require 0 <= longest < depth, extra >= 0, depth + extra <= 16
-  claim group_turns(depth + extra, longest + extra, timing.shortest, timing)
-    >= group_turns(depth, longest, timing.shortest, timing)
+pub proof fn deeper_takes_longer(depth: Int, slice_plane: Int, extra: Int, timing: Timing) {
+  require 0 <= slice_plane < depth, extra >= 0, depth + extra <= 16
+  claim group_turns(depth + extra, slice_plane + extra, timing.shortest, timing)
+    >= group_turns(depth, slice_plane, timing.shortest, timing)
 
   if extra > 0 {
-    deeper_takes_longer(depth, longest, extra - 1, timing)
-    prove turn((1 << (longest + extra)) * timing.shortest, timing)
-      >= turn((1 << (longest + extra - 1)) * timing.shortest, timing)
+    deeper_takes_longer(depth, slice_plane, extra - 1, timing)
+    prove turn((1 << (slice_plane + extra)) * timing.shortest, timing)
+      >= turn((1 << (slice_plane + extra - 1)) * timing.shortest, timing)
   }
 }

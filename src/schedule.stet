@@ -76,19 +76,19 @@ pub fn Schedule.new(hardware: Hardware, depth: Depth, slices: Slices?) -> Schedu
   }
 
   timing = hardware.timing
-  longest = longest_unsliced(depth, slices, timing)
-  step_ticks = stretched_step(longest, timing)
+  slice_plane = choose_slice_plane(depth, slices, timing)
+  step_ticks = stretched_step(slice_plane, timing)
   proof stretching_takes_no_time(hardware, depth, slices)
-  flashes = slicing.flashes(depth, longest, hardware.groups, step_ticks)
+  flashes = slicing.flashes(depth, slice_plane, hardware.groups, step_ticks)
   lead_in = signals.lead_in(flashes[0], timing)
   frame = signals.drive(flashes, timing)
   frame_ticks = frame.sum(signal => signal.ticks())
 
   spec ready = signals.ready_for(flashes[0])
   proof pins.frames_begin_alike(ready, lead_in, frame, timing)
-  spec slice = (1 << longest) * step_ticks
+  spec slice = (1 << slice_plane) * step_ticks
   prove longest_flash(ready, frame, timing) <= slice
-  prove slice * (1 << (depth - 1 - longest)) == (1 << (depth - 1)) * step_ticks
+  prove slice * (1 << (depth - 1 - slice_plane)) == (1 << (depth - 1)) * step_ticks
   prove if slices is none and timing.load_ticks > 0 {
     slice < 2 * timing.load_ticks or slice == timing.shortest
   }
@@ -96,7 +96,7 @@ pub fn Schedule.new(hardware: Hardware, depth: Depth, slices: Slices?) -> Schedu
   Schedule {
     hardware,
     depth,
-    slices: 1 << (depth - 1 - longest),
+    slices: 1 << (depth - 1 - slice_plane),
     step_ticks,
     lead_in,
     signals: frame,
@@ -109,8 +109,8 @@ pub fn Schedule.full_ticks(self) -> Int { ((1 << @depth) - 1) * @step_ticks }
 
 // Each slice needs a load, but one that lasts as long as a load hides the next. So unless the user
 // says how many, slices are cut down to that length, and the top plane into at least four.
-fn longest_unsliced(depth: Depth, slices: Slices?, timing: Timing) -> Plane {
-  claim result == slice_plane(depth, slices, timing)
+fn choose_slice_plane(depth: Depth, slices: Slices?, timing: Timing) -> Plane {
+  claim result == slice_plane_for(depth, slices, timing)
 
   top = depth - 1
   if slices is some(count) { return max(top - count.trailing_zeros(), 0) }
@@ -122,9 +122,9 @@ fn longest_unsliced(depth: Depth, slices: Slices?, timing: Timing) -> Plane {
 // If even the longest flash would end before the next load does, the banner would wait in the
 // dark. Lengthening all the flashes by one factor turns that wait into light. Nor may plane 0
 // be too short for the panels. The other planes grow with it, or dim values would be too bright.
-fn stretched_step(longest: Plane, timing: Timing) -> u32 {
+fn stretched_step(slice_plane: Plane, timing: Timing) -> u32 {
   room = Int(timing.load_ticks) - 1 - timing.settle
-  u32(max(room / (1 << longest), timing.shortest))
+  u32(max(room / (1 << slice_plane), timing.shortest))
 }
 
 // Returns the schedule of greatest depth that refreshes at least this often, if there is one.
@@ -181,12 +181,12 @@ fn frame_length(hardware: Hardware, depth: Depth, slices: Slices?) -> Int {
   claim result == least_ticks(hardware, depth, slices)
 
   timing = hardware.timing
-  longest = longest_unsliced(depth, slices, timing)
+  slice_plane = choose_slice_plane(depth, slices, timing)
   var ticks = 0
-  for plane in 0..=longest {
-    // Filling the loads takes no time, so it's left out. All the slices are as long as `longest`.
+  for plane in 0..=slice_plane {
+    // Filling the loads takes no time, so it's left out. Each slice is as long as `slice_plane`.
     flash = (1 << plane) * timing.shortest
-    sweeps = if plane < longest { 1 } else { (1 << (depth - longest)) - 1 }
+    sweeps = if plane < slice_plane { 1 } else { (1 << (depth - slice_plane)) - 1 }
     ticks += sweeps * (max(Int(timing.load_ticks), flash + 1 + timing.settle) + 1)
   }
 

@@ -99,7 +99,7 @@ spec fn can_make(hardware: Hardware, refresh: Int, slices: Slices) -> Bool {
 
 // Whether it's sliced by the rules below, fills its loads, and takes just the time that it needs.
 spec fn Schedule.is_made_to_order(self, slices: Slices?) -> Bool {
-  @slices == 1 << (@depth - 1 - slice_plane(@depth, slices, @hardware.timing))
+  @slices == 1 << (@depth - 1 - slice_plane_for(@depth, slices, @hardware.timing))
     and @step_ticks == filling_step(@depth, slices, @hardware.timing)
     and @frame_ticks == least_ticks(@hardware, @depth, slices)
 }
@@ -107,13 +107,13 @@ spec fn Schedule.is_made_to_order(self, slices: Slices?) -> Bool {
 // The ticks that a frame of this depth needs if its flashes are as short as the panels allow.
 pub spec fn least_ticks(hardware: Hardware, depth: Depth, slices: Slices?) -> Int {
   timing = hardware.timing
-  longest = slice_plane(depth, slices, timing)
-  budget.frame_ticks(hardware.groups, depth, longest, timing.shortest, timing)
+  slice_plane = slice_plane_for(depth, slices, timing)
+  budget.frame_ticks(hardware.groups, depth, slice_plane, timing.shortest, timing)
 }
 
 // The plane whose length a slice has. It's the shortest that makes no more slices than the user
 // asked for. Otherwise it's the shortest that lasts as long as a load, or makes only four slices.
-spec fn slice_plane(depth: Depth, slices: Slices?, timing: Timing) -> Int {
+spec fn slice_plane_for(depth: Depth, slices: Slices?, timing: Timing) -> Int {
   claim 0 <= result < depth
 
   range_list(0, depth).find_where(plane => will_do(plane, depth, slices, timing)) else depth - 1
@@ -130,5 +130,5 @@ spec fn will_do(plane: Int, depth: Depth, slices: Slices?, timing: Timing) -> Bo
 // the least that the panels can show.
 spec fn filling_step(depth: Depth, slices: Slices?, timing: Timing) -> Int {
   room = Int(timing.load_ticks) - 1 - timing.settle
-  max(room / (1 << slice_plane(depth, slices, timing)), timing.shortest)
+  max(room / (1 << slice_plane_for(depth, slices, timing)), timing.shortest)
 }

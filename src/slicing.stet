@@ -47,23 +47,28 @@ spec fn sweep_turns(frame: [Sweep], step_ticks: Int, timing: Timing) -> Int {
   frame.sum(sweep => turn(Int(sweep.steps) * step_ticks, timing))
 }
 
-// Returns a frame's flashes in order. No flash is longer than that of the plane `longest`, and the
-// planes above it are cut into slices of that length. A flash of plane 0 lasts one step.
-pub fn flashes(depth: Depth, longest: Plane, groups: GroupCount, step_ticks: u32) -> List<Flash> {
-  require longest < depth
+// Returns a frame's flashes in order. The planes up to `slice_plane` are shown whole, and those
+// above it are cut into slices of its length. A flash of plane 0 lasts one step.
+pub fn flashes(
+  depth: Depth,
+  slice_plane: Plane,
+  groups: GroupCount,
+  step_ticks: u32,
+) -> List<Flash> {
+  require slice_plane < depth
   claim every flash in result { flash.plane < depth and flash.group < groups }
-  claim every flash in result { step_ticks <= flash.ticks <= (1 << longest) * step_ticks }
+  claim every flash in result { step_ticks <= flash.ticks <= (1 << slice_plane) * step_ticks }
   claim every lit in 0..groups {
     every value in 0..1 << depth { flash_ticks(result, lit, value) == value * step_ticks }
   }
 
   claim not result.is_empty()
   claim every timing: Timing {
-    turns(result, timing) == groups * group_turns(depth, longest, step_ticks, timing)
+    turns(result, timing) == groups * group_turns(depth, slice_plane, step_ticks, timing)
   }
 
   order = interleaved(groups)
-  series = sweeps(depth, longest)
+  series = sweeps(depth, slice_plane)
   var frame = List<Flash>()
   for done, sweep in series {
     invariant every timing: Timing {
@@ -102,20 +107,20 @@ pub fn flashes(depth: Depth, longest: Plane, groups: GroupCount, step_ticks: u32
   frame
 }
 
-fn sweeps(depth: Depth, longest: Plane) -> List<Sweep> {
-  require longest < depth
-  claim every sweep in result { sweep.plane < depth and 1 <= sweep.steps <= 1 << longest }
+fn sweeps(depth: Depth, slice_plane: Plane) -> List<Sweep> {
+  require slice_plane < depth
+  claim every sweep in result { sweep.plane < depth and 1 <= sweep.steps <= 1 << slice_plane }
   claim every value in 0..1 << depth { sweep_steps(result, value) == value }
   claim every step_ticks: u32 {
     every timing: Timing {
-      sweep_turns(result, step_ticks, timing) == group_turns(depth, longest, step_ticks, timing)
+      sweep_turns(result, step_ticks, timing) == group_turns(depth, slice_plane, step_ticks, timing)
     }
   }
 
   var frame = List<Sweep>()
 
   // A short plane leaves the banner nearly dark, so these are kept apart. Plane 0 comes last.
-  for plane in 0..longest {
+  for plane in 0..slice_plane {
     invariant every step_ticks: u32 {
       every timing: Timing {
         sweep_turns(frame, step_ticks, timing) == whole_turns(plane, step_ticks, timing)
@@ -127,30 +132,31 @@ fn sweeps(depth: Depth, longest: Plane) -> List<Sweep> {
     frame.push(Sweep {
       plane,
       steps: u16(1 << plane),
-      due: frame_end * (longest - plane) / longest,
+      due: frame_end * (slice_plane - plane) / slice_plane,
     })
   }
 
   // Each slice is due in the middle of its share of the frame. So the top plane takes every second
   // turn, the one below it every fourth, and so on, like the marks on a ruler.
-  for plane in longest..depth {
-    count = 1 << (plane - longest)
+  for plane in slice_plane..depth {
+    count = 1 << (plane - slice_plane)
     for slice in 0..count {
       invariant every step_ticks: u32 {
         every timing: Timing {
           sweep_turns(frame, step_ticks, timing)
-            == whole_turns(longest, step_ticks, timing)
-              + (count - 1 + slice) * turn((1 << longest) * step_ticks, timing)
+            == whole_turns(slice_plane, step_ticks, timing)
+              + (count - 1 + slice) * turn((1 << slice_plane) * step_ticks, timing)
         }
       }
 
       invariant every value in 0..1 << depth {
         sweep_steps(frame, value)
-          == value % (1 << plane) + if has_bit(value, plane) { slice * (1 << longest) } else { 0 }
+          == value % (1 << plane)
+            + if has_bit(value, plane) { slice * (1 << slice_plane) } else { 0 }
       }
 
       due = frame_end * (2 * slice + 1) / (2 * count)
-      frame.push(Sweep { plane, steps: u16(1 << longest), due })
+      frame.push(Sweep { plane, steps: u16(1 << slice_plane), due })
     }
   }
 

@@ -1,5 +1,5 @@
-fn planes_in_order(depth: Depth, longest: Plane) -> List<Int> {
-  sweeps(depth, longest).map(sweep => Int(sweep.plane))
+fn planes_in_order(depth: Depth, slice_plane: Plane) -> List<Int> {
+  sweeps(depth, slice_plane).map(sweep => Int(sweep.plane))
 }
 
 test "the order of the sweeps, worked by hand" {
@@ -16,10 +16,10 @@ test "a sweep visits neighboring groups far apart" {
 
 test "each plane's flashes add up to its weight, and none is longer than a slice" {
   for depth in 1..=max_depth {
-    for longest in max(depth - 9, 0)..depth {
+    for slice_plane in max(depth - 9, 0)..depth {
       var totals = List.filled(3 * depth, 0)
-      for flash in flashes(depth, longest, 3, 7) {
-        expect flash.ticks <= 7 << longest
+      for flash in flashes(depth, slice_plane, 3, 7) {
+        expect flash.ticks <= 7 << slice_plane
         totals[3 * flash.plane + flash.group] += flash.ticks
       }
 
@@ -31,10 +31,10 @@ test "each plane's flashes add up to its weight, and none is longer than a slice
 // This and the next try every input that `sweeps` can have.
 test "the top plane's slices are spread evenly, even from one frame to the next" {
   for depth in 2..=max_depth {
-    for longest in 0..depth - 1 {
+    for slice_plane in 0..depth - 1 {
       // Between two slices come one long sweep and a fair share of the short ones.
-      most_between = 1 + longest.ceil_div(1 << (depth - 1 - longest))
-      planes = planes_in_order(depth, longest)
+      most_between = 1 + slice_plane.ceil_div(1 << (depth - 1 - slice_plane))
+      planes = planes_in_order(depth, slice_plane)
       var between = 0
       for plane in planes + planes {
         between = if plane == depth - 1 { 0 } else { between + 1 }
@@ -46,21 +46,21 @@ test "the top plane's slices are spread evenly, even from one frame to the next"
 
 test "each plane's slices come at equal steps, and the short planes are kept apart" {
   for depth in 1..=max_depth {
-    for longest in 0..depth {
-      count = (1 << (depth - longest)) - 1
+    for slice_plane in 0..depth {
+      count = (1 << (depth - slice_plane)) - 1
       var slices = 0, short_planes = 0
-      for plane in planes_in_order(depth, longest) {
-        if plane >= longest {
+      for plane in planes_in_order(depth, slice_plane) {
+        if plane >= slice_plane {
           slices += 1
           expect plane == depth - 1 - slices.trailing_zeros()
         } else {
           short_planes += 1
-          expect plane == longest - short_planes
-          expect (slices * longest - short_planes * count).abs() <= longest
+          expect plane == slice_plane - short_planes
+          expect (slices * slice_plane - short_planes * count).abs() <= slice_plane
         }
       }
 
-      expect (slices, short_planes) == (count, longest)
+      expect (slices, short_planes) == (count, slice_plane)
     }
   }
 }

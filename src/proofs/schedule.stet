@@ -6,13 +6,13 @@ part of schedule
 // Filling the loads with light doesn't slow the banner.
 proof fn stretching_takes_no_time(hardware: Hardware, depth: Depth, slices: Slices?) {
   spec timing = hardware.timing
-  spec longest = slice_plane(depth, slices, timing)
+  spec slice_plane = slice_plane_for(depth, slices, timing)
   spec step_ticks = filling_step(depth, slices, timing)
-  claim budget.frame_ticks(hardware.groups, depth, longest, step_ticks, timing)
+  claim budget.frame_ticks(hardware.groups, depth, slice_plane, step_ticks, timing)
     == least_ticks(hardware, depth, slices)
 
   if step_ticks > timing.shortest {
-    prove every planes in 0..longest + 1 {
+    prove every planes in 0..slice_plane + 1 {
       budget.whole_turns(planes, step_ticks, timing)
         == budget.whole_turns(planes, timing.shortest, timing)
     }
@@ -35,9 +35,9 @@ proof fn all_are_made(hardware: Hardware, refresh: Hertz, asked: Slices) {
 
 proof fn cut_in_full(depth: Depth, slices: Slices, timing: Timing) {
   require slices <= 1 << (depth - 1)
-  claim 1 << (depth - 1 - slice_plane(depth, slices, timing)) == slices
+  claim 1 << (depth - 1 - slice_plane_for(depth, slices, timing)) == slices
 
-  prove longest_unsliced(depth, slices, timing) == depth - 1 - slices.trailing_zeros()
+  prove choose_slice_plane(depth, slices, timing) == depth - 1 - slices.trailing_zeros()
 }
 
 // These lead to `a_shortest_thats_met_changes_nothing`.
@@ -76,15 +76,15 @@ proof fn a_shortest_thats_met_keeps_the_slice(hardware: Hardware, depth: Depth, 
 
   require filling_step(depth, slices, instant) >= hardware.timing.shortest
 
-  claim slice_plane(depth, slices, hardware.timing) == slice_plane(depth, slices, instant)
+  claim slice_plane_for(depth, slices, hardware.timing) == slice_plane_for(depth, slices, instant)
 }
 
 proof fn lengthening_saves_no_time(hardware: Hardware, depth: Depth, slices: Slices?) {
   spec instant = Hardware { ..hardware, timing: Timing { ..hardware.timing, shortest: 1 } }
   claim least_ticks(hardware, depth, slices) >= least_ticks(instant, depth, slices)
 
-  spec finer = slice_plane(depth, slices, hardware.timing)
-  spec coarser = slice_plane(depth, slices, instant.timing)
+  spec finer = slice_plane_for(depth, slices, hardware.timing)
+  spec coarser = slice_plane_for(depth, slices, instant.timing)
   budget.more_takes_longer(depth, finer, coarser, hardware.timing, instant.timing)
 }
 
@@ -121,16 +121,16 @@ proof fn deeper_and_finer_takes_longer(
   spec timing = hardware.timing
 
   require depth < deeper
-  require 1 << (depth - 1 - slice_plane(depth, slices, timing)) < more <= 1 << (depth - 1)
+  require 1 << (depth - 1 - slice_plane_for(depth, slices, timing)) < more <= 1 << (depth - 1)
 
   claim least_ticks(hardware, deeper, more) >= least_ticks(hardware, depth + 1, slices)
 
   spec (finer, coarser) =
-    (slice_plane(depth + 1, more, timing), slice_plane(depth + 1, slices, timing))
-  prove finer == longest_unsliced(depth + 1, more, timing)
-  prove slice_plane(deeper, more, timing) == longest_unsliced(deeper, more, timing)
+    (slice_plane_for(depth + 1, more, timing), slice_plane_for(depth + 1, slices, timing))
+  prove finer == choose_slice_plane(depth + 1, more, timing)
+  prove slice_plane_for(deeper, more, timing) == choose_slice_plane(deeper, more, timing)
   prove finer <= coarser
-  prove slice_plane(deeper, more, timing) == finer + deeper - depth - 1
+  prove slice_plane_for(deeper, more, timing) == finer + deeper - depth - 1
   budget.more_takes_longer(depth + 1, finer, coarser, timing, timing)
   budget.deeper_takes_longer(depth + 1, finer, deeper - depth - 1, timing)
 }
