@@ -45,12 +45,12 @@ spec fn is_sound(hint: Hint, plan: Schedule, refresh: Hertz, shutter_ticks: u32)
 pub proof fn a_hint_keeps_its_word(
   hardware: Hardware,
   refresh: Hertz,
-  asked: Slices?,
+  asked_slices: Slices?,
   percent: Size,
   shutter_ticks: u32,
 ) {
   require shutter_ticks > 0
-  claim if schedule.deepest(hardware, refresh, asked) is some(plan)
+  claim if schedule.deepest(hardware, refresh, asked_slices) is some(plan)
       and suggest(plan, percent, refresh, shutter_ticks) is some(hint)
       and schedule.deepest(hardware, refresh, hint.slices) returns kept {
     kept is some(followed)
@@ -59,10 +59,10 @@ pub proof fn a_hint_keeps_its_word(
       and bands.white_percent(followed, shutter_ticks) == hint.percent
   }
 
-  if schedule.deepest(hardware, refresh, asked) is some(plan)
+  if schedule.deepest(hardware, refresh, asked_slices) is some(plan)
       and suggest(plan, percent, refresh, shutter_ticks) is some(hint) {
-    spec planned = schedule.slices_to_make(hardware, refresh, asked)
-    schedule.more_slices_gain_no_depth(plan, refresh, planned, hint.slices)
-    prove schedule.slices_to_make(hardware, refresh, hint.slices) == hint.slices
+    spec slice_limit = schedule.choose_slice_limit(hardware, refresh, asked_slices)
+    schedule.more_slices_gain_no_depth(plan, refresh, slice_limit, hint.slices)
+    prove schedule.choose_slice_limit(hardware, refresh, hint.slices) == hint.slices
   }
 }

@@ -22,7 +22,7 @@ data Options {
   pictures: List<cli.File>,  // binary PPM files of the banner's size
   out: cli.File?,            // the folder for the views, which pictures need
   refresh: Hertz = 200,      // the fewest frames a second that will do
-  slices: Slices?,           // cut the longest flash into this many, where 1 leaves it whole
+  asked_slices: Slices?,     // cut the longest flash into this many, where 1 leaves it whole
   fps: Hertz = 25,           // how many pictures to show in a second
   shutter: Hertz = 1000,     // the camera's speed, where 1000 means 1/1000 s
   zoom: Zoom = 1,            // draw each pixel as a lamp of this width
@@ -35,6 +35,7 @@ Options is cli.Cli {
   pictures as "PICTURE",
   out as "-o --out FOLDER",
   refresh as "-r --refresh HZ",
+  asked_slices as "--slices N",
   find as "--find X,Y"
 }
 
@@ -79,7 +80,7 @@ fn run(options: Options) {
         0,
         banner.hardware,
         options.refresh,
-        schedule.slices_to_make(banner.hardware, options.refresh, options.slices),
+        schedule.choose_slice_limit(banner.hardware, options.refresh, options.asked_slices),
       )
   }
 
@@ -90,8 +91,8 @@ fn run(options: Options) {
 
   banner = read_wiring(options.wiring, options.chains)
   route = options.find.map(pixel => find_route(banner, pixel))
-  plan = schedule.deepest(banner.hardware, options.refresh, options.slices) else {
-    best = report.refresh_rate(Schedule.new(banner.hardware, 1, options.slices))
+  plan = schedule.deepest(banner.hardware, options.refresh, options.asked_slices) else {
+    best = report.refresh_rate(Schedule.new(banner.hardware, 1, options.asked_slices))
     fail Failure.too_slow("can't refresh at {options.refresh} Hz: even 1 bit only reaches {best}")
   }
 
@@ -170,8 +171,8 @@ fn too_large_for_png() -> Failure {
 }
 
 spec fn follows_the_options(plan: Schedule, banner: Wiring, options: Options) -> Bool {
-  slices = schedule.slices_to_make(banner.hardware, options.refresh, options.slices)
-  schedule.is_deepest(plan, banner.hardware, options.refresh, slices)
+  slice_limit = schedule.choose_slice_limit(banner.hardware, options.refresh, options.asked_slices)
+  schedule.is_deepest(plan, banner.hardware, options.refresh, slice_limit)
 }
 
 spec fn fits(picture: Picture, banner: Wiring) -> Bool {

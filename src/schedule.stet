@@ -15,7 +15,8 @@ pub const max_hertz = 4_000_000_000  // A second's ticks can be counted in 32 bi
 
 pub type Hertz = Int where 1 <= it <= max_hertz, "has to be from 1 to 4000000000"
 
-// How many slices the top plane is cut into.
+// A number of slices for the top plane. `asked_slices` is the user's, and `slice_limit` is what's
+// left of it after halving. If they're none, the number is automatic. `slices` are really made.
 pub type Slices = Int where it.is_power_of_two(), "has to be a power of two"
 
 // What a schedule has to know about the banner.
@@ -63,11 +64,13 @@ pub type Schedule {
     longest_flash(start, @signals, @hardware.timing) * @slices <= (1 << (@depth - 1)) * @step_ticks
   }
 
-pub fn Schedule.new(hardware: Hardware, depth: Depth, slices: Slices?) -> Schedule {
-  claim result.hardware == hardware and result.depth == depth and result.is_made_to_order(slices)
+pub fn Schedule.new(hardware: Hardware, depth: Depth, slice_limit: Slices?) -> Schedule {
+  claim result.hardware == hardware
+    and result.depth == depth
+    and result.is_made_to_order(slice_limit)
 
   // Left to itself, it makes no flash as long as two loads, unless the panels need that.
-  claim if slices is none and hardware.timing.load_ticks > 0 {
+  claim if slice_limit is none and hardware.timing.load_ticks > 0 {
     every number: Int {
       start = pins_at(number, result.lead_in, result.signals, hardware.timing)
       ticks = longest_flash(start, result.signals, hardware.timing)
@@ -76,9 +79,9 @@ pub fn Schedule.new(hardware: Hardware, depth: Depth, slices: Slices?) -> Schedu
   }
 
   timing = hardware.timing
-  slice_plane = choose_slice_plane(depth, slices, timing)
+  slice_plane = choose_slice_plane(depth, slice_limit, timing)
   step_ticks = stretched_step(slice_plane, timing)
-  proof stretching_takes_no_time(hardware, depth, slices)
+  proof stretching_takes_no_time(hardware, depth, slice_limit)
   flashes = slicing.flashes(depth, slice_plane, hardware.groups, step_ticks)
   lead_in = signals.lead_in(flashes[0], timing)
   frame = signals.drive(flashes, timing)
@@ -89,7 +92,7 @@ pub fn Schedule.new(hardware: Hardware, depth: Depth, slices: Slices?) -> Schedu
   spec slice = (1 << slice_plane) * step_ticks
   prove longest_flash(ready, frame, timing) <= slice
   prove slice * (1 << (depth - 1 - slice_plane)) == (1 << (depth - 1)) * step_ticks
-  prove if slices is none and timing.load_ticks > 0 {
+  prove if slice_limit is none and timing.load_ticks > 0 {
     slice < 2 * timing.load_ticks or slice == timing.shortest
   }
 
@@ -109,11 +112,11 @@ pub fn Schedule.full_ticks(self) -> Int { ((1 << @depth) - 1) * @step_ticks }
 
 // Each slice needs a load, but one that lasts as long as a load hides the next. So unless the user
 // says how many, slices are cut down to that length, and the top plane into at least four.
-fn choose_slice_plane(depth: Depth, slices: Slices?, timing: Timing) -> Plane {
-  claim result == slice_plane_for(depth, slices, timing)
+fn choose_slice_plane(depth: Depth, slice_limit: Slices?, timing: Timing) -> Plane {
+  claim result == slice_plane_for(depth, slice_limit, timing)
 
   top = depth - 1
-  if slices is some(count) { return max(top - count.trailing_zeros(), 0) }
+  if slice_limit is some(most) { return max(top - most.trailing_zeros(), 0) }
   steps_in_a_load = Int(timing.load_ticks).ceil_div(timing.shortest)
   as_long_as_a_load = max(steps_in_a_load - 1, 0).bit_width()
   min(as_long_as_a_load, max(top - 2, 0))
@@ -128,15 +131,17 @@ fn stretched_step(slice_plane: Plane, timing: Timing) -> u32 {
 }
 
 // Returns the schedule of greatest depth that refreshes at least this often, if there is one.
-pub fn deepest(hardware: Hardware, refresh: Hertz, asked: Slices?) -> Schedule? {
-  spec planned = slices_to_make(hardware, refresh, asked)
-  claim if result is some(kept) { is_deepest(kept, hardware, refresh, planned) }
-  claim if result is some(kept) { kept == Schedule.new(hardware, kept.depth, planned) }
-  claim if result is none { is_too_slow_above(0, hardware, refresh, planned) }
+pub fn deepest(hardware: Hardware, refresh: Hertz, asked_slices: Slices?) -> Schedule? {
+  spec halved = choose_slice_limit(hardware, refresh, asked_slices)
+  claim if result is some(kept) { is_deepest(kept, hardware, refresh, halved) }
+  claim if result is some(kept) { kept == Schedule.new(hardware, kept.depth, halved) }
+  claim if result is none { is_too_slow_above(0, hardware, refresh, halved) }
 
-  slices = slices_to_make(hardware, refresh, asked)
+  slice_limit = choose_slice_limit(hardware, refresh, asked_slices)
   for depth in reverse 1..=max_depth {
-    if meets(hardware, refresh, depth, slices) { return Schedule.new(hardware, depth, slices) }
+    if meets(hardware, refresh, depth, slice_limit) {
+      return Schedule.new(hardware, depth, slice_limit)
+    }
   }
 
   none
@@ -144,18 +149,18 @@ pub fn deepest(hardware: Hardware, refresh: Hertz, asked: Slices?) -> Schedule? 
 
 // Halves the slices that are asked for until a depth meets the rate with all of them, or only one
 // is left.
-pub fn slices_to_make(hardware: Hardware, refresh: Hertz, asked: Slices?) -> Slices? {
-  claim (result is none) == (asked is none)
-  claim if result is some(made) and asked is some(most) {
-    made <= most and (made == 1 or can_make(hardware, refresh, made)) and every more: Slices {
-      if made < more <= most { not can_make(hardware, refresh, more) }
+pub fn choose_slice_limit(hardware: Hardware, refresh: Hertz, asked_slices: Slices?) -> Slices? {
+  claim (result is none) == (asked_slices is none)
+  claim if result is some(limit) and asked_slices is some(asked) {
+    limit <= asked and (limit == 1 or can_make(hardware, refresh, limit)) and every more: Slices {
+      if limit < more <= asked { not can_make(hardware, refresh, more) }
     }
   }
 
-  var slices = try asked
-  while slices > 1 and not any_depth_makes(hardware, refresh, slices) { slices /= 2 }
+  var slice_limit = try asked_slices
+  while slice_limit > 1 and not any_depth_makes(hardware, refresh, slice_limit) { slice_limit /= 2 }
 
-  slices
+  slice_limit
 }
 
 fn any_depth_makes(hardware: Hardware, refresh: Hertz, slices: Slices) -> Bool {
@@ -169,19 +174,19 @@ fn any_depth_makes(hardware: Hardware, refresh: Hertz, slices: Slices) -> Bool {
 }
 
 // Whether the schedule of this depth and these slices refreshes at least this often.
-pub fn meets(hardware: Hardware, refresh: Hertz, depth: Depth, slices: Slices?) -> Bool {
-  claim result == (refresh * least_ticks(hardware, depth, slices) <= hardware.clock)
+pub fn meets(hardware: Hardware, refresh: Hertz, depth: Depth, slice_limit: Slices?) -> Bool {
+  claim result == (refresh * least_ticks(hardware, depth, slice_limit) <= hardware.clock)
 
-  frame_length(hardware, depth, slices) <= hardware.clock / refresh
+  frame_length(hardware, depth, slice_limit) <= hardware.clock / refresh
 }
 
 // The ticks that a frame would take. One that's far too slow can have millions of flashes, so this
 // doesn't make them.
-fn frame_length(hardware: Hardware, depth: Depth, slices: Slices?) -> Int {
-  claim result == least_ticks(hardware, depth, slices)
+fn frame_length(hardware: Hardware, depth: Depth, slice_limit: Slices?) -> Int {
+  claim result == least_ticks(hardware, depth, slice_limit)
 
   timing = hardware.timing
-  slice_plane = choose_slice_plane(depth, slices, timing)
+  slice_plane = choose_slice_plane(depth, slice_limit, timing)
   var ticks = 0
   for plane in 0..=slice_plane {
     // Filling the loads takes no time, so it's left out. Each slice is as long as `slice_plane`.

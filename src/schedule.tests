@@ -35,8 +35,9 @@ test "a frame's length is known before its flashes are made" (
   timing: Timing,
   depth: OneTo10,
 ) {
-  (hardware, slices) = (Hardware { groups, clock: 1, timing }, each(none, some(1), some(8)))
-  expect frame_length(hardware, depth, slices) == Schedule.new(hardware, depth, slices).frame_ticks
+  (hardware, slice_limit) = (Hardware { groups, clock: 1, timing }, each(none, some(1), some(8)))
+  expect frame_length(hardware, depth, slice_limit)
+    == Schedule.new(hardware, depth, slice_limit).frame_ticks
 }
 
 test "the slowest and the fastest rates" {
@@ -127,10 +128,14 @@ type ShortLoad = u32 where 1 <= it <= 300
 type FrameBudget = Int where 1 <= it <= 8000
 
 // A plain model. It returns the slices, the step and the ticks of one group's frame.
-fn plain_frame(depth: Depth, asked: Slices?, timing: Timing) -> (Int, Int, Int) {
+fn plain_frame(depth: Depth, slice_limit: Slices?, timing: Timing) -> (Int, Int, Int) {
   load = Int(timing.load_ticks)
   var slices = 1 << (depth - 1), steps = 1, step_ticks = Int(timing.shortest)
-  while if asked is some(most) { slices > most } else { slices > 4 and steps * step_ticks < load } {
+  while if slice_limit is some(most) {
+    slices > most
+  } else {
+    slices > 4 and steps * step_ticks < load
+  } {
     (slices, steps) = (slices / 2, steps * 2)
   }
 
@@ -146,8 +151,8 @@ fn plain_frame(depth: Depth, asked: Slices?, timing: Timing) -> (Int, Int, Int) 
 }
 
 // Each depth whose frame fits in these ticks, with that frame.
-fn plain_fits(asked: Slices?, timing: Timing, ticks: Int) -> List<(Int, (Int, Int, Int))> {
-  frames = List.filled_by(max_depth, at => (at + 1, plain_frame(at + 1, asked, timing)))
+fn plain_fits(slice_limit: Slices?, timing: Timing, ticks: Int) -> List<(Int, (Int, Int, Int))> {
+  frames = List.filled_by(max_depth, at => (at + 1, plain_frame(at + 1, slice_limit, timing)))
   frames.filter(((_, frame)) => frame.2 <= ticks)
 }
 
@@ -158,17 +163,17 @@ test "the schedule that's kept is a plain model's" (
   clock: FrameBudget,
 ) {
   timing = Timing { load_ticks, settle: u16(settle - 1), shortest }
-  asked = each(none, some(1), some(8), some(1 << 17))
-  var slices = asked
-  while slices is some(count)
+  asked_slices = each(none, some(1), some(8), some(1 << 17))
+  var slice_limit = asked_slices
+  while slice_limit is some(count)
       and count > 1
-      and not plain_fits(slices, timing, clock).any(((_, frame)) => frame.0 == count) {
-    slices = count / 2
+      and not plain_fits(slice_limit, timing, clock).any(((_, frame)) => frame.0 == count) {
+    slice_limit = count / 2
   }
 
-  kept = deepest(Hardware { groups: 1, clock, timing }, 1, asked)
+  kept = deepest(Hardware { groups: 1, clock, timing }, 1, asked_slices)
   expect kept.map(plan => (Int(plan.depth), (plan.slices, Int(plan.step_ticks), plan.frame_ticks)))
-    == plain_fits(slices, timing, clock).last()
+    == plain_fits(slice_limit, timing, clock).last()
 }
 
 test "a shortest flash that's already met changes no signal" (
@@ -177,11 +182,12 @@ test "a shortest flash that's already met changes no signal" (
   settle: OneTo40,
   clock: FrameBudget,
 ) {
-  (timing, asked) = (Timing { load_ticks, settle: u16(settle - 1) }, each(none, some(1), some(8)))
-  plain = deepest(Hardware { groups, clock, timing }, 1, asked) else return
+  (timing, asked_slices) =
+    (Timing { load_ticks, settle: u16(settle - 1) }, each(none, some(1), some(8)))
+  plain = deepest(Hardware { groups, clock, timing }, 1, asked_slices) else return
   for shortest in 1..=Int(plain.step_ticks) {
     cheap = Hardware { groups, clock, timing: Timing { ..timing, shortest } }
-    kept = deepest(cheap, 1, asked) else panic("the same depth fits")
+    kept = deepest(cheap, 1, asked_slices) else panic("the same depth fits")
     expect (kept.depth, kept.slices, kept.step_ticks)
       == (plain.depth, plain.slices, plain.step_ticks)
     expect kept.lead_in == plain.lead_in and kept.signals == plain.signals
