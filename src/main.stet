@@ -10,7 +10,7 @@ import ./panels { Panels }
 import ./photo
 import ./png
 import ./ppm { Picture }
-import ./report
+import ./report { Camera }
 import ./schedule { Hertz, Schedule, Slices }
 import ./show { View }
 import ./wiring { ChainCount, Wiring }
@@ -72,7 +72,7 @@ fn run(options: Options) {
   }
 
   // The report is of that schedule too, and a rate is refused only if no depth meets it.
-  claim before report.describe(banner, plan, _, _) { follows_the_options(plan, banner, options) }
+  claim before report.describe(banner, plan, _, _, _) { follows_the_options(plan, banner, options) }
 
   claim if fails Failure.too_slow(_) {
     last read_wiring returned banner
@@ -114,21 +114,20 @@ fn run(options: Options) {
     pictures.append(parse_pictures(options.pictures[at].text(), bytes, banner))
   }
 
-  percent = bands.white_percent(plan, shutter_ticks)
-  var text = report.describe(banner, plan, options.shutter, percent)
-  if hints.suggest(plan, percent, options.refresh, shutter_ticks) is some(hint) {
-    text.add(report.hint_line(hint))
-  }
-
-  if route is some(found) { text.add(report.pixel_line(banner, found)) }
-  if options.chains is not none { text.add("\n{banner.chain_lines()}") }
-  print(text)
+  camera = try_camera(plan, shutter_ticks, options)
+  print(report.describe(banner, plan, camera, route, is_cut: options.chains is not none))
   if options.out is some(folder) and not pictures.is_empty() {
     views = [show.eye(plan), show.camera(shutter_ticks)]
     write_views(folder.path(), pictures, banner, plan, views, options) catch io.Error(e) {
       fail Failure.write_failed(e.unquoted())
     }
   }
+}
+
+fn try_camera(plan: Schedule, shutter_ticks: u32, options: Options) -> Camera {
+  percent = bands.white_percent(plan, shutter_ticks)
+  hint = hints.suggest(plan, percent, options.refresh, shutter_ticks)
+  Camera { shutter: options.shutter, percent, hint }
 }
 
 fn write_views(
