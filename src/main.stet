@@ -39,16 +39,18 @@ Options is cli.Cli {
   find as "--find X,Y"
 }
 
-// Each case holds the message for the user.
-type Failure = too_slow(Text) | bad_input(Text) | write_failed(Text)
+// The ways that a run can fail. Each is its own type, so a proof knows which a function can give.
+type TooSlow { message: Text }
+type BadInput { message: Text }
+type WriteFailed { message: Text }
 
 fn main() -> u8 {
   options = cli.read<Options>("banner") catch e { return cli.report(e) }
   run(options) catch failure {
     (exit_code, message) = match failure {
-      :too_slow(text) => (u8(1), text)
-      :bad_input(text) => (u8(2), text)
-      :write_failed(text) => (u8(3), text)
+      TooSlow(e) => (u8(1), e.message)
+      BadInput(e) => (u8(2), e.message)
+      WriteFailed(e) => (u8(3), e.message)
     }
 
     return io.report(exit_code, "banner: {system.unquoted_line(message)}")
@@ -74,60 +76,120 @@ fn run(options: Options) {
   // The report is of that schedule too, and a rate is refused only if no depth meets it.
   claim before report.describe(banner, plan, _, _, _) { follows_the_options(plan, banner, options) }
 
-  claim if fails Failure.too_slow(_) {
-    last read_wiring returned banner
-      and schedule.is_too_slow_above(
-        0,
-        banner.hardware,
-        options.refresh,
-        schedule.choose_slice_limit(banner.hardware, options.refresh, options.asked_slices),
-      )
+  claim if fails TooSlow(_) {
+    last read_wiring returned banner and no_depth_will_do(banner, options)
   }
 
   // Nor is the rate blamed while the pixel to find is outside the banner.
-  claim if fails Failure.too_slow(_) and options.find is some(pixel) {
+  claim if fails TooSlow(_) and options.find is some(pixel) {
     last read_wiring returned banner and pixel.x < banner.width and pixel.y < banner.height
   }
 
+  // Each of these may refuse the run, so this is the order of the refusals. Only a view that's too
+  // large for a PNG is refused later, after the report.
   banner = read_wiring(options.wiring, options.chains)
   route = options.find.map(pixel => find_route(banner, pixel))
-  plan = schedule.deepest(banner.hardware, options.refresh, options.asked_slices) else {
-    best = report.refresh_rate(Schedule.new(banner.hardware, 1, options.asked_slices))
-    fail Failure.too_slow("can't refresh at {options.refresh} Hz: even 1 bit only reaches {best}")
-  }
-
-  shutter_ticks = u32(banner.hardware.clock / options.shutter)
-  if shutter_ticks == 0 {
-    fail Failure.bad_input("--shutter is faster than the panels' clock")
-  }
-
-  // All the input is checked before anything is written.
-  var files = List<List<u8>>()
-  for file in options.pictures {
-    files.push(io.read(file.path()) catch e { fail Failure.bad_input(e.unquoted()) })
-  }
-
-  var pictures = List<Picture>()
-  for at, bytes in files {
-    invariant pictures.all(picture => fits(picture, banner))
-
-    pictures.append(parse_pictures(options.pictures[at].text(), bytes, banner))
-  }
+  plan = choose_schedule(banner, options)
+  shutter_ticks = time_shutter(banner, options.shutter)
+  files = read_files(options.pictures)
+  pictures = parse_files(options.pictures, files, banner)
 
   camera = try_camera(plan, shutter_ticks, options)
   print(report.describe(banner, plan, camera, route, is_cut: options.chains is not none))
   if options.out is some(folder) and not pictures.is_empty() {
     views = [show.eye(plan), show.camera(shutter_ticks)]
     write_views(folder.path(), pictures, banner, plan, views, options) catch io.Error(e) {
-      fail Failure.write_failed(e.unquoted())
+      fail WriteFailed { message: e.unquoted() }
     }
   }
+}
+
+fn read_wiring(file: cli.File, chains: ChainCount?) -> Wiring {
+  text = io.read_text(file.path()) catch e { fail BadInput { message: e.unquoted() } }
+  {
+    written = wiring.parse(text)
+    if chains is some(count) { written.cut(count) } else { written }
+  } catch e {
+    fail BadInput { message: "{file.text()}: {e.message}" }
+  }
+}
+
+fn find_route(banner: Wiring, pixel: Pixel) -> Route {
+  lights.route_to(banner, pixel) else fail BadInput {
+    message: "--find {pixel} is outside the {banner.width}x{banner.height} banner",
+  }
+}
+
+fn choose_schedule(banner: Wiring, options: Options) -> Schedule {
+  claim if succeeds {
+    follows_the_options(result, banner, options)
+  } else {
+    no_depth_will_do(banner, options)
+  }
+
+  schedule.deepest(banner.hardware, options.refresh, options.asked_slices) else {
+    best = report.refresh_rate(Schedule.new(banner.hardware, 1, options.asked_slices))
+    fail TooSlow {
+      message: "can't refresh at {options.refresh} Hz: even 1 bit only reaches {best}",
+    }
+  }
+}
+
+// Returns the whole ticks for which the shutter is open.
+fn time_shutter(banner: Wiring, shutter: Hertz) -> u32 {
+  ticks = u32(banner.hardware.clock / shutter)
+  if ticks == 0 {
+    fail BadInput { message: "--shutter is faster than the panels' clock" }
+  }
+
+  ticks
+}
+
+fn read_files(names: [cli.File]) -> List<List<u8>> {
+  var files = List<List<u8>>()
+  for name in names {
+    files.push(io.read(name.path()) catch e { fail BadInput { message: e.unquoted() } })
+  }
+
+  files
+}
+
+// Returns all the files' pictures in order. They borrow their samples from the files.
+fn parse_files(names: [cli.File], files: [List<u8>], banner: Wiring) -> List<Picture> {
+  claim if succeeds { result.all(picture => fits(picture, banner)) }
+
+  var pictures = List<Picture>()
+  for at, bytes in files {
+    invariant pictures.all(picture => fits(picture, banner))
+
+    pictures.append(parse_pictures(names[at].text(), bytes, banner))
+  }
+
+  pictures
+}
+
+fn parse_pictures(name: Str, file: [u8], banner: Wiring) -> List<Picture> {
+  claim if succeeds { result.all(picture => fits(picture, banner)) }
+
+  pictures = ppm.parse(file) catch e { fail BadInput { message: "{name}: {e.message}" } }
+  for picture in pictures {
+    if (picture.width, picture.height) != (banner.width, banner.height) {
+      sizes = "{picture.width}x{picture.height}, but the banner is {banner.width}x{banner.height}"
+      fail BadInput { message: "{name}: a picture is {sizes}" }
+    }
+  }
+
+  pictures
 }
 
 fn try_camera(plan: Schedule, shutter_ticks: u32, options: Options) -> Camera {
   percent = bands.white_percent(plan, shutter_ticks)
   hint = hints.suggest(plan, percent, options.refresh, shutter_ticks)
   Camera { shutter: options.shutter, percent, hint }
+}
+
+fn print(text: Str) {
+  io.with_stdout(add => add(text)) catch e { fail WriteFailed { message: e.unquoted() } }
 }
 
 fn write_views(
@@ -165,49 +227,22 @@ fn file_name(view: View, number: Int, last: Int) -> Text {
   "{view.name}-{number.zero_pad(digits)}.png"
 }
 
-fn too_large_for_png() -> Failure {
-  :bad_input("at this zoom, the banner is too large for a PNG")
+fn too_large_for_png() -> BadInput {
+  BadInput { message: "at this zoom, the banner is too large for a PNG" }
 }
+
+// The claims' terms follow.
 
 spec fn follows_the_options(plan: Schedule, banner: Wiring, options: Options) -> Bool {
   slice_limit = schedule.choose_slice_limit(banner.hardware, options.refresh, options.asked_slices)
   schedule.is_deepest(plan, banner.hardware, options.refresh, slice_limit)
 }
 
+spec fn no_depth_will_do(banner: Wiring, options: Options) -> Bool {
+  slice_limit = schedule.choose_slice_limit(banner.hardware, options.refresh, options.asked_slices)
+  schedule.is_too_slow_above(0, banner.hardware, options.refresh, slice_limit)
+}
+
 spec fn fits(picture: Picture, banner: Wiring) -> Bool {
   picture.width == banner.width and picture.height == banner.height
-}
-
-fn parse_pictures(name: Str, file: [u8], banner: Wiring) -> List<Picture> {
-  claim if succeeds { result.all(picture => fits(picture, banner)) }
-
-  pictures = ppm.parse(file) catch e { fail Failure.bad_input("{name}: {e.message}") }
-  for picture in pictures {
-    if (picture.width, picture.height) != (banner.width, banner.height) {
-      sizes = "{picture.width}x{picture.height}, but the banner is {banner.width}x{banner.height}"
-      fail Failure.bad_input("{name}: a picture is {sizes}")
-    }
-  }
-
-  pictures
-}
-
-fn read_wiring(file: cli.File, chains: ChainCount?) -> Wiring {
-  text = io.read_text(file.path()) catch e { fail Failure.bad_input(e.unquoted()) }
-  {
-    written = wiring.parse(text)
-    if chains is some(count) { written.cut(count) } else { written }
-  } catch e {
-    fail Failure.bad_input("{file.text()}: {e.message}")
-  }
-}
-
-fn find_route(banner: Wiring, pixel: Pixel) -> Route {
-  lights.route_to(banner, pixel) else fail Failure.bad_input(
-    "--find {pixel} is outside the {banner.width}x{banner.height} banner"
-  )
-}
-
-fn print(text: Str) {
-  io.with_stdout(add => add(text)) catch e { fail Failure.write_failed(e.unquoted()) }
 }
