@@ -25,6 +25,10 @@ pub type Timetable { groups: List<List<Stretch>>, frame_ticks: Int }
 pub fn Timetable.new(plan: Schedule) -> Timetable {
   var groups = List.filled(plan.hardware.groups, List<Stretch>())
   var now = 0, selected = 0, shifted: Plane? = none, latched: Plane? = none
+
+  // A frame begins as its first flash lights, so that flash's select and load aren't among its
+  // signals. The lead-in has them, and each frame ends by making the same ones for the next. The
+  // lead-in's one load is taken as latched, since its last signal is that latch.
   for signal in plan.lead_in {
     if signal is :select(group) { selected = group }
     if signal is :load_next(plane, _) { latched = plane }
@@ -63,16 +67,16 @@ pub fn white_percent(plan: Schedule, shutter_ticks: u32) -> Size {
 
 // Returns the earliest of a picture's darkest bands, or none if it's black. `lit_counts` has, for
 // each group and plane, how many lights are on. The shutter opens in the first frame, and no more
-// than `latest` ticks into it.
+// than `latest` ticks into it, if there's such a limit.
 pub fn Timetable.darkest(
   self,
   lit_counts: [List<u32>],
   shutter_ticks: u32,
-  latest: Int = Int.max_value(),
+  latest: Size? = none,
 ) -> Band? {
-  require lit_counts.size == @groups.size, latest >= 0
+  require lit_counts.size == @groups.size
 
-  spec until = min(latest, @frame_ticks - 1)
+  spec until = if latest is some(tick) and tick < @frame_ticks { tick } else { @frame_ticks - 1 }
   claim (result is none) == every group in 0..@groups.size { values_of(lit_counts[group]) == 0 }
   claim if result is some(found) {
     found.delay <= until and found.values > 0 and any group in 0..@groups.size {
@@ -88,10 +92,10 @@ pub fn Timetable.darkest(
     }
   }
 
+  last_opening = min(latest else @frame_ticks, @frame_ticks - 1)
   var darkest: Band? = none
   for group, stretches in @groups {
-    band =
-      darkest_of_group(stretches, lit_counts[group], shutter_ticks, min(latest, @frame_ticks - 1))
+    band = darkest_of_group(stretches, lit_counts[group], shutter_ticks, last_opening)
     if band.values == 0 { continue }
     prove band.is_unbeaten_by(until, shutter_ticks, stretches, lit_counts[group])
     if darkest is some(other) and not band.beats(other) { continue }

@@ -12,7 +12,12 @@ fn compare_with_every_photo(groups: Int, depth: Depth, slice_limit: Int, settle:
   banner = wiring.parse("panel 9x{2 * groups}\ngroups {groups}\nclock 1\nsettle {settle}\nchain 1")
   white = gray_ppm(9, 2 * groups, 1, max_sample: 1)
   plan = Schedule.new(banner.hardware, depth, slice_limit)
-  views = List.filled_by(plan.frame_ticks, delay => View { name: "", delay, length: u32(length) })
+  views = List.filled_by(plan.frame_ticks, delay => View {
+    name: "",
+    opening: :after(delay),
+    length: u32(length),
+  })
+
   var darkest_at = List.filled(views.size, 0)
   for shot in show.shots_of(banner, white, plan, 1, views) {
     darkest_at[shot.view] = shot.exposure.lit_ticks.min() else panic("there are lights")

@@ -6,29 +6,37 @@ import ./planes { Planes }
 import ./ppm { Picture }
 import ./schedule { Hertz, Schedule }
 
-// An exposure to take of each picture. It opens `delay` ticks after that picture's first frame
-// does, or with no delay, at the worst moment for that picture's bands.
-pub data View { name: Text, delay: Size?, length: u32 }
+// An exposure to take of each picture.
+pub data View { name: Text, opening: Opening, length: u32 }
+
+pub type Opening =
+  | after(Size)   // this many ticks after the picture's first frame begins
+  | worst_moment  // when it would catch that picture's darkest band
 
 // `picture` and `view` are positions in their lists.
 pub data Shot { picture: Size, view: Size, exposure: Exposure }
 
 // An eye averages over time, and all of a picture's frames are alike, so one stands for them all.
 pub fn eye(plan: Schedule) -> View {
-  View { name: "eye", delay: 0, length: u32(plan.frame_ticks) }
+  View { name: "eye", opening: :after(0), length: u32(plan.frame_ticks) }
 }
 
 pub fn camera(shutter_ticks: u32) -> View {
-  View { name: "camera", delay: none, length: shutter_ticks }
+  View { name: "camera", opening: :worst_moment, length: shutter_ticks }
 }
 
-// When the view opens, if its picture is replaced after `stay` ticks, or with none, never. A photo
-// takes the darkest band that it can catch in that time. If it's too slow for that, or the picture
-// is black, it opens as the picture appears.
+// How many ticks after its picture appears the view opens. The picture is replaced after `stay`
+// ticks, or with none, never.
 fn View.delay_for(self, picture: Planes, stay: Int?, timetable: Timetable) -> Size {
-  if @delay is some(delay) { return delay }
-  latest = if stay is some(ticks) { max(ticks - @length, 0) } else { Int.max_value() }
-  timetable.darkest(picture.lit_counts(), @length, latest)?.delay else 0
+  match @opening {
+    :after(delay) => delay
+    :worst_moment => {
+      // The shutter has to close within the stay. If it's too slow for that, or the picture is
+      // black, it opens as the picture appears.
+      latest = stay.map(ticks => Size(max(ticks - @length, 0)))
+      timetable.darkest(picture.lit_counts(), @length, latest)?.delay else 0
+    }
+  }
 }
 
 // Which picture belongs in the frame that begins at this tick, if they never run out. It's the
@@ -106,9 +114,14 @@ pub fn play<E>(
     coming =
       pictures.get(index + 1).map(next => planes.split(next, positions, hardware, plan.depth))
     next_due = ((index + 1) * hardware.clock).ceil_div(fps)
-    stay = max(next_due - banner.now, 1).round_up(plan.frame_ticks)
+    stay: Int? = if is_last {
+      none
+    } else {
+      max(next_due - banner.now, 1).round_up(plan.frame_ticks)
+    }
+
     for at, view in views {
-      delay = view.delay_for(bits, if is_last { none } else { stay }, timetable)
+      delay = view.delay_for(bits, stay, timetable)
       exposure = Exposure.new(positions.size, banner.now + delay, view.length)
       shots.push(Shot { picture: index, view: at, exposure })
     }

@@ -68,8 +68,13 @@ test "each flash lights on time with its own bits, from tick 0 and across the jo
   for flash in flashes {
     expect flash.ticks >= (shape.shortest else 1)
     turn = max(Int(timing.load_ticks), flash.ticks + 1 + timing.settle) + 1
-    views.push(View { name: "", delay: now, length: u32(flash.ticks) })
-    views.push(View { name: "", delay: now + flash.ticks, length: u32(turn - flash.ticks) })
+    views.push(View { name: "", opening: :after(now), length: u32(flash.ticks) })
+    views.push(View {
+      name: "",
+      opening: :after(now + flash.ticks),
+      length: u32(turn - flash.ticks),
+    })
+
     now += turn
   }
 
@@ -81,8 +86,8 @@ test "each flash lights on time with its own bits, from tick 0 and across the jo
 
   for shot in shots {
     flash = flashes[shot.view / 2]
-    expect shot.exposure.opens
-      == shot.picture * now + (views[shot.view].delay else panic("it has one"))
+    :after(delay) = views[shot.view].opening else panic("each has a delay")
+    expect shot.exposure.opens == shot.picture * now + delay
     expect shot.exposure.lit_ticks == List.filled_by(3 * banner.width * banner.height, light => {
       value = fair[shot.picture][light] / plan.step_ticks
       is_shining = shot.view % 2 == 0 and light / (6 * Int(banner.banner_words)) == flash.group
@@ -99,7 +104,12 @@ test "a picture that falls due in a frame waits for it to end" (shape: Shape, fp
 
   // These watch each of the first 40 frames after each picture appears.
   length = u32(plan.frame_ticks)
-  views = List.filled_by(40, frame => View { name: "", delay: frame * plan.frame_ticks, length })
+  views = List.filled_by(40, frame => View {
+    name: "",
+    opening: :after(frame * plan.frame_ticks),
+    length,
+  })
+
   shots = shots_of(banner, file, plan, fps, views)
   expect shots.size == 4 * 40
 
@@ -169,7 +179,7 @@ test "each photo is the first of the darkest that could be taken of its own pict
   file = striped(banner, edit rng) + striped(banner, edit rng) + striped(banner, edit rng)
 
   // Beside the eye and the camera, the simulator takes a view from every tick of the first frame.
-  trials = List.filled_by(frame, delay => View { name: "", delay, length })
+  trials = List.filled_by(frame, delay => View { name: "", opening: :after(delay), length })
   views = [eye(plan), camera(length)]
   shots =
     shots_of(banner, file, plan, 8, views + trials).sorted_by(shot => (shot.picture, shot.view))
@@ -201,7 +211,7 @@ test "a picture appears with the first frame that begins at or after its time" {
   (clock, fps) = (each(38, 39, 40, 77, 78, 79, 92), each(1, 3, 7))
   banner = wiring.parse("panel 1x2\ngroups 1\nclock {clock}\nsettle 0\nchain 1")
   plan = Schedule.new(banner.hardware, 3, 1)
-  views = [eye(plan), View { name: "late", delay: 11, length: 4 }]
+  views = [eye(plan), View { name: "late", opening: :after(11), length: 4 }]
   file = List.filled(8, ppm_file(1, 2, "abcdef")).join([])
   shots = shots_of(banner, file, plan, fps, views)
   expect plan.frame_ticks == 13 and shots.size == 8 * 2
