@@ -11,9 +11,9 @@ README.md explains the words that are used here, such as plane, load, step and s
    to its last.
 4. The banner refreshes at least as fast as was asked, at the greatest color depth that can.
 5. The longest flashes are sliced and spread through the frame, to avoid dark bands on camera.
-6. Each pixel comes out on the light where it belongs, in its own color, however the panels are wired
-   and whatever the chains' lengths. Filler never lights anything, and the word that `--find` names
-   is the one that lights that pixel.
+6. Each pixel comes out on the light where it belongs, in its own color, however the panels are
+   wired and whatever the chains' lengths. Filler never lights anything, and the word that `--find`
+   names is the one that lights that pixel.
 7. Pasting the lines from `--chains` in place of the old ones gives the same report and views.
 8. The output never comes on for fewer ticks than `shortest`, on any chain and with any options. A
    `shortest` that every flash would meet anyway changes neither the report nor the views.
@@ -28,13 +28,13 @@ README.md explains the words that are used here, such as plane, load, step and s
   chains share the clock, the latch, the blanking line and the row groups.
 - A chain's first word after any filler ends up at the left edge of its last panel, if that's
   upright. A zigzag begins on the group's highest row.
-- A panel's sides and `settle` go up to 65,535, and a banner has fewer than 2^32 lights, not counting
-  filler.
+- A panel's sides and `settle` go up to 65,535, and a banner has fewer than 2^32 lights, not
+  counting filler.
 
 ### The schedule
-- Unless `--slices` is given, a slice is the shortest plane that lasts as long as a load, but the top
-  plane is cut into at least four. No plane is cut finer than plane 0, so a low depth may get fewer.
-  A plane is measured as `shortest` lengthens it, so that line can make more slices.
+- Unless `--slices` is given, a slice is the shortest plane that lasts as long as a load, but the
+  top plane is cut into at least four. No plane is cut finer than plane 0, so a low depth may get
+  fewer. A plane is measured as `shortest` lengthens it, so that line can make more slices.
 - A step is the greatest whole number of ticks at which a slice, the select and the settling fit in
   a load, or `shortest` if that's more. The depth, the report, the views and the refusal of a rate
   all go by that step.
@@ -56,8 +56,6 @@ README.md explains the words that are used here, such as plane, load, step and s
   that, it opens as the picture appears, and also catches those that follow.
 - A group is black if all its lights' values are 0 at the depth that's kept. If every group is, the
   photo opens as the picture appears.
-- In both views, white is the average light of a light at full value, however dim the banner is.
-- A view replaces a file of its name.
 - The refresh rate and the camera's percentage are rounded down.
 
 ### Refusals

@@ -46,6 +46,13 @@ def the_example_has_bands_only_if_it_is_not_sliced():
     assert black_rows("whole/camera-0002.png") > 0
 
 
+def the_readmes_figures_hold():
+    report = banner(examples / "club.wiring", "--refresh", 650)
+    assert "28,784 ticks a frame\n" in report and "1,023 ticks a frame at" in report
+    banner(examples / "club.wiring", examples / "club.ppm", "--out", "zoomed", "--zoom", 7)
+    assert {view.stat().st_size // 1000 for view in Path("zoomed").iterdir()} == {606}
+
+
 def the_large_example_needs_several_chains():
     assert "depth     2 bits" in banner(examples / "terrace.wiring")
     report = banner(examples / "terrace.wiring", "--chains", 12, "--find", "300,40")
@@ -106,6 +113,7 @@ def a_long_shows_views_sort_in_order(count, digits):
 
 
 the_example_has_bands_only_if_it_is_not_sliced()
+the_readmes_figures_hold()
 the_large_example_needs_several_chains()
 the_example_has_no_black_bands_on_cheap_panels()
 the_longest_shortest_flash_keeps_every_sample()
