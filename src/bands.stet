@@ -92,7 +92,7 @@ pub fn Timetable.darkest(
     }
   }
 
-  last_opening = min(latest else @frame_ticks, @frame_ticks - 1)
+  last_opening = if latest is some(tick) { min(tick, @frame_ticks - 1) } else { @frame_ticks - 1 }
   var darkest: Band? = none
   for group, stretches in @groups {
     band = darkest_of_group(stretches, lit_counts[group], shutter_ticks, last_opening)
