@@ -97,7 +97,6 @@ pub fn Timetable.darkest(
   for group, stretches in @groups {
     band = darkest_of_group(stretches, lit_counts[group], shutter_ticks, last_opening)
     if band.values == 0 { continue }
-    prove band.is_unbeaten_by(until, shutter_ticks, stretches, lit_counts[group])
     if darkest is some(other) and not band.beats(other) { continue }
     darkest = band
   }

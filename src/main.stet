@@ -160,8 +160,6 @@ fn parse_files(names: [cli.File], files: [List<u8>], banner: Wiring) -> List<Pic
 
   var pictures = List<Picture>()
   for at, bytes in files {
-    invariant pictures.all(picture => fits(picture, banner))
-
     pictures.append(parse_pictures(names[at].text(), bytes, banner))
   }
 

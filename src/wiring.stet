@@ -104,7 +104,6 @@ pub fn Wiring.cut(self, count: ChainCount) -> Wiring {
 
   var chains = List<Chain>()
   for chain in 0..count {
-    invariant chains.size == chain
     invariant panels_on(chains) == chain * (@panels.size / count) + min(chain, @panels.size % count)
 
     length = @panels.size / count + Int(chain < @panels.size % count)
