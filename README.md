@@ -262,7 +262,7 @@ flashes. All the pictures are held in memory, and filler takes none.
 `stet test --scripts` runs the tests, and `stet prove` checks the proofs. NOTES.md has the rules
 that must always hold, and the finer rules that this page leaves out.
 
-Begin with `run` in src/main.stet, which lists a run's stages. Each file in src/ opens by saying
+Begin with `run` in src/main.stet, which lists a run's stages. Each module there opens by saying
 what it's for. The longer proofs keep their lemmas in src/proofs/, and the tests that run the whole
 command are in src/command/. budget.stet, pins.stet, schedule_rules.stet and the tests' plain models
 restate the rules on purpose, so never merge them with the code that they check.
